@@ -1,0 +1,52 @@
+// What the league knows before any captain opens the page: its people, teams and fixtures.
+import ./period { Period }
+
+pub table Position | label: Str {
+  setter           | "Setter"
+  outside          | "Outside"
+  middle           | "Middle"
+  opposite         | "Opposite"
+  libero           | "Libero"
+}
+
+pub table Building | label: Str {
+  foundry          | "Foundry"
+  boathouse        | "Boathouse"
+}
+
+pub type Rating = Int where 1 <= it <= 10
+
+pub data Meeting { title: Text, period: Period }
+
+pub data Person {
+  key name: Text,
+  building: Building,
+  rating: Rating,
+  positions: List<Position>,
+  meetings: List<Meeting> = [],
+  // These two are as they stood this morning.
+  past_appearances: Size = 0,
+  days_since_asked: Size? = none,
+}
+
+pub data Regular { position: Position, person: Person }
+pub data Team { key name: Text, regulars: List<Regular> }
+
+pub fn Team.has(self, person: Person) -> Bool { @regulars.any(regular => regular.person == person) }
+
+pub data Fixture {
+  key id: Int,
+  period: Period,
+  building: Building,
+  home: Team,
+  away: Team,
+  referee: Person,
+}
+
+pub fn Fixture.title(self) -> Text { "{@home.name} v {@away.name}" }
+
+pub data League { people: List<Person>, fixtures: List<Fixture> }
+
+pub fn League.person_named(self, name: Str) -> Person? {
+  @people.first_where(person => person.name == name)
+}
