@@ -29,6 +29,10 @@ pub data Person {
   days_since_asked: Size? = none,
 }
 
+pub fn Person.is_in_meeting(self, period: Period) -> Bool {
+  @meetings.any(meeting => meeting.period.overlaps(period))
+}
+
 pub data Regular { position: Position, person: Person }
 pub data Team { key name: Text, regulars: List<Regular> }
 
@@ -45,8 +49,18 @@ pub data Fixture {
 
 pub fn Fixture.title(self) -> Text { "{@home.name} v {@away.name}" }
 
+pub fn Fixture.has_player(self, person: Person) -> Bool { @home.has(person) or @away.has(person) }
+
 pub data League { people: List<Person>, fixtures: List<Fixture> }
 
 pub fn League.person_named(self, name: Str) -> Person? {
   @people.first_where(person => person.name == name)
+}
+
+pub fn League.is_playing(self, person: Person, period: Period) -> Bool {
+  @fixtures.any(fixture => fixture.period.overlaps(period) and fixture.has_player(person))
+}
+
+pub fn League.is_refereeing(self, person: Person, period: Period) -> Bool {
+  @fixtures.any(fixture => fixture.period.overlaps(period) and fixture.referee == person)
 }

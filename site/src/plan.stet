@@ -1,0 +1,90 @@
+// The week as the captains have arranged it so far, and who that leaves available for a match.
+import ./league { Fixture, League, Person }
+import ./period { Day, Period }
+import ./sheet { Seat, Sheet }
+
+// Six players who are rated from 1 to 10 add up to something in this range.
+pub type RatingCap = Int where 6 <= it <= 60, "Enter a whole number from 6 to 60."
+pub type AppearanceCap = Int where 0 <= it <= 99, "Enter a whole number from 0 to 99."
+
+pub data Limits { rating: RatingCap = 38, appearances: AppearanceCap = 3 }
+
+pub data Refusal { person: Person, fixture_id: Int }
+
+pub data Plan {
+  league: League,
+  sheets: List<Sheet>,
+  limits: Limits = Limits {},
+  refusals: List<Refusal> = [],
+  // Those who have answered today, with the latest last.
+  asked_today: List<Person> = [],
+}
+
+pub fn Plan.new(league: League) -> Plan {
+  var sheets = List<Sheet>()
+  for fixture in league.fixtures {
+    sheets.push(Sheet(fixture, fixture.home))
+    sheets.push(Sheet(fixture, fixture.away))
+  }
+
+  Plan { league, sheets }
+}
+
+// One seat on one of a plan's sheets.
+pub data Place { sheet: Size, seat: Size }
+
+pub fn Plan.has(self, place: Place) -> Bool {
+  place.sheet < @sheets.size and place.seat < @sheets[place.sheet].seats.size
+}
+
+pub fn Plan.seat(self, place: Place) -> read Seat {
+  require @has(place)
+
+  @sheets[place.sheet].seats[place.seat]
+}
+
+// A pick counts as an appearance even before it's confirmed, so that two captains can't both spend
+// someone's last one.
+pub fn Plan.appearances(self, person: Person) -> Int {
+  person.past_appearances + @sheets.count(sheet => sheet.borrows(person))
+}
+
+pub fn Plan.has_refused(self, person: Person, fixture: Fixture) -> Bool {
+  @refusals.any(it => it.fixture_id == fixture.id and it.person == person)
+}
+
+pub fn Plan.has_dropped_out(self, person: Person, day: Day) -> Bool {
+  @sheets.any(sheet => sheet.fixture.period.day == day and sheet.is_missing(person))
+}
+
+pub fn Plan.is_borrowed(self, person: Person, period: Period) -> Bool {
+  @sheets.any(sheet => sheet.fixture.period.overlaps(period) and sheet.borrows(person))
+}
+
+pub type Obstacle =
+  | playing
+  | refereeing
+  | borrowed
+  | refused
+  | other_building
+  | in_meeting
+  | dropped_out
+  | no_appearances_left
+
+// Returns the first thing that keeps someone from standing in at a match, in any position.
+pub fn Plan.obstacle(self, person: Person, fixture: Fixture) -> Obstacle? {
+  period = fixture.period
+  if @league.is_playing(person, period) { return :playing }
+  if @league.is_refereeing(person, period) { return :refereeing }
+  if @is_borrowed(person, period) { return :borrowed }
+  if @has_refused(person, fixture) { return :refused }
+  if person.building != fixture.building { return :other_building }
+  if person.is_in_meeting(period) { return :in_meeting }
+  if @has_dropped_out(person, period.day) { return :dropped_out }
+  if @appearances(person) >= @limits.appearances { return :no_appearances_left }
+  none
+}
+
+pub fn Plan.available(self, fixture: Fixture) -> List<Person> {
+  @league.people.filter(person => @obstacle(person, fixture) is none)
+}
