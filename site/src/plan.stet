@@ -1,4 +1,5 @@
 // The week as the captains have arranged it so far, and who that leaves available for a match.
+import ./brief { may_be_asked }
 import ./league { Fixture, League, Person }
 import ./period { Day, Period }
 import ./sheet { Seat, Sheet }
@@ -86,5 +87,24 @@ pub fn Plan.obstacle(self, person: Person, fixture: Fixture) -> Obstacle? {
 }
 
 pub fn Plan.available(self, fixture: Fixture) -> List<Person> {
+  claim every person: Person { result.has(person) == may_be_asked(self, person, fixture) }
+
   @league.people.filter(person => @obstacle(person, fixture) is none)
+}
+
+pub type LastAsked = not_yet | days_ago(Size) | today(turn: Size)
+
+// Today's answers are ordered by when they were recorded, so the device's clock doesn't matter.
+pub fn Plan.last_asked(self, person: Person) -> LastAsked {
+  if @asked_today.find_last_where(it => it == person) is some(turn) { return :today(turn) }
+  if person.days_since_asked is some(days) { :days_ago(days) } else { :not_yet }
+}
+
+// Sorting by this puts whoever was asked longest ago first.
+pub fn LastAsked.order(self) -> (Int, Int) {
+  match self {
+    :not_yet => (0, 0)
+    :days_ago(days) => (1, -days)
+    :today(turn) => (2, turn)
+  }
 }

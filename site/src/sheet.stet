@@ -60,3 +60,11 @@ pub fn Sheet.other_vacancies(self, seat: Size) -> List<Position> {
 
   vacant_positions(@seats[..seat] + @seats[seat + 1..])
 }
+
+// The rating that would bring the team back to its usual strength, if it went in a vacant seat. A
+// strong pick elsewhere lowers it, and a weak one raises it.
+pub fn Sheet.ideal_rating(self, seat: Size) -> Int {
+  require seat < @seats.size
+
+  @seats[seat].regular.rating - @drift()
+}

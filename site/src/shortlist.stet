@@ -1,0 +1,57 @@
+// Who is offered for a vacancy, and in what order.
+import ./brief { leaves_room, may_come_before, should_be_offered }
+import ./cover { lowest_cover, total_rating }
+import ./league { Person }
+import ./plan { Place, Plan }
+import ./sheet { Sheet }
+
+// The lowest rating that the full team could have with this person in a vacant seat. It's none if
+// the other vacancies couldn't all be filled without them.
+pub fn lowest_total(sheet: Sheet, seat: Size, person: Person, free: [Person]) -> Int? {
+  require seat < sheet.seats.size
+
+  others = try lowest_cover(sheet.other_vacancies(seat), free, [person])
+  sheet.rating() + person.rating + total_rating(others)
+}
+
+fn fits(plan: Plan, place: Place, person: Person, free: [Person]) -> Bool {
+  require plan.has(place)
+  proved require free == plan.available(plan.sheets[place.sheet].fixture)
+  claim result == leaves_room(plan, place, person)
+
+  total = lowest_total(plan.sheets[place.sheet], place.seat, person, free) else return false
+  total <= plan.limits.rating
+}
+
+fn most_suitable_first(plan: Plan, ideal: Int, people: [Person]) -> List<Person> {
+  claim every person: Person { result.has(person) == people.has(person) }
+  claim every i in 1..result.size { may_come_before(plan, ideal, result[i - 1], result[i]) }
+
+  people.sorted_by(it => ((it.rating - ideal).abs(), plan.last_asked(it).order()))
+}
+
+// Everyone who could take a place, with the most suitable first. It's empty unless that's vacant.
+pub fn shortlist(plan: Plan, place: Place) -> List<Person> {
+  require plan.has(place)
+  claim every person: Person { result.has(person) == should_be_offered(plan, place, person) }
+  claim every i in 1..result.size {
+    may_come_before(
+      plan,
+      plan.sheets[place.sheet].ideal_rating(place.seat),
+      result[i - 1],
+      result[i],
+    )
+  }
+
+  sheet = plan.sheets[place.sheet]
+  seat = plan.seat(place)
+  if seat.status is not :vacant { return [] }
+
+  free = plan.available(sheet.fixture)
+  offered = free.filter(it => it.positions.has(seat.position) and fits(plan, place, it, free))
+  prove every person: Person {
+    offered.has(person) == should_be_offered(plan, place, person)
+  }
+
+  most_suitable_first(plan, sheet.ideal_rating(place.seat), offered)
+}
