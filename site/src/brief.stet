@@ -1,8 +1,8 @@
 // The brief's rules, written out for the prover. None of this runs. It deliberately doesn't call
 // the functions that decide who is available, so that a slip in one of them can't hide here too.
 import ./cover { is_cover, total_rating }
-import ./league { Fixture, League, Person }
-import ./plan { LastAsked, Place, Plan }
+import ./league { Fixture, League, Person, Position }
+import ./plan { LastAsked, Limits, Place, Plan }
 import ./sheet { Sheet }
 
 pub spec fn has_a_part_in(person: Person, fixture: Fixture) -> Bool {
@@ -74,4 +74,53 @@ pub spec fn was_asked_no_later(a: LastAsked, b: LastAsked) -> Bool {
 pub spec fn may_come_before(plan: Plan, ideal: Int, a: Person, b: Person) -> Bool {
   (a_gap, b_gap) = ((a.rating - ideal).abs(), (b.rating - ideal).abs())
   a_gap < b_gap or (a_gap == b_gap and was_asked_no_later(plan.last_asked(a), plan.last_asked(b)))
+}
+
+pub spec fn may_hold(plan: Plan, person: Person, fixture: Fixture, position: Position) -> Bool {
+  can_attend(plan.league, person, fixture)
+    and person.positions.has(position)
+    and (every no in plan.refusals { no.person != person or no.fixture_id != fixture.id })
+}
+
+pub spec fn substitutes_may_play(plan: Plan) -> Bool {
+  every sheet in plan.sheets {
+    every seat in sheet.seats {
+      if seat.status is :borrowed(person, _) {
+        may_hold(plan, person, sheet.fixture, seat.position)
+      }
+    }
+  }
+}
+
+pub spec fn is_within(plan: Plan, limits: Limits) -> Bool {
+  every sheet in plan.sheets {
+    every seat in sheet.seats {
+      if seat.status is :borrowed(person, _) {
+        sheet.rating() <= limits.rating and plan.appearances(person) <= limits.appearances
+      }
+    }
+  }
+}
+
+pub spec fn nobody_is_double_booked(sheets: [Sheet]) -> Bool {
+  every a, first in sheets {
+    every b, second in sheets {
+      every i, seat in first.seats {
+        every j, other in second.seats {
+          if first.fixture.period.overlaps(second.fixture.period)
+              and seat.status is :borrowed(person, _)
+              and other.borrows(person) {
+            a == b and i == j
+          }
+        }
+      }
+    }
+  }
+}
+
+// What has to stay true of every pick, whatever happens after it's made.
+pub spec fn keeps_rules(plan: Plan) -> Bool {
+  substitutes_may_play(plan)
+    and is_within(plan, plan.limits)
+    and nobody_is_double_booked(plan.sheets)
 }

@@ -22,6 +22,8 @@ pub data Plan {
 }
 
 pub fn Plan.new(league: League) -> Plan {
+  claim every sheet in result.sheets { not sheet.has_substitutes() }
+
   var sheets = List<Sheet>()
   for fixture in league.fixtures {
     sheets.push(Sheet(fixture, fixture.home))
@@ -69,8 +71,8 @@ pub type Obstacle =
   | refused
   | other_building
   | in_meeting
-  | dropped_out
   | no_appearances_left
+  | dropped_out
 
 // Returns the first thing that keeps someone from standing in at a match, in any position.
 pub fn Plan.obstacle(self, person: Person, fixture: Fixture) -> Obstacle? {
@@ -81,8 +83,10 @@ pub fn Plan.obstacle(self, person: Person, fixture: Fixture) -> Obstacle? {
   if @has_refused(person, fixture) { return :refused }
   if person.building != fixture.building { return :other_building }
   if person.is_in_meeting(period) { return :in_meeting }
-  if @has_dropped_out(person, period.day) { return :dropped_out }
   if @appearances(person) >= @limits.appearances { return :no_appearances_left }
+
+  // This comes last, as the only one that needn't undo a pick that was made earlier.
+  if @has_dropped_out(person, period.day) { return :dropped_out }
   none
 }
 
