@@ -1,5 +1,5 @@
 // The league's desk holds the plan, and every change goes through it.
-import ./brief { keeps_rules, nobody_is_double_booked, should_be_offered }
+import ./brief { is_within, keeps_rules, may_be_asked, nobody_is_double_booked, should_be_offered }
 import ./league { Fixture, League, Person }
 import ./plan { Limits, Place, Plan, Refusal }
 import ./sheet { Status }
@@ -81,6 +81,78 @@ pub fn Desk.release(edit self, place: Place, person: Person) {
 
   if not @plan.seat(place).borrows(person) { fail Objection.out_of_date }
   set_status(edit @plan, place, :vacant)
+}
+
+pub fn Desk.confirm(edit self, place: Place, person: Person) {
+  require @plan.has(place)
+
+  if not @plan.seat(place).borrows(person) { fail Objection.out_of_date }
+  set_status(edit @plan, place, :borrowed(person, true))
+  @note_asked(person)
+}
+
+// Records a no from someone who was asked to take a place, whether or not they were picked for it.
+pub fn Desk.refuse(edit self, place: Place, person: Person) {
+  require @plan.has(place)
+  spec refused = old @plan.sheets[place.sheet].fixture
+  claim if succeeds { not may_be_asked(@plan, person, refused) }
+
+  // It rules nobody else out, and doesn't rule this person out of any other match.
+  claim every anyone: Person {
+    every fixture: Fixture {
+      if (anyone != person or fixture.id != refused.id)
+          and may_be_asked(old @plan, anyone, fixture) {
+        may_be_asked(@plan, anyone, fixture)
+      }
+    }
+  }
+
+  if @plan.seat(place).borrows(person) { @release(place, person) }
+  @add_refusal(Refusal { person, fixture_id: @plan.sheets[place.sheet].fixture.id })
+  @note_asked(person)
+}
+
+// Fails if they hold a seat in that match.
+pub fn Desk.add_refusal(edit self, refusal: Refusal) {
+  if @plan.sheets.any(it => it.fixture.id == refusal.fixture_id and it.borrows(refusal.person)) {
+    fail Objection.out_of_date
+  }
+
+  if not @plan.refusals.has(refusal) { @plan.refusals.push(refusal) }
+}
+
+// Someone who changes their mind has still been asked, so they keep their turn.
+pub fn Desk.withdraw_refusal(edit self, refusal: Refusal) {
+  @plan.refusals.retain(it => it != refusal)
+}
+
+pub fn Desk.note_asked(edit self, person: Person) {
+  @plan.asked_today.retain(it => it != person)
+  @plan.asked_today.push(person)
+}
+
+// A cap can't be lowered past a pick that has been made, so no captain loses a substitute unawares.
+pub fn Desk.set_limits(edit self, limits: Limits) {
+  claim succeeds == is_within(old @plan, limits)
+  claim if fails { identical(self, old self) } else { @plan.limits == limits }
+
+  if objection_to(@plan, limits) is some(objection) { fail objection }
+  @plan.limits = limits
+}
+
+fn objection_to(plan: Plan, limits: Limits) -> Objection? {
+  claim (result is none) == is_within(plan, limits)
+
+  for sheet in plan.sheets {
+    for seat in sheet.seats {
+      :borrowed(person, _) = seat.status else continue
+      appearances = plan.appearances(person)
+      if sheet.rating() > limits.rating { return :over_rating_cap(sheet.team, sheet.rating()) }
+      if appearances > limits.appearances { return :over_appearance_cap(person.name, appearances) }
+    }
+  }
+
+  none
 }
 
 fn set_status(edit plan: Plan, place: Place, take status: Status) {

@@ -1,5 +1,5 @@
 import ./fixtures { lunch_league }
-import ./helpers { middle, outside, setter, tuesday, who }
+import ./helpers { first_names, middle, outside, setter, thursday_setter, tuesday, who }
 
 fn three_missing() -> Desk {
   var desk = Desk(lunch_league)
@@ -40,4 +40,42 @@ test "a player can't come back if that would put the borrowed team over the cap"
   desk.come_back(middle)
   expect desk.plan.sheets[tuesday].rating() == 38
   expect desk.plan.appearances(who("Sam")) == 2
+}
+
+fn names(desk: Desk, place: Place) -> Text { first_names(shortlist(desk.plan, place)) }
+
+test "a refusal covers every place in its match, and only costs a turn in another" {
+  var desk = three_missing()
+  desk.drop_out(thursday_setter)
+  expect names(desk, thursday_setter).starts_with("Greta Amara ")
+  desk.refuse(thursday_setter, who("Amara"))
+  expect not names(desk, thursday_setter).contains("Amara")
+  expect names(desk, setter) == "Ravi Amara Luis Owen Zainab"
+
+  desk.refuse(setter, who("Ravi"))
+  expect names(desk, outside) == "Nadia Maya Keiko Elena Jack"
+}
+
+test "a substitute who says yes and then no gives back the seat and the appearance" {
+  var desk = three_missing()
+  desk.pick(setter, who("Amara"))
+  desk.confirm(setter, who("Amara"))
+  expect desk.plan.appearances(who("Amara")) == 2
+  desk.refuse(setter, who("Amara"))
+  expect desk.plan.appearances(who("Amara")) == 1
+  expect names(desk, setter) == "Ravi Luis Owen Zainab"
+
+  desk.withdraw_refusal(Refusal { person: who("Amara"), fixture_id: 3 })
+  expect names(desk, setter) == "Ravi Amara Luis Owen Zainab"
+}
+
+test "a cap can come down as far as the picks that are made, and no further" {
+  var desk = three_missing()
+  desk.pick(middle, who("Dmitri"))
+  expect desk.set_limits(Limits { rating: 27 }) fails Objection.over_rating_cap("Net Profit", 28)
+  expect desk.set_limits(Limits { appearances: 2 }) fails Objection.over_appearance_cap(
+    "Dmitri Volkov",
+    3,
+  )
+  desk.set_limits(Limits { rating: 28, appearances: 3 })
 }
