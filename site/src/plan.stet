@@ -46,6 +46,14 @@ pub fn Plan.seat(self, place: Place) -> read Seat {
   @sheets[place.sheet].seats[place.seat]
 }
 
+pub fn Plan.places(self, sheet: Size) -> List<Place> {
+  List.filled_by(@sheets[sheet].seats.size, seat => Place { sheet, seat })
+}
+
+pub fn Plan.vacancies(self, sheet: Size) -> List<Place> {
+  @places(sheet).filter(place => @seat(place).status is :vacant)
+}
+
 // A pick counts as an appearance even before it's confirmed, so that two captains can't both spend
 // someone's last one.
 pub fn Plan.appearances(self, person: Person) -> Int {

@@ -1,0 +1,40 @@
+// Everything that a captain can do on the page.
+import ./desk { Desk }
+import ./league { Person }
+import ./plan { Limits, Place, Refusal }
+import ./shortlist { shortlist }
+
+pub type Change =
+  | drop_out(Place)
+  | come_back(Place)
+  | pick(Place, Person)
+  | release(Place, Person)
+  | confirm(Place, Person)
+  | refuse(Place, Person)
+  | withdraw_refusal(Refusal)
+  | pick_the_rest(sheet: Size)
+  | set_limits(Limits)
+
+pub fn apply(edit desk: Desk, change: Change) {
+  match change {
+    :drop_out(place) => desk.drop_out(place)
+    :come_back(place) => desk.come_back(place)
+    :pick(place, person) => desk.pick(place, person)
+    :release(place, person) => desk.release(place, person)
+    :confirm(place, person) => desk.confirm(place, person)
+    :refuse(place, person) => desk.refuse(place, person)
+    :withdraw_refusal(refusal) => desk.withdraw_refusal(refusal)
+    :pick_the_rest(sheet) => pick_the_rest(edit desk, sheet)
+    :set_limits(limits) => desk.set_limits(limits)
+  }
+}
+
+// Takes the first name from each list. The shortest list goes first, so that the longer ones can
+// make up for a poor match there.
+fn pick_the_rest(edit desk: Desk, sheet: Size) {
+  loop {
+    lists = desk.plan.vacancies(sheet).map(place => (place, shortlist(desk.plan, place)))
+    (place, people) = lists.min_by(it => it.1.size) else return
+    desk.pick(place, people.first() else return)
+  }
+}
