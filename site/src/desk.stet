@@ -46,10 +46,18 @@ pub fn Desk.pick(edit self, place: Place, person: Person) {
   }
 
   if not shortlist(@plan, place).has(person) { fail Objection.out_of_date }
-  @borrow(place, person)
+  @borrow(place, person, false)
 }
 
-fn Desk.borrow(edit self, place: Place, person: Person) {
+// Brings back a saved pick, unless it breaks a rule. It needn't still be on the shortlist, since
+// others may have dropped out or refused since it was made.
+pub fn Desk.restore_pick(edit self, place: Place, person: Person, is_confirmed: Bool) {
+  require @plan.has(place)
+
+  if can_borrow(@plan, place, person) { @borrow(place, person, is_confirmed) }
+}
+
+fn Desk.borrow(edit self, place: Place, person: Person, is_confirmed: Bool) {
   require @plan.has(place)
   proved require can_borrow(@plan, place, person)
   claim @plan.has(place) and @plan.seat(place).borrows(person)
@@ -61,7 +69,7 @@ fn Desk.borrow(edit self, place: Place, person: Person) {
     }
   }
 
-  set_status(edit @plan, place, :borrowed(person, false))
+  set_status(edit @plan, place, :borrowed(person, is_confirmed))
   prove nobody_is_double_booked(@plan.sheets)
 }
 

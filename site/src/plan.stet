@@ -1,4 +1,5 @@
 // The week as the captains have arranged it so far, and who that leaves available for a match.
+import json { Json }
 import ./brief { may_be_asked }
 import ./league { Fixture, League, Person }
 import ./period { Day, Period }
@@ -8,7 +9,7 @@ import ./sheet { Seat, Sheet }
 pub type RatingCap = Int where 6 <= it <= 60, "Enter a whole number from 6 to 60."
 pub type AppearanceCap = Int where 0 <= it <= 99, "Enter a whole number from 0 to 99."
 
-pub data Limits { rating: RatingCap = 38, appearances: AppearanceCap = 3 }
+pub data Limits is Json { rating: RatingCap = 38, appearances: AppearanceCap = 3 }
 
 pub data Refusal { person: Person, fixture_id: Int }
 
