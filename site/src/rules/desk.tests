@@ -1,4 +1,4 @@
-import ./fixtures { lunch_league }
+import ../sample/fixtures { lunch_league }
 import ./helpers { first_names, middle, outside, setter, thursday_setter, tuesday, who }
 
 fn three_missing() -> Desk {

@@ -1,4 +1,4 @@
-import ./fixtures { lunch_league }
+import ../sample/fixtures { lunch_league }
 import ./helpers { first_names, middle, outside, setter, tuesday }
 
 test "the rest are picked from the top of the shortest list first" {

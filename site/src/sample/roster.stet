@@ -1,6 +1,6 @@
 // The people of the made-up league. Any likeness to your colleagues is a coincidence.
-import ./league { Building, Meeting, Person, Position, Rating }
-import ./period { Period }
+import ../rules/league { Building, Meeting, Person, Position, Rating }
+import ../rules/period { Period }
 
 const client_call = Meeting {
   title: "Client call",

@@ -1,5 +1,5 @@
 // Names for the parts of the made-up league that the tests use.
-import ./fixtures { lunch_league }
+import ../sample/fixtures { lunch_league }
 import ./league { Person }
 import ./plan { Place, Plan }
 

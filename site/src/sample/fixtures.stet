@@ -1,6 +1,6 @@
 // The teams and matches of the made-up league. Its clock always stands at 11:30 on a Tuesday.
-import ./league { Building, Fixture, League, Person, Position, Regular, Team }
-import ./period { Day, Minute, Period }
+import ../rules/league { Building, Fixture, League, Person, Position, Regular, Team }
+import ../rules/period { Day, Minute, Period }
 import ./roster
 
 pub const today = Day.tuesday

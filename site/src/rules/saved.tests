@@ -1,5 +1,5 @@
 import ./change { Change, apply }
-import ./fixtures { lunch_league }
+import ../sample/fixtures { lunch_league }
 import ./helpers { first_names, tuesday }
 import ./shortlist { shortlist }
 
