@@ -1,0 +1,14 @@
+.masthead { background: var(--navy); color: white }
+
+.bar, main {
+  box-sizing: border-box;
+  margin-inline: auto;
+  max-width: var(--page-width);
+  padding-inline: var(--gutter);
+}
+
+.bar { align-items: center; background: none; display: flex; flex-wrap: wrap; gap: 0 2rem; min-height: 3.5rem }
+.name { align-items: center; display: flex; font-size: 1.1rem; font-weight: 700; gap: 0.5rem; margin: 0 }
+.name :global(svg) { color: var(--borrowed); height: 1.6rem; width: 1.6rem }
+
+main { padding-block: 1.5rem 4rem }

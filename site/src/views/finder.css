@@ -1,0 +1,38 @@
+header {
+  align-items: end;
+  display: flex;
+  flex-wrap: wrap;
+  gap: 1rem;
+  justify-content: space-between;
+  margin-bottom: 1.25rem;
+}
+
+h1 { font-size: clamp(1.5rem, 4vw, 2rem); font-weight: 800; letter-spacing: -0.02em; margin: 0 }
+h1 span { color: var(--muted-foreground); font-weight: 400 }
+
+.facts {
+  color: var(--muted-foreground);
+  display: flex;
+  flex-wrap: wrap;
+  gap: 0.4rem 1.1rem;
+  list-style: none;
+  margin: 0.5rem 0 0;
+  padding: 0;
+}
+
+.facts li { align-items: center; display: flex; gap: 0.35rem; margin: 0 }
+
+.countdown {
+  background: var(--regular);
+  border-radius: 1rem;
+  color: white;
+  font-weight: 600;
+  padding: 0.1rem 0.7rem;
+}
+
+.finder { align-items: start; display: grid; gap: 1.25rem; grid-template-columns: 22rem minmax(0, 1fr) }
+
+@media (max-width: 46rem) {
+  .finder { grid-template-columns: minmax(0, 1fr) }
+  label { width: 100% }
+}

@@ -1,0 +1,43 @@
+// The main screen: one team's sheet for one match.
+import icons { Icon }
+import ../sample/fixtures { now, today }
+import ../week
+import ../wording
+import ./court { Court }
+import ./strength { Strength }
+
+pub view Finder() {
+  <Heading/>
+  <div class="finder">
+    <section class="panel stack" aria-label="Team sheet">
+      <Court key={week.sheet_index}/>
+      <Strength sheet={week.sheet} cap={week.plan.limits.rating}/>
+    </section>
+  </div>
+}
+
+view Heading() {
+  live fixture = week.sheet.fixture
+
+  <header>
+    <div>
+      <h1>{week.sheet.team} <span>" v {week.sheet.opponent()}"</span></h1>
+      <ul class="facts">
+        if @fixture.period.day == today {
+          <li class="countdown">"Starts in {@fixture.period.from - now} minutes"</li>
+        }
+        <li><Icon name={icons.clock}/>"{@fixture.period.day.label}, {@fixture.period.hours()}"</li>
+        <li><Icon name={icons.map_pin}/>"{@fixture.building.label} gym"</li>
+        <li><Icon name={icons.flag}/>"Referee: {@fixture.referee.name}"</li>
+      </ul>
+    </div>
+    <label>
+      <span class="eyebrow">"Your team and match"</span>
+      <select value={week.sheet_index} on.change={week.choose_sheet(value)}>
+        for index, sheet in week.plan.sheets key index {
+          <option value={index}>"{wording.start(sheet.fixture)} · {sheet.team}"</option>
+        }
+      </select>
+    </label>
+  </header>
+}
