@@ -29,3 +29,14 @@ html, body { background: var(--page) }
   letter-spacing: 0.06em;
   text-transform: uppercase;
 }
+
+.rating {
+  background: var(--secondary);
+  border-radius: 50%;
+  display: inline-grid;
+  flex: none;
+  font-weight: 700;
+  height: 2em;
+  place-items: center;
+  width: 2em;
+}

@@ -1,5 +1,5 @@
 import test_tabs { css, open_tab }
-import ./reading { figures }
+import ./reading { figures, offered, on_card }
 
 with test_tabs
 
@@ -37,4 +37,90 @@ test "each team has a sheet for each match" {
   expect tab.texts(css("h1")) == ["Block Chain v Net Profit"]
   expect tab.count(css(".player.vacant")) == 0
   expect figures(tab) == ["37", "37", "38"]
+}
+
+test "each vacancy lists its candidates by fit, and then by who was asked longest ago" {
+  tab = open_tab("/")
+  expect offered(tab, "Tomás") == "Nadia Ravi Maya Keiko Elena Jack"
+  expect offered(tab, "Ingrid") == "Aisha Sam Nadia Luis Dmitri"
+  expect offered(tab, "Priya") == "Amara Ravi Luis Owen Zainab"
+  expect on_card(tab, "Priya", "h4") == ["Keeps the team level", "1 point off", "2 points off"]
+  expect on_card(tab, "Priya", "ol:last-of-type .rating") == ["Rated 4", "Rated 8"]
+  expect on_card(tab, "Tomás", "small")[..3]
+    == ["Never asked", "Asked 26 days ago", "Asked 12 days ago"]
+}
+
+test "a pick narrows the other lists, and releasing it widens them again" {
+  tab = open_tab("/")
+  tab.click("Pick Dmitri Volkov for Ingrid")
+  expect offered(tab, "Tomás") == "Keiko Nadia Ravi Maya" and offered(tab, "Priya") == "Owen"
+  expect on_card(tab, "Priya", "h4") == ["2 points off"]
+  expect on_card(tab, "Ingrid", "small") == ["3 of 3 appearances, with this one"]
+  expect tab.texts(css(".player .shirt")) == ["6", "9", "7", "7", "5", "6"]
+  expect figures(tab) == ["28", "36", "38"]
+
+  tab.click("Release Dmitri Volkov")
+  expect offered(tab, "Priya") == "Amara Ravi Luis Owen Zainab"
+  expect on_card(tab, "Ingrid", "small").last() == "Asked 7 days ago"
+}
+
+test "a captain copies the message, and records a yes and then a change of mind" {
+  tab = open_tab("/")
+  tab.click("Pick Amara Diallo for Priya")
+  tab.click("Copy message to Amara Diallo")
+  expect tab.copied()
+    == "Hi Amara, could you play setter for Net Profit? We play Spike Tickets today, 12:30–13:10, in the Foundry gym."
+  expect on_card(tab, "Priya", ".badge") == ["Waiting for an answer"]
+  tab.click("Amara Diallo said yes")
+  tab.reload()
+  expect on_card(tab, "Priya", ".badge") == ["Playing"]
+  tab.click("Amara Diallo said no")
+  expect offered(tab, "Priya") == "Ravi Luis Owen Zainab"
+}
+
+test "a refusal removes someone from this match alone" {
+  tab = open_tab("/")
+  tab.click("Nadia Karim said no to standing in for Tomás")
+  expect offered(tab, "Tomás") == "Ravi Maya Keiko Elena Jack"
+  expect offered(tab, "Ingrid") == "Aisha Sam Luis Dmitri"
+
+  tab.type("Your team and match", "Thursday 12:00 · Net Profit")
+  tab.click("Tomás Ferreira is missing")
+  expect offered(tab, "Tomás") == "Nadia Callum Daniel Keiko Elena"
+  expect on_card(tab, "Tomás", "small")[0] == "Asked today"
+}
+
+test "a double click doesn't refuse the next person too" {
+  tab = open_tab("/")
+  tab.double_click("Ravi Menon said no to standing in for Tomás")
+  expect offered(tab, "Tomás") == "Nadia Maya Keiko Elena Jack"
+}
+
+test "a player stays ticked if their return would break the cap" {
+  tab = open_tab("/")
+  for pick in ["Jack Thornton for Tomás", "Sam Whitlock for Ingrid", "Owen Pryce for Priya"] {
+    tab.click("Pick {pick}")
+  }
+
+  tab.click("Priya Nair is missing")
+  expect tab.is_checked("Priya Nair is missing") and figures(tab)[0] == "38"
+  expect tab.has_text(css(".toast"), "Net Profit would be over the cap, with a rating of 40.")
+}
+
+test "two captains in two tabs can't both have one person" {
+  (ours, theirs) = (open_tab("/"), open_tab("/"))
+  theirs.type("Your team and match", "Today 12:30 · Spike Tickets")
+  theirs.click("Hugo Lambert is missing")
+  theirs.click("Pick Luis Ortega for Hugo")
+  expect offered(ours, "Priya") == "Amara Ravi Owen Zainab"
+}
+
+test "a substitute who drops out of their own match is flagged" {
+  tab = open_tab("/")
+  tab.click("Pick Ravi Menon for Priya")
+  expect on_card(tab, "Priya", ".alert").is_empty()
+  tab.type("Your team and match", "Today 11:45 · Block Chain")
+  tab.click("Ravi Menon is missing")
+  tab.type("Your team and match", "Today 12:30 · Net Profit")
+  expect on_card(tab, "Priya", ".alert").size == 1
 }

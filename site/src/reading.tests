@@ -3,3 +3,13 @@ import test_tabs { BrowserTab, css }
 
 // The team's rating, its usual rating and the cap.
 pub fn figures(tab: BrowserTab) -> List<Text> { tab.texts(css("[aria-label='Team sheet'] dd")) }
+
+// The texts that match a selector, on the card of the missing player who has that first name.
+pub fn on_card(tab: BrowserTab, regular: Str, selector: Str) -> List<Text> {
+  tab.texts(css("[aria-label^='In place of {regular}'] {selector}"))
+}
+
+// The first names of those who are offered in place of a player.
+pub fn offered(tab: BrowserTab, regular: Str) -> Text {
+  on_card(tab, regular, ".candidate b").map(name => name.cut(' ').0).join(" ")
+}

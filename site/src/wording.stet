@@ -2,6 +2,8 @@
 import ./rules/desk { Objection }
 import ./rules/league { Fixture, Person }
 import ./rules/period { clock_text }
+import ./rules/plan { LastAsked }
+import ./rules/sheet { Seat, Sheet }
 
 pub fn first_name(person: Person) -> Str { person.name.cut(' ').0 }
 
@@ -15,4 +17,22 @@ pub fn objection(reason: Objection) -> Text {
     :over_rating_cap(team, rating) => "{team} would be over the cap, with a rating of {rating}. Release one of their substitutes first."
     :over_appearance_cap(name, count) => "{name} would be over the cap, with {count.with_noun("appearance", "appearances")}. Release them from a match first."
   }
+}
+
+pub fn points(count: Int) -> Text { count.with_noun("point", "points") }
+
+pub fn last_asked(asked: LastAsked) -> Text {
+  match asked {
+    :not_yet => "Never asked"
+    :days_ago(days) => "Asked {days.with_noun("day", "days")} ago"
+    :today(_) => "Asked today"
+  }
+}
+
+pub fn invitation(sheet: Sheet, seat: Seat, person: Person) -> Text {
+  period = sheet.fixture.period
+  question = "Hi {first_name(person)}, could you play {seat.position.name} for {sheet.team}?"
+  details =
+    "{period.day.in_a_sentence}, {period.hours()}, in the {sheet.fixture.building.label} gym"
+  "{question} We play {sheet.opponent()} {details}."
 }

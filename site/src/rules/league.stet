@@ -33,6 +33,8 @@ pub fn Person.is_in_meeting(self, period: Period) -> Bool {
   @meetings.any(meeting => meeting.period.overlaps(period))
 }
 
+pub fn Person.gap_to(self, rating: Int) -> Int { (@rating - rating).abs() }
+
 pub data Regular { position: Position, person: Person }
 pub data Team { key name: Text, regulars: List<Regular> }
 

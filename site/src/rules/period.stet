@@ -2,9 +2,9 @@
 
 pub const minutes_a_day = 24 * 60
 
-pub table Day | label: Str {
-  tuesday     | "Today"
-  thursday    | "Thursday"
+pub table Day | label: Str | in_a_sentence: Str {
+  tuesday     | "Today"    | "today"
+  thursday    | "Thursday" | "on Thursday"
 }
 
 // A time of day, counted from midnight.

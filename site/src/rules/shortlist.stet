@@ -27,7 +27,7 @@ fn most_suitable_first(plan: Plan, ideal: Int, people: [Person]) -> List<Person>
   claim every person: Person { result.has(person) == people.has(person) }
   claim every i in 1..result.size { may_come_before(plan, ideal, result[i - 1], result[i]) }
 
-  people.sorted_by(it => ((it.rating - ideal).abs(), plan.last_asked(it).order()))
+  people.sorted_by(it => (it.gap_to(ideal), plan.last_asked(it).order()))
 }
 
 // Everyone who could take a place, with the most suitable first. It's empty unless that's vacant.

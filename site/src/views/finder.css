@@ -32,6 +32,9 @@ h1 span { color: var(--muted-foreground); font-weight: 400 }
 
 .finder { align-items: start; display: grid; gap: 1.25rem; grid-template-columns: 22rem minmax(0, 1fr) }
 
+.vacancies { display: grid; gap: 0.75rem; grid-template-columns: repeat(auto-fill, minmax(16rem, 1fr)) }
+.vacancies:empty { display: none }
+
 @media (max-width: 46rem) {
   .finder { grid-template-columns: minmax(0, 1fr) }
   label { width: 100% }

@@ -5,6 +5,7 @@ import ../week
 import ../wording
 import ./court { Court }
 import ./strength { Strength }
+import ./vacancy { Vacancy }
 
 pub view Finder() {
   <Heading/>
@@ -13,6 +14,13 @@ pub view Finder() {
       <Court key={week.sheet_index}/>
       <Strength sheet={week.sheet} cap={week.plan.limits.rating}/>
     </section>
+    <div class="stack">
+      <div class="vacancies" key={week.sheet_index}>
+        for place in week.plan.places(week.sheet_index) key place.seat {
+          if week.plan.seat(place).status is not :present { <Vacancy place={place}/> }
+        }
+      </div>
+    </div>
   </div>
 }
 

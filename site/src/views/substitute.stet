@@ -1,0 +1,79 @@
+// Someone who has been picked: the message to send them, and buttons for their answer.
+import icons { Icon }
+import widgets/toasts
+import ../rules/league { Person }
+import ../rules/plan { Place }
+import ../week
+import ../wording
+
+pub view Substitute(place: Place, person: Person, is_confirmed: Bool) {
+  live sheet = week.plan.sheets[place.sheet]
+
+  <div class="substitute">
+    <span class="rating"><span class="sr-only">"Rated "</span>"{person.rating}"</span>
+    <b>{person.name}</b>
+    <small class="muted">
+      "{week.plan.appearances(person)} of {week.plan.limits.appearances} appearances, with this one"
+    </small>
+    if is_confirmed {
+      <span class="badge success"><Icon name={icons.check}/>"Playing"</span>
+    } else {
+      <span class="badge warning">"Waiting for an answer"</span>
+    }
+  </div>
+  if week.plan.has_dropped_out(person, @sheet.fixture.period.day) {
+    <p class="alert warning">
+      "Has since dropped out of their own match that day. Check that they can still come."
+    </p>
+  }
+  if not is_confirmed {
+    <Invitation
+      name={person.name}
+      text={wording.invitation(@sheet, week.plan.seat(place), person)}
+    />
+  }
+  <footer>
+    if not is_confirmed {
+      <button
+        class="small yes"
+        aria-label="{person.name} said yes"
+        on.click={week.make(:confirm(place, person))}
+      >
+        "Said yes"
+      </button>
+    }
+    <button
+      class="small"
+      aria-label="{person.name} said no"
+      on.click={week.make(:refuse(place, person))}
+    >
+      if is_confirmed { "Said no after all" } else { "Said no" }
+    </button>
+    <button
+      class="small ghost"
+      aria-label="Release {person.name}"
+      on.click={week.make(:release(place, person))}
+    >
+      "Release"
+    </button>
+  </footer>
+}
+
+view Invitation(name: Str, text: Str) {
+  <div class="invitation">
+    <p>{text}</p>
+    <button class="link" aria-label="Copy message to {name}" on.click={copy_message(text)}>
+      <Icon name={icons.clipboard}/>"Copy message"
+    </button>
+  </div>
+}
+
+action copy_message(text: Text) {
+  queue if running
+
+  if await Clipboard.write(text) {
+    toasts.show("Copied. Paste it into your chat.", kind: :success)
+  } else {
+    toasts.show("This browser wouldn't copy it, so select the message yourself.", kind: :warning)
+  }
+}

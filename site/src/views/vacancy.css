@@ -1,0 +1,23 @@
+.vacancy { display: flex; flex-direction: column; padding: 0.9rem 0.75rem 0.75rem }
+
+header {
+  align-items: baseline;
+  border-bottom: 1px solid var(--border);
+  display: flex;
+  gap: 0.5rem;
+  padding-bottom: 0.6rem;
+}
+
+h3 { font-size: 1.1rem; font-weight: 700; margin: 0 }
+h4 { margin: 0.75rem 0 0.15rem }
+h4.level { color: var(--success) }
+ol { list-style: none; margin: 0; padding: 0 }
+.nobody { margin: auto; padding: 1.5rem 0 }
+
+.candidate { align-items: center; display: flex; margin: 0; padding-block: 0.3rem }
+.candidate div { display: grid; flex: 1; line-height: 1.25; margin-left: 0.45rem; min-width: 0 }
+.candidate small { font-size: 0.75rem }
+.candidate button { flex: none; padding-inline: 0.5rem }
+.candidate .ghost { color: var(--muted-foreground); font-weight: 400; padding-inline: 0.35rem; margin-right: 0.15rem }
+.pick { color: var(--primary-text); font-weight: 700 }
+.pick:hover { background: var(--borrowed); border-color: var(--borrowed); color: var(--navy) }

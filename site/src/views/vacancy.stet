@@ -1,0 +1,69 @@
+// The card for one missing player. It lists the candidates until one of them is picked.
+import ../rules/league { Person }
+import ../rules/plan { Place }
+import ../rules/shortlist { shortlist }
+import ../week
+import ../wording
+import ./substitute { Substitute }
+
+pub view Vacancy(place: Place) {
+  live seat = week.plan.seat(place)
+
+  <section class="panel vacancy" tabindex="-1" aria-label="In place of {@seat.regular.name}">
+    <header>
+      <h3>{@seat.position.label}</h3>
+      <span class="muted">
+        "for {wording.first_name(@seat.regular)}, rated {@seat.regular.rating}"
+      </span>
+    </header>
+    if @seat.status is :borrowed(person, is_confirmed) {
+      <Substitute place={place} person={person} is_confirmed={is_confirmed}/>
+    } else {
+      <Candidates place={place}/>
+    }
+  </section>
+}
+
+view Candidates(place: Place) {
+  live people = shortlist(week.plan, place)
+  live ideal = week.plan.sheets[place.sheet].ideal_rating(place.seat)
+  live gaps = Set.of(@people.map(person => person.gap_to(@ideal)))
+
+  if @people.is_empty() { <p class="nobody muted">"Nobody to offer."</p> }
+  for gap in @gaps {
+    <h4 class="eyebrow" class.level={gap == 0}>
+      if gap == 0 { "Keeps the team level" } else { "{wording.points(gap)} off" }
+    </h4>
+    <ol>
+      for person in @people if person.gap_to(@ideal) == gap {
+        <Candidate place={place} person={person}/>
+      }
+    </ol>
+  }
+}
+
+view Candidate(place: Place, person: Person) {
+  live regular = Text(wording.first_name(week.plan.seat(place).regular))
+
+  <li class="candidate">
+    <span class="rating"><span class="sr-only">"Rated "</span>"{person.rating}"</span>
+    <div>
+      <b>{person.name}</b>
+      <small class="muted">{wording.last_asked(week.plan.last_asked(person))}</small>
+    </div>
+    <button
+      class="small ghost"
+      aria-label="{person.name} said no to standing in for {@regular}"
+      on.click={week.make(:refuse(place, person))}
+    >
+      "Said no"
+    </button>
+    <button
+      class="small pick"
+      aria-label="Pick {person.name} for {@regular}"
+      on.click={week.make(:pick(place, person))}
+    >
+      "Pick"
+    </button>
+  </li>
+}
