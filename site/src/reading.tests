@@ -13,3 +13,5 @@ pub fn on_card(tab: BrowserTab, regular: Str, selector: Str) -> List<Text> {
 pub fn offered(tab: BrowserTab, regular: Str) -> Text {
   on_card(tab, regular, ".candidate b").map(name => name.cut(' ').0).join(" ")
 }
+
+pub fn banner(tab: BrowserTab) -> Text { tab.texts(css(".progress h2, .progress p")).join(": ") }

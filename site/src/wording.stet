@@ -1,6 +1,7 @@
 // The sentences that the page builds from the rules' answers.
 import ./rules/desk { Objection }
 import ./rules/league { Fixture, Person }
+import ./rules/outlook { Outlook }
 import ./rules/period { clock_text }
 import ./rules/plan { LastAsked }
 import ./rules/sheet { Seat, Sheet }
@@ -35,4 +36,14 @@ pub fn invitation(sheet: Sheet, seat: Seat, person: Person) -> Text {
   details =
     "{period.day.in_a_sentence}, {period.hours()}, in the {sheet.fixture.building.label} gym"
   "{question} We play {sheet.opponent()} {details}."
+}
+
+pub fn headline(state: Outlook) -> Text {
+  match state {
+    :all_present => "Nobody is missing"
+    :open(count) => "{count.with_noun("place", "places")} to fill"
+    :waiting(count) => "Waiting for {count.with_noun("answer", "answers")}"
+    :ready => "Ready to play"
+    :stuck(_) => "No full team is possible"
+  }
 }

@@ -4,6 +4,7 @@ import ../sample/fixtures { now, today }
 import ../week
 import ../wording
 import ./court { Court }
+import ./progress { Progress }
 import ./strength { Strength }
 import ./vacancy { Vacancy }
 
@@ -15,6 +16,7 @@ pub view Finder() {
       <Strength sheet={week.sheet} cap={week.plan.limits.rating}/>
     </section>
     <div class="stack">
+      <Progress/>
       <div class="vacancies" key={week.sheet_index}>
         for place in week.plan.places(week.sheet_index) key place.seat {
           if week.plan.seat(place).status is not :present { <Vacancy place={place}/> }

@@ -1,0 +1,40 @@
+// How near a team is to being ready, or why it can't be completed.
+import ./cover { lowest_cover, total_rating }
+import ./league { Position }
+import ./plan { Plan }
+import ./sheet { Sheet, vacant_positions }
+
+pub type Outlook =
+  | all_present
+  | open(vacancies: Int)
+  | waiting(answers: Int)
+  | ready
+  | stuck(Shortage)
+
+pub type Shortage = nobody_plays(Position) | too_few_people | over_cap(lowest_rating: Int)
+
+pub fn outlook(plan: Plan, sheet: Sheet) -> Outlook {
+  vacant = vacant_positions(sheet.seats)
+  if not vacant.is_empty() {
+    return if shortage(plan, sheet, vacant) is some(found) {
+      :stuck(found)
+    } else {
+      :open(vacant.size)
+    }
+  }
+
+  unconfirmed = sheet.seats.count(seat => seat.status is :borrowed(_, false))
+  if unconfirmed > 0 { return :waiting(unconfirmed) }
+  if sheet.has_substitutes() { :ready } else { :all_present }
+}
+
+fn shortage(plan: Plan, sheet: Sheet, vacant: [Position]) -> Shortage? {
+  free = plan.available(sheet.fixture)
+  for position in vacant {
+    if not free.any(person => person.positions.has(position)) { return :nobody_plays(position) }
+  }
+
+  cover = lowest_cover(vacant, free, []) else return :too_few_people
+  lowest = sheet.rating() + total_rating(cover)
+  if lowest > plan.limits.rating { :over_cap(lowest) } else { none }
+}
