@@ -47,6 +47,10 @@ pub fn Sheet.has_substitutes(self) -> Bool { @seats.any(seat => seat.status is :
 
 pub fn Sheet.borrows(self, person: Person) -> Bool { @seats.any(seat => seat.borrows(person)) }
 
+pub fn Sheet.has_regular(self, person: Person) -> Bool {
+  @seats.any(seat => seat.regular == person)
+}
+
 pub fn Sheet.is_missing(self, person: Person) -> Bool {
   @seats.any(seat => seat.status is not :present and seat.regular == person)
 }

@@ -4,6 +4,7 @@ import ../sample/fixtures { now, today }
 import ../week
 import ../wording
 import ./court { Court }
+import ./funnel { Funnel }
 import ./progress { Progress }
 import ./strength { Strength }
 import ./vacancy { Vacancy }
@@ -22,6 +23,7 @@ pub view Finder() {
           if week.plan.seat(place).status is not :present { <Vacancy place={place}/> }
         }
       </div>
+      if not week.plan.vacancies(week.sheet_index).is_empty() { <Funnel/> }
     </div>
   </div>
 }

@@ -1,0 +1,28 @@
+// Why each person on the roster is, or isn't, on one of a team's lists.
+import ./league { Person }
+import ./plan { Obstacle, Plan }
+import ./shortlist { lowest_total }
+
+pub type Verdict = unavailable(Obstacle) | wrong_position | no_room | offered
+
+// `lowest_total` is the least that a full team with this person in it could be rated.
+pub data Finding { person: Person, verdict: Verdict, lowest_total: Int? = none }
+
+pub fn findings(plan: Plan, sheet_index: Size) -> List<Finding> {
+  free = plan.available(plan.sheets[sheet_index].fixture)
+  plan.league.people.map(person => finding(plan, sheet_index, person, free))
+}
+
+fn finding(plan: Plan, sheet_index: Size, person: Person, free: [Person]) -> Finding {
+  sheet = plan.sheets[sheet_index]
+  if plan.obstacle(person, sheet.fixture) is some(obstacle) {
+    return Finding { person, verdict: :unavailable(obstacle) }
+  }
+
+  places = plan.vacancies(sheet_index).filter(it => person.positions.has(plan.seat(it).position))
+  if places.is_empty() { return Finding { person, verdict: :wrong_position } }
+
+  lowest = places.filter_map(place => lowest_total(sheet, place.seat, person, free)).min()
+  fits = lowest is some(total) and total <= plan.limits.rating
+  Finding { person, verdict: if fits { :offered } else { :no_room }, lowest_total: lowest }
+}
