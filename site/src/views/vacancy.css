@@ -12,6 +12,7 @@ h3 { font-size: 1.1rem; font-weight: 700; margin: 0 }
 h4 { margin: 0.75rem 0 0.15rem }
 h4.level { color: var(--success) }
 ol { list-style: none; margin: 0; padding: 0 }
+.balance { font-size: 0.8rem; margin: 0.6rem 0 0 }
 .nobody { margin: auto; padding: 1.5rem 0 }
 
 .candidate { align-items: center; display: flex; margin: 0; padding-block: 0.3rem }
@@ -21,3 +22,7 @@ ol { list-style: none; margin: 0; padding: 0 }
 .candidate .ghost { color: var(--muted-foreground); font-weight: 400; padding-inline: 0.35rem; margin-right: 0.15rem }
 .pick { color: var(--primary-text); font-weight: 700 }
 .pick:hover { background: var(--borrowed); border-color: var(--borrowed); color: var(--navy) }
+
+.candidate { transition: opacity 0.15s }
+.would-go { opacity: 0.35 }
+.would-go b { text-decoration: line-through }

@@ -1,4 +1,5 @@
 // The card for one missing player. It lists the candidates until one of them is picked.
+import ../preview
 import ../rules/league { Person }
 import ../rules/plan { Place }
 import ../rules/shortlist { shortlist }
@@ -27,25 +28,39 @@ pub view Vacancy(place: Place) {
 view Candidates(place: Place) {
   live people = shortlist(week.plan, place)
   live ideal = week.plan.sheets[place.sheet].ideal_rating(place.seat)
+  live drift = week.plan.sheets[place.sheet].drift()
+  live survivors = preview.survivors(place)
   live gaps = Set.of(@people.map(person => person.gap_to(@ideal)))
 
-  if @people.is_empty() { <p class="nobody muted">"Nobody to offer."</p> }
+  if @people.is_empty() {
+    <p class="nobody muted">"Nobody to offer."</p>
+  } else if @drift != 0 {
+    (side, remedy) = if @drift > 0 { ("up", "lower") } else { ("down", "higher") }
+    <p class="balance muted">
+      "Your picks put the team {wording.points(@drift.abs())} {side}, so a {remedy} rating fits best."
+    </p>
+  }
+
   for gap in @gaps {
     <h4 class="eyebrow" class.level={gap == 0}>
       if gap == 0 { "Keeps the team level" } else { "{wording.points(gap)} off" }
     </h4>
     <ol>
       for person in @people if person.gap_to(@ideal) == gap {
-        <Candidate place={place} person={person}/>
+        <Candidate
+          place={place}
+          person={person}
+          would_go={@survivors is some(left) and not left.has(person)}
+        />
       }
     </ol>
   }
 }
 
-view Candidate(place: Place, person: Person) {
+view Candidate(place: Place, person: Person, would_go: Bool) {
   live regular = Text(wording.first_name(week.plan.seat(place).regular))
 
-  <li class="candidate">
+  <li class="candidate" class.would-go={would_go}>
     <span class="rating"><span class="sr-only">"Rated "</span>"{person.rating}"</span>
     <div>
       <b>{person.name}</b>
@@ -61,6 +76,10 @@ view Candidate(place: Place, person: Person) {
     <button
       class="small pick"
       aria-label="Pick {person.name} for {@regular}"
+      on.pointerenter={preview.start(place, person)}
+      on.pointerleave={preview.stop()}
+      on.focus={preview.start(place, person)}
+      on.blur={preview.stop()}
       on.click={week.make(:pick(place, person))}
     >
       "Pick"

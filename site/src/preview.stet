@@ -1,0 +1,26 @@
+// What a pick would do to the other lists, for showing while its button is pointed at.
+import ./rules/league { Person }
+import ./rules/plan { Place }
+import ./rules/shortlist { shortlist }
+import ./week
+
+var pointed_at: (Place, Person)? = none
+
+pub fn start(place: Place, person: Person) { @pointed_at = (place, person) }
+pub fn stop() { @pointed_at = none }
+
+// A button that's removed never hears the pointer leave it.
+task stop_at_any_change {
+  restart on week.plan, week.sheet_index
+
+  stop()
+}
+
+// Who would still be offered for another place, or none if no pick elsewhere is being considered.
+pub fn survivors(place: Place) -> List<Person>? {
+  (picked, person) = try @pointed_at
+  if picked == place { return none }
+  var plan = copy week.plan
+  plan.sheets[picked.sheet].seats[picked.seat].status = :borrowed(person, false)
+  shortlist(plan, place)
+}

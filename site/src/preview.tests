@@ -1,0 +1,27 @@
+import test_tabs { css, open_tab }
+import ./reading { on_card }
+
+with test_tabs
+
+test "pointing at a pick strikes out those whom it would rule out" {
+  tab = open_tab("/")
+  tab.hover("Pick Dmitri Volkov for Ingrid")
+  expect on_card(tab, "Tomás", ".would-go b") == ["Elena Petrova", "Jack Thornton"]
+  expect on_card(tab, "Priya", ".candidate:not(.would-go) b") == ["Owen Pryce"]
+  expect on_card(tab, "Ingrid", ".would-go").is_empty()
+  tab.hover(css("h1"))
+  expect tab.count(css(".would-go")) == 0
+
+  tab.focus("Pick Ravi Menon for Tomás")
+  expect on_card(tab, "Priya", ".would-go b") == ["Ravi Menon"]
+}
+
+test "the preview ends with the pick, and the lists say why their order changed" {
+  tab = open_tab("/")
+  tab.hover("Pick Dmitri Volkov for Ingrid")
+  tab.click("Pick Dmitri Volkov for Ingrid")
+  expect on_card(tab, "Priya", ".balance")
+    == ["Your picks put the team 4 points up, so a lower rating fits best."]
+  tab.click("Release Dmitri Volkov")
+  expect tab.count(css(".would-go, .balance")) == 0
+}
