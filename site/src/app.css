@@ -10,5 +10,6 @@
 .bar { align-items: center; background: none; display: flex; flex-wrap: wrap; gap: 0 2rem; min-height: 3.5rem }
 .name { align-items: center; display: flex; font-size: 1.1rem; font-weight: 700; gap: 0.5rem; margin: 0 }
 .name :global(svg) { color: var(--borrowed); height: 1.6rem; width: 1.6rem }
+.tools { display: flex; gap: 0.25rem; margin-left: auto }
 
 main { padding-block: 1.5rem 4rem }

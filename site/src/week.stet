@@ -1,5 +1,6 @@
 // The page's state: the saved week, and the team sheet that this tab is looking at.
 import storage
+import extra/undo { History }
 import widgets/toasts
 import ./rules/change { Change, apply }
 import ./rules/desk { Objection }
@@ -18,7 +19,13 @@ const first_visit = Saved {
   ],
 }
 
-live stored = storage.slot("week", first_visit)
+// Undo goes back to the sheet that a change was made on, so that it can be seen to work.
+data Version { saved: Saved, sheet_index: Size }
+
+var history = History<Version>.new()
+
+// The history is dropped when another tab saves, or Undo would erase that captain's work.
+live stored = storage.slot("week", first_visit, on.outside_change: @history.clear())
 live chosen = storage.slot("sheet", first_sheet, area: :session)
 
 pub live plan = restore(lunch_league, @stored.value).plan
@@ -30,11 +37,33 @@ pub live sheet_index: Size = if 0 <= @chosen.value < @plan.sheets.size {
 }
 
 pub live sheet = @plan.sheets[@sheet_index]
+pub live can_undo = @history.can_undo()
+
+fn version() -> Version { Version { saved: @stored.value, sheet_index: @sheet_index } }
+
+fn remember(take before: Version) {
+  if before != version() { @history.record(before) }
+}
+
+pub fn undo_last() {
+  var wanted = version()
+  if not @history.undo(edit wanted) { return }
+  @stored.set(wanted.saved)
+  choose_sheet(wanted.sheet_index)
+}
+
+pub fn start_over() {
+  before = version()
+  @stored.set(first_visit)
+  choose_sheet(first_sheet)
+  remember(before)
+}
 
 pub fn choose_sheet(index: Int) { @chosen.set(index) }
 
 // The change is made to the newest saved week, so it's checked against other tabs' work too.
 pub fn attempt(change: Change) -> Objection? {
+  before = version()
   @stored.change(it => {
     var desk = restore(lunch_league, it)
     apply(edit desk, change)
@@ -43,6 +72,7 @@ pub fn attempt(change: Change) -> Objection? {
     return objection
   }
 
+  remember(before)
   none
 }
 
