@@ -40,3 +40,6 @@ html, body { background: var(--page) }
   place-items: center;
   width: 2em;
 }
+
+h1 { font-size: clamp(1.5rem, 4vw, 2rem); font-weight: 800; letter-spacing: -0.02em; margin: 0 }
+.page-title { margin-bottom: 1.25rem }

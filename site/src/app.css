@@ -13,3 +13,13 @@
 .tools { display: flex; gap: 0.25rem; margin-left: auto }
 
 main { padding-block: 1.5rem 4rem }
+footer { font-size: 0.8rem; margin-top: 2rem; text-align: center }
+
+nav :global([role="tablist"]) { border: 0; box-shadow: none; margin: 0 }
+nav :global([role="tab"]) { min-height: 3.5rem }
+
+@media (max-width: 54rem) {
+  .bar { column-gap: 0; padding-top: 0.5rem }
+  nav { order: 1; width: 100% }
+  nav :global([role="tab"]) { min-height: 2.75rem }
+}

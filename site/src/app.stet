@@ -1,19 +1,62 @@
 import icons { Icon }
 import site
 import widgets/dialog
+import widgets/tabs
 import widgets/toasts
 import ./views/finder { Finder }
+import ./views/schedule { Schedule }
 import ./views/settings { Settings }
 import ./week
 
 const config = site.Config { base: "./" }
 
-view Page() {
-  var is_in_settings = false
+table Screen | label: Str {
+  finder     | "Substitutes"
+  schedule   | "Matches"
+}
 
-  <header class="masthead">
+var screen = Screen.finder
+var is_in_settings = false
+
+view Page() {
+  <Masthead/>
+  <main>
+    <tabs.Panel id="screens">
+      match @screen {
+        :finder => <Finder/>
+        :schedule => <Schedule on.open={open_sheet(value)}/>
+      }
+    </tabs.Panel>
+    <footer class="muted">
+      "The league is made up, and it's always 11:30 on a Tuesday there. What you do is kept in this browser."
+    </footer>
+  </main>
+  if @is_in_settings { <Settings on.close={@is_in_settings = false}/> }
+  <dialog.ConfirmDialog/>
+  <toasts.ToastList/>
+}
+
+fn open_sheet(index: Int) {
+  week.choose_sheet(index)
+  @screen = :finder
+  Window.scroll_into_view("masthead")
+}
+
+view Masthead() {
+  <header id="masthead" class="masthead">
     <div class="bar dark">
       <p class="name"><Icon name={icons.volleyball}/>"Lunchtime Substitute"</p>
+      <nav>
+        <tabs.Tabs
+          id="screens"
+          aria-label="Screens"
+          items={Screen.all}
+          selected={@screen}
+          on.select={@screen = value}
+        >
+          view label(screen) { {screen.label} }
+        </tabs.Tabs>
+      </nav>
       <div class="tools">
         <button
           class="ghost"
@@ -29,8 +72,4 @@ view Page() {
       </div>
     </div>
   </header>
-  <main><Finder/></main>
-  if @is_in_settings { <Settings on.close={@is_in_settings = false}/> }
-  <dialog.ConfirmDialog/>
-  <toasts.ToastList/>
 }

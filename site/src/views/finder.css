@@ -7,7 +7,6 @@ header {
   margin-bottom: 1.25rem;
 }
 
-h1 { font-size: clamp(1.5rem, 4vw, 2rem); font-weight: 800; letter-spacing: -0.02em; margin: 0 }
 h1 span { color: var(--muted-foreground); font-weight: 400 }
 
 .facts {
