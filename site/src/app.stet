@@ -4,6 +4,7 @@ import widgets/dialog
 import widgets/tabs
 import widgets/toasts
 import ./views/finder { Finder }
+import ./views/people { People }
 import ./views/schedule { Schedule }
 import ./views/settings { Settings }
 import ./week
@@ -13,6 +14,7 @@ const config = site.Config { base: "./" }
 table Screen | label: Str {
   finder     | "Substitutes"
   schedule   | "Matches"
+  people     | "Roster"
 }
 
 var screen = Screen.finder
@@ -25,6 +27,7 @@ view Page() {
       match @screen {
         :finder => <Finder/>
         :schedule => <Schedule on.open={open_sheet(value)}/>
+        :people => <People/>
       }
     </tabs.Panel>
     <footer class="muted">
