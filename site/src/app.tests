@@ -124,3 +124,25 @@ test "a substitute who drops out of their own match is flagged" {
   tab.type("Your team and match", "Today 12:30 · Net Profit")
   expect on_card(tab, "Priya", ".alert").size == 1
 }
+
+test "every screen fits a small phone" {
+  set_time_limit(120s)
+  tab = open_tab("/")
+  tab.resize(340, 700)
+  for name in ["Matches", "Roster", "Substitutes"] {
+    tab.click(name)
+    expect not tab.overflows_horizontally(css("html"))
+  }
+}
+
+test "a whole team can be borrowed" {
+  tab = open_tab("/")
+  for name in ["Kwame Boateng", "Lucy Tran", "Omar Haddad"] { tab.click("{name} is missing") }
+  tab.click("Pick for me")
+  expect Set.of(tab.texts(css(".player.borrowed b"))).size == 6
+}
+
+test "clicking at random doesn't break the page" {
+  set_time_limit(120s)
+  open_tab("/").run_random_steps(200)
+}

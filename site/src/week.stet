@@ -77,8 +77,11 @@ pub fn attempt(change: Change) -> Objection? {
 }
 
 // Makes a change, or says why it can't be made.
-pub fn make(change: Change) -> ignorable Bool {
-  objection = attempt(change) else return true
-  toasts.show(wording.objection(objection), kind: :warning, duration: 10s)
-  false
+pub fn make(change: Change) {
+  notice = wording.notice(@plan, change)
+  if attempt(change) is some(objection) {
+    toasts.show(wording.objection(objection), kind: :warning, duration: 10s)
+  } else if notice is some(text) {
+    toasts.show(text)
+  }
 }

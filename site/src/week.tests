@@ -36,3 +36,12 @@ test "a captain can finish even if the browser can't save" {
   tab.click("Pick Aisha Rahman for Ingrid")
   expect figures(tab)[0] == "30"
 }
+
+test "the captain is told when a change takes someone off the screen" {
+  tab = open_tab("/")
+  tab.click("Ravi Menon said no to standing in for Priya")
+  expect tab.is_visible("Ravi Menon is off the lists for this match only.")
+  tab.click("Pick Amara Diallo for Priya")
+  tab.click("Priya Nair is missing")
+  expect tab.is_visible("Amara Diallo is no longer needed, and has been released.")
+}

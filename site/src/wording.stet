@@ -1,9 +1,10 @@
 // The sentences that the page builds from the rules' answers.
+import ./rules/change { Change }
 import ./rules/desk { Objection }
 import ./rules/league { Fixture, Person }
 import ./rules/outlook { Outlook }
 import ./rules/period { clock_text }
-import ./rules/plan { LastAsked }
+import ./rules/plan { LastAsked, Plan }
 import ./rules/sheet { Seat, Sheet }
 
 pub fn first_name(person: Person) -> Str { person.name.cut(' ').0 }
@@ -45,5 +46,27 @@ pub fn headline(state: Outlook) -> Text {
     :waiting(count) => "Waiting for {count.with_noun("answer", "answers")}"
     :ready => "Ready to play"
     :stuck(_) => "No full team is possible"
+  }
+}
+
+pub fn lineup(sheet: Sheet) -> Text {
+  var text = "{sheet.team} v {sheet.opponent()}, {start(sheet.fixture)}\n"
+  for seat in sheet.seats {
+    player = seat.substitute() else seat.regular
+    note: Text = if seat.status is :present { "" } else { ", for {seat.regular.name}" }
+    text.add("{seat.position.label}: {player.name} ({player.rating}){note}\n")
+  }
+
+  text + "Team rating: {sheet.rating()}"
+}
+
+// What to tell the captain about a change that makes someone vanish from the screen.
+pub fn notice(before: Plan, change: Change) -> Text? {
+  match change {
+    :refuse(_, person) => "{person.name} is off the lists for this match only."
+    :come_back(place) => before.seat(place)
+      .substitute()
+      .map(it => "{it.name} is no longer needed, and has been released.")
+    else => none
   }
 }

@@ -29,10 +29,14 @@ h1 span { color: var(--muted-foreground); font-weight: 400 }
   padding: 0.1rem 0.7rem;
 }
 
-.finder { align-items: start; display: grid; gap: 1.25rem; grid-template-columns: 22rem minmax(0, 1fr) }
+.finder { align-items: start; display: grid; gap: 1.25rem; grid-template-columns: 21rem minmax(0, 1fr) }
 
 .vacancies { display: grid; gap: 0.75rem; grid-template-columns: repeat(auto-fill, minmax(16rem, 1fr)) }
 .vacancies:empty { display: none }
+
+@media (min-width: 46.1rem) and (min-height: 38rem) {
+  .finder > section { position: sticky; top: 1rem }
+}
 
 @media (max-width: 46rem) {
   .finder { grid-template-columns: minmax(0, 1fr) }

@@ -6,6 +6,7 @@ p { color: var(--muted-foreground); margin: 0.1rem 0 0 }
 .stuck { background: var(--destructive-soft); border-color: var(--destructive) }
 .ready { background: var(--borrowed); border-color: transparent; color: var(--navy) }
 .stuck p, .ready p, .ready h2 { color: inherit }
+.ready button { background: var(--navy); color: white }
 .ready > :global(svg) { height: 2.5rem; width: 2.5rem }
 
 @media (prefers-reduced-motion: no-preference) {

@@ -1,9 +1,10 @@
 // The banner above the vacancies, which says where things stand and what to do next.
 import icons { Icon }
+import ../clipboard
 import ../rules/outlook { Outlook, Shortage, outlook }
 import ../rules/sheet { Sheet }
 import ../week
-import ../wording { headline, points }
+import ../wording { headline, lineup, points }
 
 pub view Progress() {
   live state = outlook(week.plan, week.sheet)
@@ -22,6 +23,10 @@ pub view Progress() {
     if @state is :open(_) {
       <button class="primary" on.click={week.make(:pick_the_rest(week.sheet_index))}>
         <Icon name={icons.sparkles}/>"Pick for me"
+      </button>
+    } else if @state is :ready {
+      <button on.click={clipboard.copy_for_chat(lineup(week.sheet))}>
+        <Icon name={icons.clipboard}/>"Copy lineup"
       </button>
     }
   </div>

@@ -55,3 +55,22 @@ test "running out of people is explained" {
   tab.type("Your team and match", "Today 12:30 · Net Profit")
   expect banner(tab).contains("Nobody who is available plays middle.")
 }
+
+test "a team that's ready has a lineup to copy" {
+  tab = open_tab("/")
+  for name in ["Tomás Ferreira", "Ingrid Solberg"] { tab.click("{name} is missing") }
+  tab.click("Pick Luis Ortega for Priya")
+  expect not tab.is_visible("Copy lineup")
+  tab.click("Luis Ortega said yes")
+  tab.click("Copy lineup")
+  expect tab.copied() == """
+    Net Profit v Spike Tickets, Today 12:30
+    Outside: Tomás Ferreira (6)
+    Middle: Ingrid Solberg (5)
+    Opposite: Kwame Boateng (7)
+    Outside: Lucy Tran (7)
+    Libero: Omar Haddad (5)
+    Setter: Luis Ortega (7), for Priya Nair
+    Team rating: 37
+    """
+}

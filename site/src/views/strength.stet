@@ -20,5 +20,5 @@ pub view Strength(sheet: Sheet, cap: Int) {
     <i class="usual" style.left="{F64(@usual) * @percent_a_point}%"></i>
     <i class="cap" style.left="{F64(cap) * @percent_a_point}%"></i>
   </div>
-  <small class="muted">"Each number on the court is a skill rating, from 1 to 10."</small>
+  <small class="muted">"Players are rated for skill from 1 to 10."</small>
 }

@@ -1,6 +1,6 @@
 // Someone who has been picked: the message to send them, and buttons for their answer.
 import icons { Icon }
-import widgets/toasts
+import ../clipboard
 import ../rules/league { Person }
 import ../rules/plan { Place }
 import ../week
@@ -62,18 +62,12 @@ pub view Substitute(place: Place, person: Person, is_confirmed: Bool) {
 view Invitation(name: Str, text: Str) {
   <div class="invitation">
     <p>{text}</p>
-    <button class="link" aria-label="Copy message to {name}" on.click={copy_message(text)}>
+    <button
+      class="link"
+      aria-label="Copy message to {name}"
+      on.click={clipboard.copy_for_chat(text)}
+    >
       <Icon name={icons.clipboard}/>"Copy message"
     </button>
   </div>
-}
-
-action copy_message(text: Text) {
-  queue if running
-
-  if await Clipboard.write(text) {
-    toasts.show("Copied. Paste it into your chat.", kind: :success)
-  } else {
-    toasts.show("This browser wouldn't copy it, so select the message yourself.", kind: :warning)
-  }
 }

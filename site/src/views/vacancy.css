@@ -15,14 +15,22 @@ ol { list-style: none; margin: 0; padding: 0 }
 .balance { font-size: 0.8rem; margin: 0.6rem 0 0 }
 .nobody { margin: auto; padding: 1.5rem 0 }
 
-.candidate { align-items: center; display: flex; margin: 0; padding-block: 0.3rem }
+.candidate { align-items: center; display: flex; margin: 0; padding-block: 0.3rem; transition: opacity 0.15s }
 .candidate div { display: grid; flex: 1; line-height: 1.25; margin-left: 0.45rem; min-width: 0 }
 .candidate small { font-size: 0.75rem }
 .candidate button { flex: none; padding-inline: 0.5rem }
-.candidate .ghost { color: var(--muted-foreground); font-weight: 400; padding-inline: 0.35rem; margin-right: 0.15rem }
-.pick { color: var(--primary-text); font-weight: 700 }
+
+/* Without an outline, "Said no" would read as a fact about the person. */
+.candidate .ghost {
+  box-shadow: inset 0 0 0 1px var(--border);
+  color: var(--muted-foreground);
+  font-size: 0.75rem;
+  margin-right: 0.25rem;
+  padding-inline: 0.35rem;
+}
+
+.pick { background: var(--selected); color: var(--primary-text); font-weight: 700 }
 .pick:hover { background: var(--borrowed); border-color: var(--borrowed); color: var(--navy) }
 
-.candidate { transition: opacity 0.15s }
 .would-go { opacity: 0.35 }
 .would-go b { text-decoration: line-through }
