@@ -29,3 +29,8 @@ article {
 article small { font-size: 0.75rem }
 button { align-content: center; background: var(--card); border-radius: 6px; display: grid; gap: 0; justify-content: start; padding: 0.2rem 0.5rem; text-align: start }
 button:hover { box-shadow: 0 0 0 2px var(--primary) }
+
+/* The words wrap on a phone, so each match needs more height to stay within its own time. */
+@media (max-width: 28rem) {
+  .calendar { grid-template-rows: auto 42rem }
+}
