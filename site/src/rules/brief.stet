@@ -3,7 +3,7 @@
 import ./cover { is_cover, total_rating }
 import ./league { Fixture, League, Person, Position }
 import ./plan { LastAsked, Limits, Place, Plan }
-import ./sheet { Sheet }
+import ./sheet { Sheet, vacant_positions }
 
 pub spec fn has_a_part_in(person: Person, fixture: Fixture) -> Bool {
   fixture.referee == person
@@ -50,6 +50,13 @@ pub spec fn leaves_room(plan: Plan, place: Place, person: Person) -> Bool {
   any others: List<Person> {
     is_cover(others, sheet.other_vacancies(place.seat), plan.available(sheet.fixture), [person])
       and sheet.rating() + person.rating + total_rating(others) <= plan.limits.rating
+  }
+}
+
+pub spec fn can_be_completed(plan: Plan, sheet: Sheet) -> Bool {
+  any rest: List<Person> {
+    is_cover(rest, vacant_positions(sheet.seats), plan.available(sheet.fixture), [])
+      and sheet.rating() + total_rating(rest) <= plan.limits.rating
   }
 }
 

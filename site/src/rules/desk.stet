@@ -1,5 +1,9 @@
 // The league's desk holds the plan, and every change goes through it.
-import ./brief { is_within, keeps_rules, may_be_asked, nobody_is_double_booked, should_be_offered }
+import ./brief {
+  can_be_completed, is_within, keeps_rules, may_be_asked, nobody_is_double_booked,
+  should_be_offered,
+}
+import ./dead_ends { leaves_no_dead_end }
 import ./league { Fixture, League, Person }
 import ./plan { Limits, Place, Plan, Refusal }
 import ./sheet { Status }
@@ -45,8 +49,14 @@ pub fn Desk.pick(edit self, place: Place, person: Person) {
     @plan.has(place) and @plan.seat(place).borrows(person)
   }
 
+  // A pick never leads the captain into a dead end.
+  claim if succeeds {
+    @plan.has(place) and can_be_completed(@plan, @plan.sheets[place.sheet])
+  }
+
   if not shortlist(@plan, place).has(person) { fail Objection.out_of_date }
   @borrow(place, person, false)
+  proof leaves_no_dead_end(old @plan, @plan, place, person)
 }
 
 // Brings back a saved pick, unless it breaks a rule. It needn't still be on the shortlist, since
@@ -104,6 +114,9 @@ pub fn Desk.refuse(edit self, place: Place, person: Person) {
   require @plan.has(place)
   spec refused = old @plan.sheets[place.sheet].fixture
   claim if succeeds { not may_be_asked(@plan, person, refused) }
+  claim if not (old @plan).sheets.any(it => it.fixture.id == refused.id and it.borrows(person)) {
+    succeeds
+  }
 
   // It rules nobody else out, and doesn't rule this person out of any other match.
   claim every anyone: Person {

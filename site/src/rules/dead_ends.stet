@@ -1,0 +1,36 @@
+// The proof that the people whom a pick left room for are still there once it has been made.
+import ./brief { can_be_completed, leaves_room, may_be_asked }
+import ./cover { is_cover }
+import ./league { Person }
+import ./plan { Place, Plan }
+import ./sheet { Seat, Sheet, vacant_positions }
+
+spec fn is_pick(before: Plan, after: Plan, place: Place, person: Person) -> Bool {
+  require before.has(place)
+
+  sheet = before.sheets[place.sheet]
+  seat = Seat { ..sheet.seats[place.seat], status: :borrowed(person, false) }
+  picked = Sheet { ..sheet, seats: sheet.seats.with_item_at(place.seat, seat) }
+  identical(after, Plan { ..before, sheets: before.sheets.with_item_at(place.sheet, picked) })
+}
+
+pub proof fn leaves_no_dead_end(before: Plan, after: Plan, place: Place, person: Person) {
+  require before.has(place) and before.seat(place).status is :vacant
+  require leaves_room(before, place, person) and is_pick(before, after, place, person)
+  claim can_be_completed(after, after.sheets[place.sheet])
+
+  (was, now) = (before.sheets[place.sheet], after.sheets[place.sheet])
+  prove now.rating() == was.rating() + person.rating
+  prove vacant_positions(now.seats) == was.other_vacancies(place.seat)
+  prove every other: Person {
+    if other != person and may_be_asked(before, other, was.fixture) {
+      may_be_asked(after, other, was.fixture)
+    }
+  }
+
+  prove every rest: List<Person> {
+    if is_cover(rest, was.other_vacancies(place.seat), before.available(was.fixture), [person]) {
+      is_cover(rest, vacant_positions(now.seats), after.available(now.fixture), [])
+    }
+  }
+}
