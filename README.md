@@ -23,12 +23,12 @@ These hold for any league, and not just the sample. [brief.stet](site/src/rules/
 - **A list has exactly the people who qualify.** They work in the match's building, play the position, have no meeting then, have an appearance left, haven't refused this match and haven't dropped out that day. They also pass the next rule.
 - **A candidate is listed only if the other vacancies can still be filled within the rating cap,** each by a different person. Straight after any pick, the team can still be completed.
 - **The nearest to the ideal rating come first, and equals go by who was asked longest ago.**
-- **A refusal removes that person from that match alone.** It leaves them available for every other match, and leaves everyone else available.
+- **A refusal removes that person from that match alone.** It doesn't make them unavailable for any other match, or make anyone else unavailable.
 - **No later change makes a pick break the rules.** A team with a substitute is never over the rating cap. A substitute is never over the appearance cap, in two places at once, or in a match that they've refused. That holds for a week that's loaded from storage too.
 
 ## What's only tested
 
-- The figures that those rules share with the code: a team's rating, the ideal rating for a place, a person's count of appearances, and when they were last asked.
+- The figures that those rules share with the code: a team's rating and its vacant positions, the ideal rating for a place, a person's count of appearances, and when they were last asked.
 - That a saved week comes back the same, and that Undo and a second tab work.
 - "Pick for me", the preview, and the explanations of who is left out and why a team is stuck.
 - All that's drawn. Page tests read back the lists and figures.
