@@ -1,16 +1,18 @@
 // The league's two caps, and a way back to the first visit.
+import calls { Edit }
+import editing { Draft }
 import widgets/dialog
-import ../rules/plan { AppearanceCap, Limits, RatingCap }
+import ../rules/plan { Limits }
 import ../week
 import ../wording
 
 pub view Settings(on.close) {
-  var rating: RatingCap? = week.plan.limits.rating
-  var appearances: AppearanceCap? = week.plan.limits.appearances
+  // A draft's fields show their types' messages, which fields that are tied to plain vars don't.
+  var draft = Draft.of(week.plan.limits)
   var problem: Text? = none
 
-  fn save() {
-    limits = Limits { rating: @rating else return, appearances: @appearances else return }
+  fn save(entered: Edit<Limits>) {
+    limits = entered.over(week.plan.limits)
     @problem = week.attempt(:set_limits(limits)).map(wording.objection)
     if @problem is none { on.close() }
   }
@@ -32,18 +34,23 @@ pub view Settings(on.close) {
   }
 
   <dialog.Dialog aria-label="League settings" on.close={on.close()}>
-    <form on.submit={save()} on.input={@problem = none}>
+    <form edits={edit @draft} key="limits" on.submit={save(form)} on.input={@problem = none}>
       <h2>"League settings"</h2>
       <label>
         "Rating cap"
-        <input aria-label="Rating cap" inputmode="numeric" required value={edit @rating}/>
+        <input aria-label="Rating cap" inputmode="numeric" required value={edit @draft.rating}/>
         <small>
           "The most that six ratings may add up to, in a team that has borrowed anyone."
         </small>
       </label>
       <label>
         "Appearance cap"
-        <input aria-label="Appearance cap" inputmode="numeric" required value={edit @appearances}/>
+        <input
+          aria-label="Appearance cap"
+          inputmode="numeric"
+          required
+          value={edit @draft.appearances}
+        />
         <small>"How many times one person may play as a substitute this season."</small>
       </label>
       if @problem is some(problem) { <p class="alert danger" role="alert">{problem}</p> }

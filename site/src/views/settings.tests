@@ -25,6 +25,47 @@ test "a blank or impossible cap isn't saved" {
   expect figures(tab)[2] == "38"
 }
 
+test "the captain is told which caps are possible" {
+  (field, text, message) = each(
+    ("Rating cap", "5", "Enter a whole number from 6 to 60."),
+    ("Rating cap", "61", "Enter a whole number from 6 to 60."),
+    ("Rating cap", "38.5", "Enter a whole number."),
+    ("Rating cap", "", "This is required."),
+    ("Appearance cap", "-1", "Enter a whole number from 0 to 99."),
+    ("Appearance cap", "100", "Enter a whole number from 0 to 99."),
+  )
+  tab = open_tab("/")
+  set(tab, field, text)
+  expect tab.texts(css("dialog .field-error")) == [message]
+}
+
+test "a cap can be set to either end of its range, after a mistake too" {
+  (field, text) = each(
+    ("Rating cap", "6"),
+    ("Rating cap", "60"),
+    ("Appearance cap", "0"),
+    ("Appearance cap", "99"),
+  )
+  tab = open_tab("/")
+  set(tab, field, "100")
+  tab.type(field, text)
+  tab.click("Save")
+  tab.reload()
+  tab.click(css("button[aria-label='League settings']"))
+  expect tab.value(field) == text
+}
+
+test "saving one cap doesn't undo another tab's change to the other" {
+  (ours, theirs) = (open_tab("/"), open_tab("/"))
+  ours.click(css("button[aria-label='League settings']"))
+  ours.type("Appearance cap", "4")
+  set(theirs, "Rating cap", "35")
+  ours.click("Save")
+  expect ours.texts(css("dialog .field-error")) == ["This changed while you were editing."]
+  ours.click("Save")
+  expect offered(ours, "Priya") == "Amara Ravi Hana Owen" and figures(ours)[2] == "35"
+}
+
 test "a cap that an existing pick would break is refused, with the reason" {
   tab = open_tab("/")
   tab.click("Pick Sam Whitlock for Ingrid")
