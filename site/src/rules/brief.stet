@@ -1,9 +1,14 @@
 // The brief's rules, written out for the prover. None of this runs. It deliberately doesn't call
-// the functions that decide who is available, so that a slip in one of them can't hide here too.
-import ./cover { is_cover, total_rating }
+// the code that decides who is available or works out a figure, so that a slip there can't hide
+// here too. The few functions that it does call have claims that say exactly what they return.
+import ./cover { is_cover }
+import ./figures {
+  appearances_of, combined_rating, distance_from_usual, holds, open_positions, seat_at, team_rating,
+  was_asked_no_later,
+}
 import ./league { Fixture, League, Person, Position }
-import ./plan { LastAsked, Limits, Place, Plan }
-import ./sheet { Sheet, vacant_positions }
+import ./plan { Limits, Place, Plan }
+import ./sheet { Sheet }
 
 pub spec fn has_a_part_in(person: Person, fixture: Fixture) -> Bool {
   fixture.referee == person
@@ -24,7 +29,7 @@ pub spec fn can_attend(league: League, person: Person, fixture: Fixture) -> Bool
 pub spec fn leaves_free(sheet: Sheet, person: Person, fixture: Fixture) -> Bool {
   period = sheet.fixture.period
   every seat in sheet.seats {
-    not (period.overlaps(fixture.period) and seat.substitute() == person)
+    not (period.overlaps(fixture.period) and holds(person, seat))
       and not (period.day == fixture.period.day
         and seat.regular == person
         and seat.status != :present)
@@ -37,7 +42,7 @@ pub spec fn may_be_asked(plan: Plan, person: Person, fixture: Fixture) -> Bool {
     and can_attend(plan.league, person, fixture)
     and (every sheet in plan.sheets { leaves_free(sheet, person, fixture) })
     and (every no in plan.refusals { no.person != person or no.fixture_id != fixture.id })
-    and plan.appearances(person) < plan.limits.appearances
+    and appearances_of(plan, person) < plan.limits.appearances
 }
 
 // With this person in the place, there is some way to fill all the other vacancies within the cap.
@@ -48,39 +53,38 @@ pub spec fn leaves_room(plan: Plan, place: Place, person: Person) -> Bool {
 
   sheet = plan.sheets[place.sheet]
   any others: List<Person> {
-    is_cover(others, sheet.other_vacancies(place.seat), plan.available(sheet.fixture), [person])
-      and sheet.rating() + person.rating + total_rating(others) <= plan.limits.rating
+    is_cover(
+      others,
+      open_positions(sheet.seats.without(place.seat)),
+      plan.available(sheet.fixture),
+      [person],
+    ) and team_rating(sheet) + person.rating + combined_rating(others) <= plan.limits.rating
   }
 }
 
 pub spec fn can_be_completed(plan: Plan, sheet: Sheet) -> Bool {
   any rest: List<Person> {
-    is_cover(rest, vacant_positions(sheet.seats), plan.available(sheet.fixture), [])
-      and sheet.rating() + total_rating(rest) <= plan.limits.rating
+    is_cover(rest, open_positions(sheet.seats), plan.available(sheet.fixture), [])
+      and team_rating(sheet) + combined_rating(rest) <= plan.limits.rating
   }
 }
 
 pub spec fn should_be_offered(plan: Plan, place: Place, person: Person) -> Bool {
   plan.has(place)
-    and plan.seat(place).status is :vacant
+    and seat_at(plan, place).status is :vacant
     and may_be_asked(plan, person, plan.sheets[place.sheet].fixture)
-    and person.positions.has(plan.seat(place).position)
+    and person.positions.has(seat_at(plan, place).position)
     and leaves_room(plan, place, person)
 }
 
-pub spec fn was_asked_no_later(a: LastAsked, b: LastAsked) -> Bool {
-  match (a, b) {
-    (:not_yet, _) | (:days_ago(_), :today(_)) => true
-    (:days_ago(a_days), :days_ago(b_days)) => a_days >= b_days
-    (:today(a_turn), :today(b_turn)) => a_turn <= b_turn
-    else => false
-  }
-}
+// Whoever leaves the team nearer its usual rating comes first, and then whoever was asked longest
+// ago.
+pub spec fn may_come_before(plan: Plan, place: Place, a: Person, b: Person) -> Bool {
+  require plan.has(place)
 
-// Whoever is nearer the ideal rating comes first, and then whoever was asked longest ago.
-pub spec fn may_come_before(plan: Plan, ideal: Int, a: Person, b: Person) -> Bool {
-  (a_gap, b_gap) = ((a.rating - ideal).abs(), (b.rating - ideal).abs())
-  a_gap < b_gap or (a_gap == b_gap and was_asked_no_later(plan.last_asked(a), plan.last_asked(b)))
+  (sheet, seat) = (plan.sheets[place.sheet], seat_at(plan, place))
+  (a_gap, b_gap) = (distance_from_usual(sheet, seat, a), distance_from_usual(sheet, seat, b))
+  a_gap < b_gap or (a_gap == b_gap and was_asked_no_later(plan.asked_today, a, b))
 }
 
 pub spec fn may_hold(plan: Plan, person: Person, fixture: Fixture, position: Position) -> Bool {
@@ -103,7 +107,7 @@ pub spec fn is_within(plan: Plan, limits: Limits) -> Bool {
   every sheet in plan.sheets {
     every seat in sheet.seats {
       if seat.status is :borrowed(person, _) {
-        sheet.rating() <= limits.rating and plan.appearances(person) <= limits.appearances
+        team_rating(sheet) <= limits.rating and appearances_of(plan, person) <= limits.appearances
       }
     }
   }
@@ -116,7 +120,7 @@ pub spec fn nobody_is_double_booked(sheets: [Sheet]) -> Bool {
         every j, other in second.seats {
           if first.fixture.period.overlaps(second.fixture.period)
               and seat.status is :borrowed(person, _)
-              and other.borrows(person) {
+              and holds(person, other) {
             a == b and i == j
           }
         }

@@ -2,6 +2,7 @@
 //
 // Taking the lowest-rated person for each vacancy isn't enough, since one person can be the lowest
 // for two of them.
+import ./figures { combined_rating }
 import ./league { Person, Position }
 
 // A cover has a different person for each position, who can play it, is free and isn't taken.
@@ -19,10 +20,14 @@ pub spec fn is_cover(
   }
 }
 
-pub fn total_rating(people: [Person]) -> Int { people.sum(person => person.rating) }
+pub fn total_rating(people: [Person]) -> Int {
+  claim result == combined_rating(people)
+
+  people.sum(person => person.rating)
+}
 
 spec fn is_no_higher(found: List<Person>?, other: [Person]) -> Bool {
-  found is some(cover) and total_rating(cover) <= total_rating(other)
+  found is some(cover) and combined_rating(cover) <= combined_rating(other)
 }
 
 // Returns the cover that has the lowest total rating, or none if there is no cover at all.
@@ -38,7 +43,7 @@ pub fn lowest_cover(positions: [Position], free: [Person], taken: [Person]) -> L
     if is_cover(other, positions, free, taken) {
       is_cover(other[1..], later, free, taken)
         and is_cover(other[1..], later, free, taken + [other[0]])
-        and total_rating(other) == other[0].rating + total_rating(other[1..])
+        and combined_rating(other) == other[0].rating + combined_rating(other[1..])
     }
   }
 

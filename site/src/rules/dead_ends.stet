@@ -1,9 +1,10 @@
 // The proof that the people whom a pick left room for are still there once it has been made.
 import ./brief { can_be_completed, leaves_room, may_be_asked }
 import ./cover { is_cover }
+import ./figures { open_positions, seat_at, team_rating }
 import ./league { Person }
 import ./plan { Place, Plan }
-import ./sheet { Seat, Sheet, vacant_positions }
+import ./sheet { Seat, Sheet }
 
 spec fn is_pick(before: Plan, after: Plan, place: Place, person: Person) -> Bool {
   require before.has(place)
@@ -15,13 +16,14 @@ spec fn is_pick(before: Plan, after: Plan, place: Place, person: Person) -> Bool
 }
 
 pub proof fn leaves_no_dead_end(before: Plan, after: Plan, place: Place, person: Person) {
-  require before.has(place) and before.seat(place).status is :vacant
+  require before.has(place) and seat_at(before, place).status is :vacant
   require leaves_room(before, place, person) and is_pick(before, after, place, person)
   claim can_be_completed(after, after.sheets[place.sheet])
 
   (was, now) = (before.sheets[place.sheet], after.sheets[place.sheet])
-  prove now.rating() == was.rating() + person.rating
-  prove vacant_positions(now.seats) == was.other_vacancies(place.seat)
+  others = open_positions(was.seats.without(place.seat))
+  prove team_rating(now) == team_rating(was) + person.rating
+  prove open_positions(now.seats) == others
   prove every other: Person {
     if other != person and may_be_asked(before, other, was.fixture) {
       may_be_asked(after, other, was.fixture)
@@ -29,8 +31,8 @@ pub proof fn leaves_no_dead_end(before: Plan, after: Plan, place: Place, person:
   }
 
   prove every rest: List<Person> {
-    if is_cover(rest, was.other_vacancies(place.seat), before.available(was.fixture), [person]) {
-      is_cover(rest, vacant_positions(now.seats), after.available(now.fixture), [])
+    if is_cover(rest, others, before.available(was.fixture), [person]) {
+      is_cover(rest, open_positions(now.seats), after.available(now.fixture), [])
     }
   }
 }

@@ -1,6 +1,7 @@
 // The week as the captains have arranged it so far, and who that leaves available for a match.
 import json { Json }
 import ./brief { may_be_asked }
+import ./figures { appearances_of, was_asked_no_later }
 import ./league { Fixture, League, Person }
 import ./period { Day, Period }
 import ./sheet { Seat, Sheet }
@@ -38,6 +39,9 @@ pub fn Plan.new(league: League) -> Plan {
 pub data Place { sheet: Size, seat: Size }
 
 pub fn Plan.has(self, place: Place) -> Bool {
+  claim result
+    == (@sheets.get(place.sheet) is some(sheet) and sheet.seats.get(place.seat) is not none)
+
   place.sheet < @sheets.size and place.seat < @sheets[place.sheet].seats.size
 }
 
@@ -58,6 +62,8 @@ pub fn Plan.vacancies(self, sheet: Size) -> List<Place> {
 // A pick counts as an appearance even before it's confirmed, so that two captains can't both spend
 // someone's last one.
 pub fn Plan.appearances(self, person: Person) -> Int {
+  claim result == appearances_of(self, person)
+
   person.past_appearances + @sheets.count(sheet => sheet.borrows(person))
 }
 
@@ -120,4 +126,9 @@ pub fn LastAsked.order(self) -> (Int, Int) {
     :days_ago(days) => (1, -days)
     :today(turn) => (2, turn)
   }
+}
+
+pub proof fn sorts_by_turn(plan: Plan, a: Person, b: Person) {
+  claim (plan.last_asked(a).order() <= plan.last_asked(b).order())
+    == was_asked_no_later(plan.asked_today, a, b)
 }

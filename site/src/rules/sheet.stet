@@ -1,4 +1,5 @@
 // A team sheet says who will play for one team in one match.
+import ./figures { distance_from_usual, holds, open_positions, stands_in, team_rating }
 import ./league { Fixture, Person, Position, Team }
 
 // A substitute holds their seat from the moment they're picked, and is confirmed once they say yes.
@@ -11,6 +12,8 @@ pub fn Seat.substitute(self) -> Person? {
 }
 
 pub fn Seat.borrows(self, person: Person) -> Bool {
+  claim result == holds(person, self)
+
   @status is :borrowed(substitute, _) and substitute == person
 }
 
@@ -34,7 +37,11 @@ pub fn Sheet.opponent(self) -> Str {
 }
 
 // The combined rating of those who will play. This is what the league caps.
-pub fn Sheet.rating(self) -> Int { @seats.sum(seat => seat.rating()) }
+pub fn Sheet.rating(self) -> Int {
+  claim result == team_rating(self)
+
+  @seats.sum(seat => seat.rating())
+}
 
 pub fn Sheet.usual_rating(self) -> Int { @seats.sum(seat => seat.regular.rating) }
 
@@ -45,7 +52,11 @@ pub fn Sheet.drift(self) -> Int {
 
 pub fn Sheet.has_substitutes(self) -> Bool { @seats.any(seat => seat.status is :borrowed(_, _)) }
 
-pub fn Sheet.borrows(self, person: Person) -> Bool { @seats.any(seat => seat.borrows(person)) }
+pub fn Sheet.borrows(self, person: Person) -> Bool {
+  claim result == stands_in(person, self)
+
+  @seats.any(seat => seat.borrows(person))
+}
 
 pub fn Sheet.has_regular(self, person: Person) -> Bool {
   @seats.any(seat => seat.regular == person)
@@ -56,11 +67,14 @@ pub fn Sheet.is_missing(self, person: Person) -> Bool {
 }
 
 pub fn vacant_positions(seats: [Seat]) -> List<Position> {
+  claim result == open_positions(seats)
+
   seats.filter(seat => seat.status is :vacant).map(seat => seat.position)
 }
 
 pub fn Sheet.other_vacancies(self, seat: Size) -> List<Position> {
   require seat < @seats.size
+  claim result == open_positions(@seats.without(seat))
 
   vacant_positions(@seats[..seat] + @seats[seat + 1..])
 }
@@ -69,6 +83,9 @@ pub fn Sheet.other_vacancies(self, seat: Size) -> List<Position> {
 // strong pick elsewhere lowers it, and a weak one raises it.
 pub fn Sheet.ideal_rating(self, seat: Size) -> Int {
   require seat < @seats.size
+  claim every person: Person {
+    (person.rating - result).abs() == distance_from_usual(self, @seats[seat], person)
+  }
 
   @seats[seat].regular.rating - @drift()
 }

@@ -23,10 +23,23 @@ fn fits(plan: Plan, place: Place, person: Person, free: [Person]) -> Bool {
   total <= plan.limits.rating
 }
 
-fn most_suitable_first(plan: Plan, ideal: Int, people: [Person]) -> List<Person> {
-  claim every person: Person { result.has(person) == people.has(person) }
-  claim every i in 1..result.size { may_come_before(plan, ideal, result[i - 1], result[i]) }
+fn candidates(plan: Plan, place: Place) -> List<Person> {
+  require plan.has(place)
+  claim every person: Person { result.has(person) == should_be_offered(plan, place, person) }
 
+  seat = plan.seat(place)
+  if seat.status is not :vacant { return [] }
+
+  free = plan.available(plan.sheets[place.sheet].fixture)
+  free.filter(it => it.positions.has(seat.position) and fits(plan, place, it, free))
+}
+
+fn most_suitable_first(plan: Plan, place: Place, people: [Person]) -> List<Person> {
+  require plan.has(place)
+  claim every person: Person { result.has(person) == people.has(person) }
+  claim every i in 1..result.size { may_come_before(plan, place, result[i - 1], result[i]) }
+
+  ideal = plan.sheets[place.sheet].ideal_rating(place.seat)
   people.sorted_by(it => (it.gap_to(ideal), plan.last_asked(it).order()))
 }
 
@@ -34,24 +47,7 @@ fn most_suitable_first(plan: Plan, ideal: Int, people: [Person]) -> List<Person>
 pub fn shortlist(plan: Plan, place: Place) -> List<Person> {
   require plan.has(place)
   claim every person: Person { result.has(person) == should_be_offered(plan, place, person) }
-  claim every i in 1..result.size {
-    may_come_before(
-      plan,
-      plan.sheets[place.sheet].ideal_rating(place.seat),
-      result[i - 1],
-      result[i],
-    )
-  }
+  claim every i in 1..result.size { may_come_before(plan, place, result[i - 1], result[i]) }
 
-  sheet = plan.sheets[place.sheet]
-  seat = plan.seat(place)
-  if seat.status is not :vacant { return [] }
-
-  free = plan.available(sheet.fixture)
-  offered = free.filter(it => it.positions.has(seat.position) and fits(plan, place, it, free))
-  prove every person: Person {
-    offered.has(person) == should_be_offered(plan, place, person)
-  }
-
-  most_suitable_first(plan, sheet.ideal_rating(place.seat), offered)
+  most_suitable_first(plan, place, candidates(plan, place))
 }

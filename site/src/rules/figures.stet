@@ -1,0 +1,52 @@
+// The figures that the rules are about, worked out for the prover from the plan's fields alone.
+// None of this runs. The code has its own version of each, which claims to agree, so don't merge
+// them.
+import ./league { Person, Position }
+import ./plan { Place, Plan }
+import ./sheet { Seat, Sheet }
+
+pub spec fn seat_at(plan: Plan, place: Place) -> Seat {
+  require plan.has(place)
+
+  plan.sheets[place.sheet].seats[place.seat]
+}
+
+pub spec fn holds(person: Person, seat: Seat) -> Bool {
+  seat.status is :borrowed(holder, _) and holder == person
+}
+
+pub spec fn stands_in(person: Person, sheet: Sheet) -> Bool {
+  any seat in sheet.seats { holds(person, seat) }
+}
+
+pub spec fn appearances_of(plan: Plan, person: Person) -> Int {
+  person.past_appearances + plan.sheets.count(sheet => stands_in(person, sheet))
+}
+
+pub spec fn combined_rating(people: [Person]) -> Int { people.sum(person => person.rating) }
+
+pub spec fn rating_on_court(seat: Seat) -> Int {
+  if seat.status is :borrowed(substitute, _) { return substitute.rating }
+  if seat.status is :present { seat.regular.rating } else { 0 }
+}
+
+pub spec fn team_rating(sheet: Sheet) -> Int { sheet.seats.sum(seat => rating_on_court(seat)) }
+
+pub spec fn open_positions(seats: [Seat]) -> [Position] {
+  seats.flat_map(seat => if seat.status is :vacant { [seat.position] } else { [] })
+}
+
+// How far the team would be from its usual rating with this person in a vacant seat, if each other
+// vacancy went to an equal of its regular.
+pub spec fn distance_from_usual(sheet: Sheet, seat: Seat, person: Person) -> Int {
+  usual = sheet.seats.sum(it => it.regular.rating)
+  missing = sheet.seats.sum(it => if it.status is :vacant { it.regular.rating } else { 0 })
+  (team_rating(sheet) + person.rating + (missing - seat.regular.rating) - usual).abs()
+}
+
+// `answers` are today's, with the latest last. Never having been asked counts as longest ago.
+pub spec fn was_asked_no_later(answers: [Person], a: Person, b: Person) -> Bool {
+  if answers.last_where(it => it == a or it == b) is some(latest) { return latest == b }
+  a_days = a.days_since_asked else return true
+  b.days_since_asked is some(b_days) and a_days >= b_days
+}
