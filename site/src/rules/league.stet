@@ -53,7 +53,11 @@ pub fn Fixture.title(self) -> Text { "{@home.name} v {@away.name}" }
 
 pub fn Fixture.has_player(self, person: Person) -> Bool { @home.has(person) or @away.has(person) }
 
+// A list and a saved week tell people apart by their names.
 pub data League { people: List<Person>, fixtures: List<Fixture> }
+  where every i, person in people {
+    every earlier in 0..i { people[earlier].name != person.name }
+  }
 
 pub fn League.person_named(self, name: Str) -> Person? {
   @people.first_where(person => person.name == name)

@@ -107,6 +107,7 @@ pub fn Plan.obstacle(self, person: Person, fixture: Fixture) -> Obstacle? {
 
 pub fn Plan.available(self, fixture: Fixture) -> List<Person> {
   claim every person: Person { result.has(person) == may_be_asked(self, person, fixture) }
+  claim result.all_distinct(it => it.name)
 
   @league.people.filter(person => @obstacle(person, fixture) is none)
 }

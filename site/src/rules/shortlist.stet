@@ -26,6 +26,7 @@ fn fits(plan: Plan, place: Place, person: Person, free: [Person]) -> Bool {
 fn candidates(plan: Plan, place: Place) -> List<Person> {
   require plan.has(place)
   claim every person: Person { result.has(person) == should_be_offered(plan, place, person) }
+  claim result.all_distinct(it => it.name)
 
   seat = plan.seat(place)
   if seat.status is not :vacant { return [] }
@@ -37,6 +38,7 @@ fn candidates(plan: Plan, place: Place) -> List<Person> {
 fn most_suitable_first(plan: Plan, place: Place, people: [Person]) -> List<Person> {
   require plan.has(place)
   claim every person: Person { result.has(person) == people.has(person) }
+  claim is_permutation(result, people)
   claim every i in 1..result.size { may_come_before(plan, place, result[i - 1], result[i]) }
 
   ideal = plan.sheets[place.sheet].ideal_rating(place.seat)
@@ -47,6 +49,7 @@ fn most_suitable_first(plan: Plan, place: Place, people: [Person]) -> List<Perso
 pub fn shortlist(plan: Plan, place: Place) -> List<Person> {
   require plan.has(place)
   claim every person: Person { result.has(person) == should_be_offered(plan, place, person) }
+  claim result.all_distinct(it => it.name)
   claim every i in 1..result.size { may_come_before(plan, place, result[i - 1], result[i]) }
 
   most_suitable_first(plan, place, candidates(plan, place))
