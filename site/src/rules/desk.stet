@@ -4,6 +4,8 @@ import ./brief {
   should_be_offered,
 }
 import ./dead_ends { leaves_no_dead_end }
+import ./effects { with_status }
+import ./figures { holds, seat_at, stands_in, team_rating }
 import ./league { Fixture, League, Person }
 import ./plan { Limits, Place, Plan, Refusal }
 import ./sheet { Status }
@@ -21,6 +23,11 @@ pub fn Desk.new(league: League) -> Desk { Desk { plan: Plan(league) } }
 
 pub fn Desk.drop_out(edit self, place: Place) {
   require @plan.has(place)
+  claim if seat_at(old @plan, place).status is :present {
+    identical(@plan, with_status(old @plan, place, :vacant))
+  } else {
+    identical(self, old self)
+  }
 
   if @plan.seat(place).status is :present { set_status(edit @plan, place, :vacant) }
 }
@@ -29,7 +36,12 @@ pub fn Desk.drop_out(edit self, place: Place) {
 // substitutes would then put it over the cap, since only the captain can say which should go.
 pub fn Desk.come_back(edit self, place: Place) {
   require @plan.has(place)
-  claim if fails { identical(self, old self) }
+  spec wanted = with_status(old @plan, place, :present)
+  spec team = wanted.sheets[place.sheet]
+  claim fails
+    == (team_rating(team) > wanted.limits.rating
+      and any seat in team.seats { seat.status is :borrowed(_, _) })
+  claim if fails { identical(self, old self) } else { identical(@plan, wanted) }
 
   var sheet = copy @plan.sheets[place.sheet]
   sheet.seats[place.seat].status = :present
@@ -46,7 +58,7 @@ pub fn Desk.pick(edit self, place: Place, person: Person) {
   claim if fails {
     identical(self, old self)
   } else {
-    @plan.has(place) and @plan.seat(place).borrows(person)
+    identical(@plan, with_status(old @plan, place, :borrowed(person, false)))
   }
 
   // A pick never leads the captain into a dead end.
@@ -70,7 +82,7 @@ pub fn Desk.restore_pick(edit self, place: Place, person: Person, is_confirmed: 
 fn Desk.borrow(edit self, place: Place, person: Person, is_confirmed: Bool) {
   require @plan.has(place)
   proved require can_borrow(@plan, place, person)
-  claim @plan.has(place) and @plan.seat(place).borrows(person)
+  claim identical(@plan, with_status(old @plan, place, :borrowed(person, is_confirmed)))
 
   spec period = @plan.sheets[place.sheet].fixture.period
   prove every sheet in @plan.sheets {
@@ -96,6 +108,12 @@ fn can_borrow(plan: Plan, place: Place, person: Person) -> Bool {
 
 pub fn Desk.release(edit self, place: Place, person: Person) {
   require @plan.has(place)
+  claim succeeds == holds(person, seat_at(old @plan, place))
+  claim if fails {
+    identical(self, old self)
+  } else {
+    identical(@plan, with_status(old @plan, place, :vacant))
+  }
 
   if not @plan.seat(place).borrows(person) { fail Objection.out_of_date }
   set_status(edit @plan, place, :vacant)
@@ -103,6 +121,13 @@ pub fn Desk.release(edit self, place: Place, person: Person) {
 
 pub fn Desk.confirm(edit self, place: Place, person: Person) {
   require @plan.has(place)
+  spec confirmed = with_status(old @plan, place, :borrowed(person, true))
+  claim succeeds == holds(person, seat_at(old @plan, place))
+  claim if fails {
+    identical(self, old self)
+  } else {
+    identical(@plan, Plan { ..confirmed, asked_today: @plan.asked_today })
+  }
 
   if not @plan.seat(place).borrows(person) { fail Objection.out_of_date }
   set_status(edit @plan, place, :borrowed(person, true))
@@ -114,8 +139,28 @@ pub fn Desk.refuse(edit self, place: Place, person: Person) {
   require @plan.has(place)
   spec refused = old @plan.sheets[place.sheet].fixture
   claim if succeeds { not may_be_asked(@plan, person, refused) }
-  claim if not (old @plan).sheets.any(it => it.fixture.id == refused.id and it.borrows(person)) {
+  claim if not (old @plan).sheets.any(it => it.fixture.id == refused.id and stands_in(person, it)) {
     succeeds
+  }
+
+  // They give back this seat if it's theirs, and no other seat or refusal changes.
+  spec vacated = if holds(person, seat_at(old @plan, place)) {
+    with_status(old @plan, place, :vacant)
+  } else {
+    old @plan
+  }
+
+  claim identical(@plan, Plan {
+    ..vacated,
+    refusals: @plan.refusals,
+    asked_today: @plan.asked_today,
+  })
+
+  claim if succeeds {
+    every no: Refusal {
+      @plan.refusals.has(no)
+        == ((old @plan).refusals.has(no) or no == Refusal { person, fixture_id: refused.id })
+    }
   }
 
   // It rules nobody else out, and doesn't rule this person out of any other match.
@@ -135,6 +180,18 @@ pub fn Desk.refuse(edit self, place: Place, person: Person) {
 
 // Fails if they hold a seat in that match.
 pub fn Desk.add_refusal(edit self, refusal: Refusal) {
+  spec before = old @plan
+  claim fails == any sheet in before.sheets {
+    sheet.fixture.id == refusal.fixture_id and stands_in(refusal.person, sheet)
+  }
+
+  claim identical(@plan, Plan { ..before, refusals: @plan.refusals })
+  claim if fails or before.refusals.has(refusal) {
+    identical(self, old self)
+  } else {
+    @plan.refusals == before.refusals + [refusal]
+  }
+
   if @plan.sheets.any(it => it.fixture.id == refusal.fixture_id and it.borrows(refusal.person)) {
     fail Objection.out_of_date
   }
@@ -144,6 +201,11 @@ pub fn Desk.add_refusal(edit self, refusal: Refusal) {
 
 // Someone who changes their mind has still been asked, so they keep their turn.
 pub fn Desk.withdraw_refusal(edit self, refusal: Refusal) {
+  claim identical(@plan, Plan { ..old @plan, refusals: @plan.refusals })
+  claim every no: Refusal {
+    @plan.refusals.has(no) == ((old @plan).refusals.has(no) and no != refusal)
+  }
+
   @plan.refusals.retain(it => it != refusal)
 }
 
@@ -155,7 +217,11 @@ pub fn Desk.note_asked(edit self, person: Person) {
 // A cap can't be lowered past a pick that has been made, so no captain loses a substitute unawares.
 pub fn Desk.set_limits(edit self, limits: Limits) {
   claim succeeds == is_within(old @plan, limits)
-  claim if fails { identical(self, old self) } else { @plan.limits == limits }
+  claim if fails {
+    identical(self, old self)
+  } else {
+    identical(@plan, Plan { ..old @plan, limits })
+  }
 
   if objection_to(@plan, limits) is some(objection) { fail objection }
   @plan.limits = limits
