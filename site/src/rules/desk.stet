@@ -4,7 +4,7 @@ import ./brief {
   should_be_offered,
 }
 import ./dead_ends { leaves_no_dead_end }
-import ./effects { with_status }
+import ./effects { goes_last, with_status }
 import ./figures { holds, seat_at, stands_in, team_rating }
 import ./league { Fixture, League, Person }
 import ./plan { Limits, Place, Plan, Refusal }
@@ -129,6 +129,10 @@ pub fn Desk.confirm(edit self, place: Place, person: Person) {
     identical(@plan, Plan { ..confirmed, asked_today: @plan.asked_today })
   }
 
+  claim if succeeds {
+    goes_last((old @plan).asked_today, @plan.asked_today, person)
+  }
+
   if not @plan.seat(place).borrows(person) { fail Objection.out_of_date }
   set_status(edit @plan, place, :borrowed(person, true))
   @note_asked(person)
@@ -139,6 +143,10 @@ pub fn Desk.refuse(edit self, place: Place, person: Person) {
   require @plan.has(place)
   spec refused = old @plan.sheets[place.sheet].fixture
   claim if succeeds { not may_be_asked(@plan, person, refused) }
+  claim if succeeds {
+    goes_last((old @plan).asked_today, @plan.asked_today, person)
+  }
+
   claim if not (old @plan).sheets.any(it => it.fixture.id == refused.id and stands_in(person, it)) {
     succeeds
   }
@@ -210,6 +218,10 @@ pub fn Desk.withdraw_refusal(edit self, refusal: Refusal) {
 }
 
 pub fn Desk.note_asked(edit self, person: Person) {
+  claim identical(@plan, Plan { ..old @plan, asked_today: @plan.asked_today })
+  claim @plan.asked_today == (old @plan).asked_today.filter(it => it != person) + [person]
+  claim goes_last((old @plan).asked_today, @plan.asked_today, person)
+
   @plan.asked_today.retain(it => it != person)
   @plan.asked_today.push(person)
 }

@@ -56,6 +56,22 @@ test "a refusal covers every place in its match, and only costs a turn in anothe
   expect names(desk, outside) == "Nadia Maya Keiko Elena Jack"
 }
 
+test "a pick costs no turn, and each answer sends that person behind their equals" {
+  var desk = three_missing()
+  desk.pick(setter, who("Ravi"))
+  desk.release(setter, who("Ravi"))
+  expect names(desk, outside).starts_with("Nadia Ravi Maya ")
+
+  for (name, order) in [
+    ("Ravi", "Nadia Maya Ravi "), ("Nadia", "Maya Ravi Nadia "), ("Ravi", "Maya Nadia Ravi "),
+  ] {
+    desk.pick(outside, who(name))
+    desk.confirm(outside, who(name))
+    desk.release(outside, who(name))
+    expect names(desk, outside).starts_with(order)
+  }
+}
+
 test "a substitute who says yes and then no gives back the seat and the appearance" {
   var desk = three_missing()
   desk.pick(setter, who("Amara"))

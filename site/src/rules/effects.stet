@@ -1,4 +1,6 @@
 // What each change does to the week, and what it leaves alone, written out for the prover.
+import ./figures { was_asked_no_later }
+import ./league { Person }
 import ./plan { Place, Plan }
 import ./sheet { Seat, Sheet, Status }
 
@@ -9,4 +11,19 @@ pub spec fn with_status(plan: Plan, place: Place, status: Status) -> Plan {
   sheet = plan.sheets[place.sheet]
   seats = sheet.seats.with_item_at(place.seat, Seat { ..sheet.seats[place.seat], status })
   Plan { ..plan, sheets: plan.sheets.with_item_at(place.sheet, Sheet { ..sheet, seats }) }
+}
+
+// This person is now behind everyone else in turn, and the others are in the order that they were.
+pub spec fn goes_last(before: [Person], after: [Person], person: Person) -> Bool {
+  opaque
+  (every other: Person {
+    other == person or not was_asked_no_later(after, person, other)
+  })
+    and every a: Person {
+      every b: Person {
+        if a != person and b != person {
+          was_asked_no_later(after, a, b) == was_asked_no_later(before, a, b)
+        }
+      }
+    }
 }
