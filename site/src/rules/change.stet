@@ -1,5 +1,8 @@
 // Everything that a captain can do on the page.
+import ./brief { can_be_completed }
+import ./dead_ends { an_offer_completes_the_team, someone_is_offered }
 import ./desk { Desk }
+import ./effects { only_adds_picks }
 import ./league { Person }
 import ./plan { Limits, Place, Refusal }
 import ./shortlist { shortlist }
@@ -32,9 +35,33 @@ pub fn apply(edit desk: Desk, change: Change) {
 // Takes the first name from each list. The shortest list goes first, so that the longer ones can
 // make up for a poor match there.
 fn pick_the_rest(edit desk: Desk, sheet: Size) {
+  require sheet < desk.plan.sheets.size
+  spec before = old desk.plan
+  spec is_possible = can_be_completed(before, before.sheets[sheet])
+  claim terminates
+  claim succeeds and only_adds_picks(before, desk.plan, sheet)
+  claim if is_possible {
+    sheet < desk.plan.sheets.size
+      and every seat in desk.plan.sheets[sheet].seats { seat.status is not :vacant }
+  } else {
+    identical(desk, old desk)
+  }
+
   loop {
+    invariant sheet < desk.plan.sheets.size and only_adds_picks(before, desk.plan, sheet)
+    invariant if is_possible {
+      can_be_completed(desk.plan, desk.plan.sheets[sheet])
+    } else {
+      identical(desk, old desk)
+    }
+
+    decreases desk.plan.sheets[sheet].seats.count(seat => seat.status is :vacant)
+
     lists = desk.plan.vacancies(sheet).map(place => (place, shortlist(desk.plan, place)))
     (place, people) = lists.min_by(it => it.1.size) else return
-    desk.pick(place, people.first() else return)
+    proof if is_possible { someone_is_offered(desk.plan, place) }
+    person = people.first() else return
+    proof an_offer_completes_the_team(desk.plan, place, person)
+    desk.pick(place, person)
   }
 }

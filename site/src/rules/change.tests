@@ -21,6 +21,16 @@ test "nobody is picked if the team can't be completed" {
 type AnySheet = Int where 0 <= it < 16
 type NearbyCap = Int where 28 <= it <= 42
 
+fn short_of_players(sheet: AnySheet, cap: NearbyCap, is_missing: [Bool; 6]) -> Desk {
+  var desk = Desk(lunch_league)
+  apply(edit desk, :set_limits(Limits { rating: cap }))
+  for seat in 0..6 {
+    if is_missing[seat] { apply(edit desk, :drop_out(Place { sheet, seat })) }
+  }
+
+  desk
+}
+
 test "whichever names a captain picks, they end with a full team within the cap" (
   sheet: AnySheet,
   cap: NearbyCap,
@@ -28,12 +38,7 @@ test "whichever names a captain picks, they end with a full team within the cap"
   choices: [(u8, u8); 6],
 ) {
   set_time_limit(120s)
-  var desk = Desk(lunch_league)
-  apply(edit desk, :set_limits(Limits { rating: cap }))
-  for seat in 0..6 {
-    if is_missing[seat] { apply(edit desk, :drop_out(Place { sheet, seat })) }
-  }
-
+  var desk = short_of_players(sheet, cap, is_missing)
   vacancies = desk.plan.vacancies(sheet)
   if vacancies.all(it => shortlist(desk.plan, it).is_empty()) { return }
 
@@ -46,4 +51,22 @@ test "whichever names a captain picks, they end with a full team within the cap"
   }
 
   expect desk.plan.vacancies(sheet).is_empty() and desk.plan.sheets[sheet].rating() <= cap
+}
+
+test "picking the rest is the same as taking the top of the shortest list by hand" (
+  sheet: AnySheet,
+  cap: NearbyCap,
+  is_missing: [Bool; 6],
+) {
+  set_time_limit(120s)
+  var desk = short_of_players(sheet, cap, is_missing)
+  var by_hand = copy desk
+  for _ in 0..6 {
+    left = by_hand.plan.vacancies(sheet).sorted_by(it => shortlist(by_hand.plan, it).size)
+    place = left.first() else break
+    by_hand.pick(place, shortlist(by_hand.plan, place).first() else break)
+  }
+
+  apply(edit desk, :pick_the_rest(sheet))
+  expect desk == by_hand
 }

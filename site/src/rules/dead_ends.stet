@@ -1,11 +1,14 @@
-// The proof that the people whom a pick left room for are still there once it has been made.
-import ./brief { can_be_completed, leaves_room, may_be_asked }
+// The proofs that a captain who picks from the lists can always finish a team that can be
+// completed.
+import ./brief { can_be_completed, leaves_room, may_be_asked, should_be_offered }
 import ./cover { is_cover }
 import ./effects { with_status }
-import ./figures { open_positions, seat_at, team_rating }
+import ./figures { combined_rating, open_positions, seat_at, team_rating }
 import ./league { Person }
 import ./plan { Place, Plan }
+import ./sheet { Seat }
 
+// The people whom a pick left room for are still there once it has been made.
 pub proof fn leaves_no_dead_end(before: Plan, after: Plan, place: Place, person: Person) {
   require before.has(place) and seat_at(before, place).status is :vacant
   require leaves_room(before, place, person)
@@ -27,4 +30,69 @@ pub proof fn leaves_no_dead_end(before: Plan, after: Plan, place: Place, person:
       is_cover(rest, open_positions(now.seats), after.available(now.fixture), [])
     }
   }
+}
+
+// Whoever has a vacancy in some way of completing the team is on its list.
+pub proof fn someone_is_offered(plan: Plan, place: Place) {
+  require plan.has(place) and seat_at(plan, place).status is :vacant
+  require can_be_completed(plan, plan.sheets[place.sheet])
+  claim any person: Person { should_be_offered(plan, place, person) }
+
+  sheet = plan.sheets[place.sheet]
+  free = plan.available(sheet.fixture)
+  at = open_positions(sheet.seats[..place.seat]).size
+  vacancy_is_among_the_open(sheet.seats, place.seat)
+  prove every rest: List<Person> {
+    if is_cover(rest, open_positions(sheet.seats), free, [])
+        and team_rating(sheet) + combined_rating(rest) <= plan.limits.rating {
+      should_be_offered(plan, place, rest[at])
+    }
+  } by {
+    prove is_cover(rest.without(at), open_positions(sheet.seats.without(place.seat)), free, [
+      rest[at],
+    ])
+    prove combined_rating(rest) == rest[at].rating + combined_rating(rest.without(at))
+    prove leaves_room(plan, place, rest[at])
+  }
+}
+
+// Someone on a list, and the people whom they leave room for, complete the team.
+pub proof fn an_offer_completes_the_team(plan: Plan, place: Place, person: Person) {
+  require should_be_offered(plan, place, person)
+  claim can_be_completed(plan, plan.sheets[place.sheet])
+
+  sheet = plan.sheets[place.sheet]
+  free = plan.available(sheet.fixture)
+  at = open_positions(sheet.seats[..place.seat]).size
+  vacancy_is_among_the_open(sheet.seats, place.seat)
+  prove every others: List<Person> {
+    if is_cover(others, open_positions(sheet.seats.without(place.seat)), free, [person])
+        and team_rating(sheet) + person.rating + combined_rating(others) <= plan.limits.rating {
+      can_be_completed(plan, sheet)
+    }
+  } by {
+    rest = others[..at] + [person] + others[at..]
+    prove is_cover(rest, open_positions(sheet.seats), free, [])
+    prove combined_rating(rest) == person.rating + combined_rating(others)
+  }
+}
+
+proof fn vacancy_is_among_the_open(seats: [Seat], seat: Size) {
+  require seat < seats.size and seats[seat].status is :vacant
+
+  spec at = open_positions(seats[..seat]).size
+  claim at < open_positions(seats).size <= seats.size
+    and open_positions(seats)[at] == seats[seat].position
+    and open_positions(seats).without(at) == open_positions(seats.without(seat))
+
+  no_more_open_than_seats(seats)
+  (earlier, later) = (open_positions(seats[..seat]), open_positions(seats[seat + 1..]))
+  prove open_positions(seats) == earlier + [seats[seat].position] + later
+  prove open_positions(seats.without(seat)) == earlier + later
+}
+
+proof fn no_more_open_than_seats(seats: [Seat]) {
+  claim open_positions(seats).size <= seats.size
+
+  if seats.size > 0 { no_more_open_than_seats(seats[..seats.size - 1]) }
 }

@@ -1,5 +1,5 @@
 // What each change does to the week, and what it leaves alone, written out for the prover.
-import ./figures { was_asked_no_later }
+import ./figures { seat_at, was_asked_no_later }
 import ./league { Person }
 import ./plan { Place, Plan }
 import ./sheet { Seat, Sheet, Status }
@@ -26,4 +26,15 @@ pub spec fn goes_last(before: [Person], after: [Person], person: Person) -> Bool
         }
       }
     }
+}
+
+// They're the same week, apart from picks for one sheet's vacancies that nobody has answered yet.
+pub spec fn only_adds_picks(before: Plan, after: Plan, sheet: Size) -> Bool {
+  identical(after, Plan { ..before, sheets: after.sheets }) and every place: Place {
+    after.has(place) == before.has(place)
+      and if before.has(place) {
+        (was, now) = (seat_at(before, place).status, seat_at(after, place).status)
+        now == was or (place.sheet == sheet and was is :vacant and now is :borrowed(_, false))
+      }
+  }
 }

@@ -1,5 +1,7 @@
 // How near a team is to being ready, or why it can't be completed.
+import ./brief { can_be_completed }
 import ./cover { lowest_cover, total_rating }
+import ./figures { open_positions }
 import ./league { Position }
 import ./plan { Plan }
 import ./sheet { Sheet, vacant_positions }
@@ -14,6 +16,14 @@ pub type Outlook =
 pub type Shortage = nobody_plays(Position) | too_few_people | over_cap(lowest_rating: Int)
 
 pub fn outlook(plan: Plan, sheet: Sheet) -> Outlook {
+  // "Pick for me" is offered while a team is open.
+  spec has_vacancy = any seat in sheet.seats { seat.status is :vacant }
+  claim (result is :open(_)) == (has_vacancy and can_be_completed(plan, sheet))
+  claim (result is :stuck(_)) == (has_vacancy and not can_be_completed(plan, sheet))
+  claim if result is :ready {
+    every seat in sheet.seats { seat.status is :present | :borrowed(_, true) }
+  }
+
   vacant = vacant_positions(sheet.seats)
   if not vacant.is_empty() {
     return if shortage(plan, sheet, vacant) is some(found) {
@@ -29,6 +39,9 @@ pub fn outlook(plan: Plan, sheet: Sheet) -> Outlook {
 }
 
 fn shortage(plan: Plan, sheet: Sheet, vacant: [Position]) -> Shortage? {
+  proved require vacant == open_positions(sheet.seats)
+  claim (result is none) == can_be_completed(plan, sheet)
+
   free = plan.available(sheet.fixture)
   for position in vacant {
     if not free.any(person => person.positions.has(position)) { return :nobody_plays(position) }

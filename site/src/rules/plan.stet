@@ -1,7 +1,7 @@
 // The week as the captains have arranged it so far, and who that leaves available for a match.
 import json { Json }
 import ./brief { may_be_asked }
-import ./figures { appearances_of, was_asked_no_later }
+import ./figures { appearances_of, seat_at, was_asked_no_later }
 import ./league { Fixture, League, Person }
 import ./period { Day, Period }
 import ./sheet { Seat, Sheet }
@@ -52,10 +52,22 @@ pub fn Plan.seat(self, place: Place) -> read Seat {
 }
 
 pub fn Plan.places(self, sheet: Size) -> List<Place> {
-  List.filled_by(@sheets[sheet].seats.size, seat => Place { sheet, seat })
+  claim every place: Place { result.has(place) == (place.sheet == sheet and @has(place)) }
+
+  places = List.filled_by(@sheets[sheet].seats.size, seat => Place { sheet, seat })
+  prove every place: Place {
+    if place.sheet == sheet and @has(place) { places[place.seat] == place }
+  }
+
+  places
 }
 
 pub fn Plan.vacancies(self, sheet: Size) -> List<Place> {
+  claim every place: Place {
+    result.has(place)
+      == (place.sheet == sheet and @has(place) and seat_at(self, place).status is :vacant)
+  }
+
   @places(sheet).filter(place => @seat(place).status is :vacant)
 }
 
