@@ -2,7 +2,7 @@
 import ./brief { can_be_completed }
 import ./dead_ends { an_offer_completes_the_team, someone_is_offered }
 import ./desk { Desk }
-import ./effects { only_adds_picks }
+import ./effects { limits_follow, only_adds_picks, refusals_follow, seats_follow, turns_follow }
 import ./league { Person }
 import ./plan { Limits, Place, Refusal }
 import ./shortlist { shortlist }
@@ -19,6 +19,13 @@ pub type Change =
   | set_limits(Limits)
 
 pub fn apply(edit desk: Desk, change: Change) {
+  spec before = old desk.plan
+  claim if succeeds { seats_follow(change, before, desk.plan) }
+  claim if succeeds { refusals_follow(change, before, desk.plan) }
+  claim if succeeds { turns_follow(change, before, desk.plan) }
+  claim if succeeds { limits_follow(change, before, desk.plan) }
+  claim desk.plan.league == before.league
+
   match change {
     :drop_out(place) => desk.drop_out(place)
     :come_back(place) => desk.come_back(place)
