@@ -29,33 +29,73 @@ test "a pick comes back that only fits because a later seat is vacant" {
   expect save(restore(lunch_league, saved).plan) == saved
 }
 
-type Move = drop_out | come_back | pick | confirm | refuse | set_limits
+type Move =
+  | drop_out
+  | come_back
+  | pick
+  | pick_the_rest
+  | release
+  | confirm
+  | refuse
+  | withdraw_refusal
+  | set_limits
 
-// These sheets all draw on the Foundry's people, so their changes get in each other's way.
-const rivals: List<Size> = [0, 4, 5, 8]
+// Each group draws on one building's people, so its changes get in each other's way. The first two
+// are in the Foundry and the others in the Boathouse, and between them they have all sixteen
+// sheets.
+const rivals: List<List<Size>> = [[0, 4, 5, 8], [1, 9, 12, 13], [2, 6, 7, 10], [3, 11, 14, 15]]
 
-fn changes_for(plan: Plan, move: Move, choice: Size) -> List<Change> {
-  place = Place { sheet: rivals[choice % 4], seat: choice / 4 % 6 }
-  person =
-    plan.seat(place).substitute() else (shortlist(plan, place).first() else plan.league.people[0])
+fn one_of<T: Copy>(options: [T], choice: Size) -> T? {
+  if options.is_empty() { none } else { options[choice % options.size] }
+}
+
+// A move that needs a pick or a refusal is aimed at one that's there, so that it's seldom wasted.
+fn change_for(plan: Plan, sheets: [Size], move: Move, choice: Size) -> Change? {
+  places = sheets.flat_map(it => plan.places(it))
+  vacant = places.filter(it => plan.seat(it).status is :vacant)
+  offers = vacant.flat_map(place => shortlist(plan, place).map(person => (place, person)))
+  picks = places.filter_map(place => plan.seat(place).substitute().map(person => (place, person)))
   match move {
-    :drop_out => [:drop_out(place)]
-    :come_back => [:come_back(place)]
-    :pick => [:drop_out(place), :pick_the_rest(place.sheet)]
-    :confirm => [:confirm(place, person)]
-    :refuse => [:refuse(place, person)]
-    :set_limits => [:set_limits(Limits { rating: 32 + choice % 10, appearances: choice % 5 })]
+    :drop_out => :drop_out(try one_of(places, choice))
+    :come_back => :come_back(try one_of(places, choice))
+    :pick => one_of(offers, choice).map(it => Change.pick(it.0, it.1))
+    :pick_the_rest => :pick_the_rest((try one_of(vacant, choice)).sheet)
+    :release => one_of(picks, choice).map(it => Change.release(it.0, it.1))
+    :confirm => one_of(picks, choice).map(it => Change.confirm(it.0, it.1))
+    :refuse => one_of(picks + offers, choice).map(it => Change.refuse(it.0, it.1))
+    :withdraw_refusal => :withdraw_refusal(try one_of(plan.refusals, choice))
+    :set_limits => :set_limits(Limits { rating: 32 + choice % 10, appearances: choice % 5 })
   }
+}
+
+// Makes the moves, and expects the week to come back the same after each. Returns those that
+// changed something.
+fn play(sheets: [Size], moves: [(Move, u8)]) -> List<Move> {
+  var desk = Desk(lunch_league), effective = List<Move>()
+  for sheet in sheets { desk.drop_out(Place { sheet, seat: sheet % 6 }) }
+
+  for (move, choice) in moves {
+    before = copy desk
+    apply(edit desk, change_for(desk.plan, sheets, move, choice) else continue) catch _ { continue }
+    expect restore(lunch_league, json.decode<Saved>(json.encode(save(desk.plan)))) == desk
+    if desk != before { effective.push(move) }
+  }
+
+  effective
 }
 
 test "whatever has been done comes back the same" (moves: [(Move, u8); 30]) {
   set_time_limit(120s)
-  var desk = Desk(lunch_league)
-  for (move, choice) in moves {
-    for change in changes_for(desk.plan, move, choice) {
-      apply(edit desk, change) catch _ { continue }
-    }
-  }
+  for sheets in rivals { _ = play(sheets, moves) }
+}
 
-  expect restore(lunch_league, json.decode<Saved>(json.encode(save(desk.plan)))) == desk
+test "each kind of move takes effect and comes back, in both buildings" {
+  moves: List<Move> = [
+    :drop_out, :pick, :confirm, :release, :pick_the_rest, :refuse, :withdraw_refusal, :come_back,
+    :set_limits,
+  ]
+  expect Move.all.all(it => moves.has(it))
+
+  // The player at 18 starts out present in every group, and so can drop out.
+  for sheets in rivals { expect play(sheets, moves.map(it => (it, u8(18)))) == moves }
 }
