@@ -24,6 +24,7 @@ pub fn apply(edit desk: Desk, change: Change) {
   claim if succeeds { refusals_follow(change, before, desk.plan) }
   claim if succeeds { turns_follow(change, before, desk.plan) }
   claim if succeeds { limits_follow(change, before, desk.plan) }
+  claim if fails { identical(desk, old desk) }
   claim desk.plan.league == before.league
 
   match change {

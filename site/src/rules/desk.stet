@@ -8,6 +8,7 @@ import ./effects { goes_last, with_status }
 import ./figures { holds, seat_at, stands_in, team_rating }
 import ./league { Fixture, League, Person }
 import ./plan { Limits, Place, Plan, Refusal }
+import ./shape { follows_the_fixtures, names_no_stranger, repeats_no_answer }
 import ./sheet { Status }
 import ./shortlist { shortlist }
 
@@ -18,6 +19,10 @@ pub type Objection =
 
 pub type Desk { pub readonly plan: Plan }
   claim keeps_rules(@plan)
+  // Saving relies on these.
+  claim follows_the_fixtures(@plan)
+  claim names_no_stranger(@plan)
+  claim repeats_no_answer(@plan)
 
 pub fn Desk.new(league: League) -> Desk { Desk { plan: Plan(league) } }
 
@@ -75,12 +80,14 @@ pub fn Desk.pick(edit self, place: Place, person: Person) {
 // others may have dropped out or refused since it was made.
 pub fn Desk.restore_pick(edit self, place: Place, person: Person, is_confirmed: Bool) {
   require @plan.has(place)
+  proved require @plan.league.people.has(person)
 
   if can_borrow(@plan, place, person) { @borrow(place, person, is_confirmed) }
 }
 
 fn Desk.borrow(edit self, place: Place, person: Person, is_confirmed: Bool) {
   require @plan.has(place)
+  proved require @plan.league.people.has(person)
   proved require can_borrow(@plan, place, person)
   claim identical(@plan, with_status(old @plan, place, :borrowed(person, is_confirmed)))
 
@@ -140,23 +147,23 @@ pub fn Desk.confirm(edit self, place: Place, person: Person) {
 
 // Records a no from someone who was asked to take a place, whether or not they were picked for it.
 pub fn Desk.refuse(edit self, place: Place, person: Person) {
-  require @plan.has(place)
+  require @plan.has(place) and @plan.league.people.has(person)
   spec refused = old @plan.sheets[place.sheet].fixture
   claim if succeeds { not may_be_asked(@plan, person, refused) }
   claim if succeeds {
     goes_last((old @plan).asked_today, @plan.asked_today, person)
   }
 
-  claim if not (old @plan).sheets.any(it => it.fixture.id == refused.id and stands_in(person, it)) {
-    succeeds
+  spec is_theirs = holds(person, seat_at(old @plan, place))
+  spec is_picked = any sheet in (old @plan).sheets {
+    sheet.fixture.id == refused.id and stands_in(person, sheet)
   }
 
+  claim succeeds == (is_theirs or not is_picked)
+  claim if fails { identical(self, old self) }
+
   // They give back this seat if it's theirs, and no other seat or refusal changes.
-  spec vacated = if holds(person, seat_at(old @plan, place)) {
-    with_status(old @plan, place, :vacant)
-  } else {
-    old @plan
-  }
+  spec vacated = if is_theirs { with_status(old @plan, place, :vacant) } else { old @plan }
 
   claim identical(@plan, Plan {
     ..vacated,
@@ -188,6 +195,7 @@ pub fn Desk.refuse(edit self, place: Place, person: Person) {
 
 // Fails if they hold a seat in that match.
 pub fn Desk.add_refusal(edit self, refusal: Refusal) {
+  proved require @plan.league.people.has(refusal.person)
   spec before = old @plan
   claim fails == any sheet in before.sheets {
     sheet.fixture.id == refusal.fixture_id and stands_in(refusal.person, sheet)
@@ -218,6 +226,7 @@ pub fn Desk.withdraw_refusal(edit self, refusal: Refusal) {
 }
 
 pub fn Desk.note_asked(edit self, person: Person) {
+  proved require @plan.league.people.has(person)
   claim identical(@plan, Plan { ..old @plan, asked_today: @plan.asked_today })
   claim @plan.asked_today == (old @plan).asked_today.filter(it => it != person) + [person]
   claim goes_last((old @plan).asked_today, @plan.asked_today, person)

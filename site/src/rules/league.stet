@@ -1,4 +1,7 @@
 // What the league knows before any captain opens the page: its people, teams and fixtures.
+//
+// A list and a saved week tell people apart by their names, and matches by their ids. So each
+// `where` below rules out a repeat.
 import ./period { Period }
 
 pub table Position | label: Str {
@@ -36,7 +39,11 @@ pub fn Person.is_in_meeting(self, period: Period) -> Bool {
 pub fn Person.gap_to(self, rating: Int) -> Int { (@rating - rating).abs() }
 
 pub data Regular { position: Position, person: Person }
+
 pub data Team { key name: Text, regulars: List<Regular> }
+  where every i, regular in regulars {
+    every earlier in 0..i { regulars[earlier].person.name != regular.person.name }
+  }
 
 pub fn Team.has(self, person: Person) -> Bool { @regulars.any(regular => regular.person == person) }
 
@@ -48,16 +55,21 @@ pub data Fixture {
   away: Team,
   referee: Person,
 }
+  where every ours in home.regulars {
+    every theirs in away.regulars { ours.person.name != theirs.person.name }
+  }
 
 pub fn Fixture.title(self) -> Text { "{@home.name} v {@away.name}" }
 
 pub fn Fixture.has_player(self, person: Person) -> Bool { @home.has(person) or @away.has(person) }
 
-// A list and a saved week tell people apart by their names.
 pub data League { people: List<Person>, fixtures: List<Fixture> }
-  where every i, person in people {
-    every earlier in 0..i { people[earlier].name != person.name }
-  }
+  where every i in 0..people.size {
+    every j in 0..i { people[j].name != people[i].name }
+  },
+    every i in 0..fixtures.size {
+      every j in 0..i { fixtures[j].id != fixtures[i].id }
+    }
 
 pub fn League.person_named(self, name: Str) -> Person? {
   @people.first_where(person => person.name == name)

@@ -4,6 +4,7 @@ import ./brief { may_be_asked }
 import ./figures { appearances_of, seat_at, was_asked_no_later }
 import ./league { Fixture, League, Person }
 import ./period { Day, Period }
+import ./shape { follows_the_fixtures }
 import ./sheet { Seat, Sheet }
 
 // Six players who are rated from 1 to 10 add up to something in this range.
@@ -24,7 +25,10 @@ pub data Plan {
 }
 
 pub fn Plan.new(league: League) -> Plan {
-  claim every sheet in result.sheets { not sheet.has_substitutes() }
+  claim identical(result, Plan { league, sheets: result.sheets }) and follows_the_fixtures(result)
+  claim every sheet in result.sheets {
+    every seat in sheet.seats { seat.status is :present }
+  }
 
   var sheets = List<Sheet>()
   for fixture in league.fixtures {
