@@ -3,6 +3,8 @@ import json { Json }
 import ./desk { Desk }
 import ./league { League }
 import ./plan { Limits, Place, Plan, Refusal }
+import ./round_trip { is_about, records }
+import ./shape { follows_the_fixtures, seats_are_told_apart }
 
 pub data Absence is Json {
   fixture_id: Int,
@@ -21,6 +23,10 @@ pub data Saved is Json {
 }
 
 pub fn save(plan: Plan) -> Saved {
+  proved require follows_the_fixtures(plan)
+  claim records(result, plan)
+
+  proof seats_are_told_apart(plan)
   var absences = List<Absence>()
   for sheet in plan.sheets {
     for seat in sheet.seats {
@@ -72,6 +78,15 @@ pub fn restore(league: League, saved: Saved) -> Desk {
 }
 
 fn place_of(plan: Plan, absence: Absence) -> Place? {
+  proved require follows_the_fixtures(plan)
+  claim if result is some(place) { plan.has(place) }
+  claim every a, sheet in plan.sheets {
+    every i, seat in sheet.seats {
+      (result == Place { sheet: a, seat: i }) == is_about(absence, sheet, seat)
+    }
+  }
+
+  proof seats_are_told_apart(plan)
   for at, sheet in plan.sheets {
     if sheet.fixture.id != absence.fixture_id { continue }
     seat = sheet.seats.find_where(it => it.regular.name == absence.regular) else continue

@@ -34,3 +34,19 @@ pub spec fn names_no_stranger(plan: Plan) -> Bool {
 pub spec fn repeats_no_answer(plan: Plan) -> Bool {
   plan.asked_today.all_distinct(it => it) and plan.refusals.all_distinct(it => it)
 }
+
+// A match's id and a regular's name pick out just one seat.
+pub proof fn seats_are_told_apart(plan: Plan) {
+  require follows_the_fixtures(plan)
+  claim every a, first in plan.sheets {
+    every b, second in plan.sheets {
+      every i, seat in first.seats {
+        every j, other in second.seats {
+          if first.fixture.id == second.fixture.id and seat.regular.name == other.regular.name {
+            a == b and i == j
+          }
+        }
+      }
+    }
+  }
+}
