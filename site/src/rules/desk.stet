@@ -81,6 +81,11 @@ pub fn Desk.pick(edit self, place: Place, person: Person) {
 pub fn Desk.restore_pick(edit self, place: Place, person: Person, is_confirmed: Bool) {
   require @plan.has(place)
   proved require @plan.league.people.has(person)
+  claim if can_borrow(old @plan, place, person) {
+    identical(@plan, with_status(old @plan, place, :borrowed(person, is_confirmed)))
+  } else {
+    identical(self, old self)
+  }
 
   if can_borrow(@plan, place, person) { @borrow(place, person, is_confirmed) }
 }
@@ -103,7 +108,7 @@ fn Desk.borrow(edit self, place: Place, person: Person, is_confirmed: Bool) {
 }
 
 // Whether the pick breaks no rule in itself, whatever it leaves for the other vacancies.
-fn can_borrow(plan: Plan, place: Place, person: Person) -> Bool {
+pub fn can_borrow(plan: Plan, place: Place, person: Person) -> Bool {
   require plan.has(place)
 
   sheet = plan.sheets[place.sheet]

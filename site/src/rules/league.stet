@@ -72,6 +72,10 @@ pub data League { people: List<Person>, fixtures: List<Fixture> }
     }
 
 pub fn League.person_named(self, name: Str) -> Person? {
+  claim every person: Person {
+    (result == person) == (@people.has(person) and person.name == name)
+  }
+
   @people.first_where(person => person.name == name)
 }
 

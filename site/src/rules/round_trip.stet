@@ -1,5 +1,9 @@
 // What it means for saved data to record a week, and the lemmas that show that it comes back.
-import ./plan { Plan }
+import ./brief { keeps_rules, may_hold }
+import ./desk { can_borrow }
+import ./figures { appearances_of, holds, seat_at, stands_in, team_rating }
+import ./league { Person }
+import ./plan { Place, Plan }
 import ./saved { Absence, Saved, SavedRefusal }
 import ./sheet { Seat, Sheet }
 
@@ -33,10 +37,67 @@ pub spec fn records_seats(absences: [Absence], plan: Plan) -> Bool {
   }
 }
 
+pub spec fn records_refusals(refusals: [SavedRefusal], plan: Plan) -> Bool {
+  refusals.size == plan.refusals.size and every i, no in plan.refusals {
+    refusals[i].fixture_id == no.fixture_id and refusals[i].name == no.person.name
+  }
+}
+
+pub spec fn records_answers(names: [Text], plan: Plan) -> Bool {
+  names.size == plan.asked_today.size
+    and every i, person in plan.asked_today { names[i] == person.name }
+}
+
 pub spec fn records(saved: Saved, plan: Plan) -> Bool {
   saved.limits == plan.limits
     and records_seats(saved.absences, plan)
-    and saved.refusals
-      == plan.refusals.map(it => SavedRefusal { fixture_id: it.fixture_id, name: it.person.name })
-    and saved.asked_today == plan.asked_today.map(it => it.name)
+    and records_refusals(saved.refusals, plan)
+    and records_answers(saved.asked_today, plan)
+}
+
+// These absences' seats are vacant, and everyone else is present.
+pub spec fn is_vacated(plan: Plan, absences: [Absence]) -> Bool {
+  every sheet in plan.sheets {
+    every seat in sheet.seats {
+      if any absence in absences { is_about(absence, sheet, seat) } {
+        seat.status is :vacant
+      } else {
+        seat.status is :present
+      }
+    }
+  }
+}
+
+// `part` is the whole week, except that a pick may be missing if its absence isn't among those
+// done.
+pub spec fn lacks_only_picks(part: Plan, whole: Plan, done: [Absence]) -> Bool {
+  part == Plan { ..whole, sheets: part.sheets }
+    and part.sheets.size == whole.sheets.size
+    and every a, sheet in whole.sheets {
+      seats = part.sheets[a].seats
+      part.sheets[a] == Sheet { ..sheet, seats }
+        and seats.size == sheet.seats.size
+        and every i, seat in sheet.seats {
+          seats[i] == seat
+            or (seats[i] == Seat { ..seat, status: :vacant }
+              and seat.status is :borrowed(_, _)
+              and every absence in done { not is_about(absence, sheet, seat) })
+        }
+    }
+}
+
+// A pick that keeps the rules beside all the others can be made again beside only some of them.
+pub proof fn a_pick_still_fits(part: Plan, whole: Plan, place: Place, person: Person) {
+  require keeps_rules(whole) and lacks_only_picks(part, whole, []) and part.has(place)
+  require seat_at(part, place).status is :vacant and holds(person, seat_at(whole, place))
+  claim can_borrow(part, place, person)
+
+  (sheet, full) = (part.sheets[place.sheet], whole.sheets[place.sheet])
+  prove may_hold(whole, person, sheet.fixture, seat_at(part, place).position)
+  prove every other in part.sheets {
+    not (other.fixture.period.overlaps(sheet.fixture.period) and stands_in(person, other))
+  }
+
+  prove team_rating(sheet) + person.rating <= team_rating(full)
+  prove appearances_of(part, person) < appearances_of(whole, person)
 }

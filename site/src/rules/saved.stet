@@ -1,9 +1,13 @@
 // What the browser keeps. It names people and matches, and leaves the league itself out.
 import json { Json }
-import ./desk { Desk }
+import ./desk { Desk, can_borrow }
+import ./figures { holds, seat_at }
 import ./league { League }
 import ./plan { Limits, Place, Plan, Refusal }
-import ./round_trip { is_about, records }
+import ./round_trip {
+  a_pick_still_fits, is_about, is_true_of, is_vacated, lacks_only_picks, records, records_answers,
+  records_refusals, records_seats,
+}
 import ./shape { follows_the_fixtures, seats_are_told_apart }
 
 pub data Absence is Json {
@@ -54,27 +58,131 @@ pub fn save(plan: Plan) -> Saved {
 // Saved text may have been edited, or written for an older roster. So each entry goes through the
 // desk again, and one that names a stranger or breaks a rule is left out.
 pub fn restore(league: League, saved: Saved) -> Desk {
+  claim result.plan.league == league
+  claim every original: Desk {
+    if original.plan.league == league and records(saved, original.plan) {
+      result.plan == original.plan
+    }
+  }
+
   var desk = Desk(league)
   desk.set_limits(saved.limits) catch _ { panic("a new desk has no picks to object") }
-  for name in saved.asked_today { desk.note_asked(league.person_named(name) else continue) }
+  restore_answers(edit desk, saved.asked_today)
+  restore_refusals(edit desk, saved.refusals)
 
-  for refusal in saved.refusals {
-    person = league.person_named(refusal.name) else continue
+  // Everyone drops out first, since a pick may only fit the cap without the other missing players.
+  restore_vacancies(edit desk, saved.absences)
+  restore_picks(edit desk, saved.absences)
+  desk
+}
+
+fn restore_answers(edit desk: Desk, names: [Text]) {
+  spec before = old desk.plan
+  proved require before.asked_today.is_empty()
+  claim identical(desk.plan, Plan { ..before, asked_today: desk.plan.asked_today })
+  claim every original: Desk {
+    if original.plan.league == before.league and records_answers(names, original.plan) {
+      desk.plan.asked_today == original.plan.asked_today
+    }
+  }
+
+  for done, name in names {
+    invariant identical(desk.plan, Plan { ..before, asked_today: desk.plan.asked_today })
+    invariant every original: Desk {
+      if original.plan.league == before.league and records_answers(names, original.plan) {
+        desk.plan.asked_today == original.plan.asked_today[..done]
+      }
+    }
+
+    person = desk.plan.league.person_named(name) else continue
+    desk.note_asked(person)
+  }
+}
+
+fn restore_refusals(edit desk: Desk, refusals: [SavedRefusal]) {
+  spec before = old desk.plan
+  proved require before.refusals.is_empty()
+  claim identical(desk.plan, Plan { ..before, refusals: desk.plan.refusals })
+  claim every original: Desk {
+    if original.plan.league == before.league and records_refusals(refusals, original.plan) {
+      desk.plan.refusals == original.plan.refusals
+    }
+  }
+
+  for done, refusal in refusals {
+    invariant identical(desk.plan, Plan { ..before, refusals: desk.plan.refusals })
+    invariant every original: Desk {
+      if original.plan.league == before.league and records_refusals(refusals, original.plan) {
+        desk.plan.refusals == original.plan.refusals[..done]
+      }
+    }
+
+    person = desk.plan.league.person_named(refusal.name) else continue
     desk.add_refusal(Refusal { person, fixture_id: refusal.fixture_id }) catch _ {
       panic("a new desk has no picks to object")
     }
   }
+}
 
-  // Everyone drops out first, since a pick may only fit the cap without the other missing players.
-  for absence in saved.absences { desk.drop_out(place_of(desk.plan, absence) else continue) }
+fn restore_vacancies(edit desk: Desk, absences: [Absence]) {
+  spec before = old desk.plan
+  proved require is_vacated(before, [])
+  claim identical(desk.plan, Plan { ..before, sheets: desk.plan.sheets })
+  claim is_vacated(desk.plan, absences)
 
-  for absence in saved.absences {
-    place = place_of(desk.plan, absence) else continue
-    substitute = league.person_named(absence.substitute else continue) else continue
-    desk.restore_pick(place, substitute, absence.is_confirmed)
+  for done, absence in absences {
+    invariant identical(desk.plan, Plan { ..before, sheets: desk.plan.sheets })
+    invariant is_vacated(desk.plan, absences[..done])
+
+    desk.drop_out(place_of(desk.plan, absence) else continue)
+  }
+}
+
+fn restore_picks(edit desk: Desk, absences: [Absence]) {
+  spec before = old desk.plan
+  claim desk.plan.league == before.league
+  claim every original: Desk {
+    if lacks_only_picks(before, original.plan, []) and records_seats(absences, original.plan) {
+      desk.plan == original.plan
+    }
   }
 
-  desk
+  for done, absence in absences {
+    invariant desk.plan.league == before.league
+    invariant every original: Desk {
+      if lacks_only_picks(before, original.plan, []) and records_seats(absences, original.plan) {
+        lacks_only_picks(desk.plan, original.plan, absences[..done])
+      }
+    }
+
+    restore_pick(edit desk, absence)
+  }
+}
+
+fn restore_pick(edit desk: Desk, absence: Absence) {
+  spec before = old desk.plan
+  claim desk.plan.league == before.league
+  claim every original: Desk {
+    every done: List<Absence> {
+      if lacks_only_picks(before, original.plan, done) and is_true_of(absence, original.plan) {
+        lacks_only_picks(desk.plan, original.plan, done + [absence])
+      }
+    }
+  }
+
+  place = place_of(desk.plan, absence) else return
+  substitute = desk.plan.league.person_named(absence.substitute else return) else return
+  prove every original: Desk {
+    if lacks_only_picks(before, original.plan, [])
+        and seat_at(before, place).status is :vacant
+        and holds(substitute, seat_at(original.plan, place)) {
+      can_borrow(before, place, substitute)
+    }
+  } by {
+    a_pick_still_fits(before, original.plan, place, substitute)
+  }
+
+  desk.restore_pick(place, substitute, absence.is_confirmed)
 }
 
 fn place_of(plan: Plan, absence: Absence) -> Place? {
