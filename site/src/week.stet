@@ -2,9 +2,10 @@
 import storage
 import extra/undo { History }
 import widgets/toasts
-import ./rules/change { Change, apply }
+import ./rules/change { Change }
+import ./rules/click { saved_after }
 import ./rules/desk { Objection }
-import ./rules/saved { Absence, Saved, restore, save }
+import ./rules/saved { Absence, Saved, restore }
 import ./sample/fixtures { lunch_league }
 import ./wording
 
@@ -64,11 +65,7 @@ pub fn choose_sheet(index: Int) { @chosen.set(index) }
 // The change is made to the newest saved week, so it's checked against other tabs' work too.
 pub fn attempt(change: Change) -> Objection? {
   before = version()
-  @stored.change(it => {
-    var desk = restore(lunch_league, it)
-    apply(edit desk, change)
-    it = save(desk.plan)
-  }) catch objection {
+  @stored.change(it => it = saved_after(lunch_league, it, change)) catch objection {
     return objection
   }
 

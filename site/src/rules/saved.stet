@@ -76,6 +76,10 @@ pub fn restore(league: League, saved: Saved) -> Desk {
   desk
 }
 
+pub proof fn comes_back_the_same(desk: Desk) {
+  claim restore(desk.plan.league, json.decode<Saved>(json.encode(save(desk.plan)))) == desk
+}
+
 fn restore_answers(edit desk: Desk, names: [Text]) {
   spec before = old desk.plan
   proved require before.asked_today.is_empty()
