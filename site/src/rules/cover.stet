@@ -51,6 +51,7 @@ pub fn lowest_cover(positions: [Position], free: [Person], taken: [Person]) -> L
 
   var lowest: List<Person>? = none
   for at, person in free {
+    // `lowest` is a cover, and no cover that starts with someone who has been tried is lower.
     invariant if lowest is some(cover) { is_cover(cover, positions, free, taken) }
     invariant every other: List<Person> {
       if is_cover(other, positions, free, taken) and free[..at].has(other[0]) {

@@ -48,11 +48,8 @@ pub proof fn someone_is_offered(plan: Plan, place: Place) {
       should_be_offered(plan, place, rest[at])
     }
   } by {
-    prove is_cover(rest.without(at), open_positions(sheet.seats.without(place.seat)), free, [
-      rest[at],
-    ])
-    prove combined_rating(rest) == rest[at].rating + combined_rating(rest.without(at))
-    prove leaves_room(plan, place, rest[at])
+    others = rest.without(at)
+    prove is_cover(others, open_positions(sheet.seats.without(place.seat)), free, [rest[at]])
   }
 }
 
@@ -73,7 +70,6 @@ pub proof fn an_offer_completes_the_team(plan: Plan, place: Place, person: Perso
   } by {
     rest = others[..at] + [person] + others[at..]
     prove is_cover(rest, open_positions(sheet.seats), free, [])
-    prove combined_rating(rest) == person.rating + combined_rating(others)
   }
 }
 
@@ -86,9 +82,6 @@ proof fn vacancy_is_among_the_open(seats: [Seat], seat: Size) {
     and open_positions(seats).without(at) == open_positions(seats.without(seat))
 
   no_more_open_than_seats(seats)
-  (earlier, later) = (open_positions(seats[..seat]), open_positions(seats[seat + 1..]))
-  prove open_positions(seats) == earlier + [seats[seat].position] + later
-  prove open_positions(seats.without(seat)) == earlier + later
 }
 
 proof fn no_more_open_than_seats(seats: [Seat]) {

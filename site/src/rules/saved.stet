@@ -80,6 +80,7 @@ pub proof fn comes_back_the_same(desk: Desk) {
   claim restore(desk.plan.league, json.decode<Saved>(json.encode(save(desk.plan)))) == desk
 }
 
+// In each pass's claims, `original` is a desk that the entries could have been saved from.
 fn restore_answers(edit desk: Desk, names: [Text]) {
   spec before = old desk.plan
   proved require before.asked_today.is_empty()
@@ -91,7 +92,6 @@ fn restore_answers(edit desk: Desk, names: [Text]) {
   }
 
   for done, name in names {
-    invariant identical(desk.plan, Plan { ..before, asked_today: desk.plan.asked_today })
     invariant every original: Desk {
       if original.plan.league == before.league and records_answers(names, original.plan) {
         desk.plan.asked_today == original.plan.asked_today[..done]
@@ -114,7 +114,6 @@ fn restore_refusals(edit desk: Desk, refusals: [SavedRefusal]) {
   }
 
   for done, refusal in refusals {
-    invariant identical(desk.plan, Plan { ..before, refusals: desk.plan.refusals })
     invariant every original: Desk {
       if original.plan.league == before.league and records_refusals(refusals, original.plan) {
         desk.plan.refusals == original.plan.refusals[..done]
@@ -135,7 +134,6 @@ fn restore_vacancies(edit desk: Desk, absences: [Absence]) {
   claim is_vacated(desk.plan, absences)
 
   for done, absence in absences {
-    invariant identical(desk.plan, Plan { ..before, sheets: desk.plan.sheets })
     invariant is_vacated(desk.plan, absences[..done])
 
     desk.drop_out(place_of(desk.plan, absence) else continue)
@@ -152,7 +150,6 @@ fn restore_picks(edit desk: Desk, absences: [Absence]) {
   }
 
   for done, absence in absences {
-    invariant desk.plan.league == before.league
     invariant every original: Desk {
       if lacks_only_picks(before, original.plan, []) and records_seats(absences, original.plan) {
         lacks_only_picks(desk.plan, original.plan, absences[..done])
