@@ -1,5 +1,5 @@
 import test_tabs { css, open_tab }
-import ./reading { figures, offered }
+import ./reading { figures, offered, on_card }
 
 with test_tabs
 
@@ -19,6 +19,44 @@ test "Undo can't erase what another tab did" {
   ours.click("Pick Amara Diallo for Priya")
   theirs.click("Pick Aisha Rahman for Ingrid")
   expect ours.is_disabled("Undo") and figures(ours)[0] == "30"
+}
+
+test "a click that crosses with another tab's is refused, and keeps that tab's work" {
+  tab = open_tab("/")
+  tab.click("Pick Amara Diallo for Priya")
+
+  // The other tab has given that seat to Ravi, and this one hasn't heard yet.
+  other = open_tab("/", browser: "other")
+  other.click("Pick Ravi Menon for Priya")
+  tab.store(:local, "week", other.stored(:local, "week"), is_heard: false)
+
+  tab.click(
+    each(
+      "Amara Diallo said yes",
+      "Release Amara Diallo",
+      "Pick Ravi Menon for Tomás",
+      "Ravi Menon said no to standing in for Tomás",
+    )
+  )
+  expect tab.is_visible("That was no longer possible, because the lists had just changed.")
+  expect tab.stored(:local, "week") == other.stored(:local, "week")
+}
+
+test "picks, a yes, a refusal and the order of answers all last through a reload" {
+  tab = open_tab("/")
+  tab.click("Ravi Menon said no to standing in for Tomás")
+  for name in ["Maya Goldberg", "Nadia Karim"] {
+    for label in ["Pick {name} for Tomás", "{name} said yes", "Release {name}"] { tab.click(label) }
+  }
+
+  tab.click("Pick Amara Diallo for Priya")
+  tab.click("Amara Diallo said yes")
+  tab.click("Pick Aisha Rahman for Ingrid")
+  tab.reload()
+  expect on_card(tab, "Priya", ".substitute :is(b, .badge)") == ["Amara Diallo", "Playing"]
+  expect on_card(tab, "Ingrid", ".substitute :is(b, .badge)")
+    == ["Aisha Rahman", "Waiting for an answer"]
+  expect offered(tab, "Tomás") == "Maya Nadia Keiko Elena"
 }
 
 test "the page still opens if what it saved is damaged" {

@@ -29,6 +29,22 @@ test "a pick comes back that only fits because a later seat is vacant" {
   expect save(restore(lunch_league, saved).plan) == saved
 }
 
+test "a hand-edited week that repeats itself counts each person once" {
+  (first, second) = (
+    Absence { fixture_id: 3, regular: "Priya Nair", substitute: "Amara Diallo" },
+    Absence { fixture_id: 3, regular: "Priya Nair", substitute: "Owen Pryce" },
+  )
+  no = SavedRefusal { fixture_id: 3, name: "Ravi Menon" }
+  desk = restore(lunch_league, Saved {
+    absences: [first, second],
+    refusals: [no, SavedRefusal { ..no, name: "A Stranger" }, no],
+    asked_today: ["Ravi Menon", "A Stranger", "Nadia Karim", "Ravi Menon"],
+  })
+
+  expect save(desk.plan)
+    == Saved { absences: [first], refusals: [no], asked_today: ["Nadia Karim", "Ravi Menon"] }
+}
+
 type Move =
   | drop_out
   | come_back
