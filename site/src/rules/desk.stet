@@ -1,11 +1,11 @@
 // The league's desk holds the plan, and every change goes through it.
 import ./brief {
-  can_be_completed, is_within, keeps_rules, may_be_asked, nobody_is_double_booked,
+  can_be_completed, is_within, keeps_rules, may_be_asked, may_hold, nobody_is_double_booked,
   should_be_offered,
 }
 import ./dead_ends { leaves_no_dead_end }
 import ./effects { goes_last, with_status }
-import ./figures { holds, seat_at, stands_in, team_rating }
+import ./figures { appearances_of, holds, seat_at, stands_in, team_rating }
 import ./league { Fixture, League, Person }
 import ./plan { Limits, Place, Plan, Refusal }
 import ./shape { follows_the_fixtures, names_no_stranger, repeats_no_answer }
@@ -110,6 +110,17 @@ fn Desk.borrow(edit self, place: Place, person: Person, is_confirmed: Bool) {
 // Whether the pick breaks no rule in itself, whatever it leaves for the other vacancies.
 pub fn can_borrow(plan: Plan, place: Place, person: Person) -> Bool {
   require plan.has(place)
+  spec team = plan.sheets[place.sheet]
+  spec is_busy = any other in plan.sheets {
+    other.fixture.period.overlaps(team.fixture.period) and stands_in(person, other)
+  }
+
+  claim result
+    == (seat_at(plan, place).status is :vacant
+      and may_hold(plan, person, team.fixture, seat_at(plan, place).position)
+      and not is_busy
+      and appearances_of(plan, person) < plan.limits.appearances
+      and team_rating(team) + person.rating <= plan.limits.rating)
 
   sheet = plan.sheets[place.sheet]
   plan.seat(place).status is :vacant
@@ -220,7 +231,7 @@ pub fn Desk.add_refusal(edit self, refusal: Refusal) {
   if not @plan.refusals.has(refusal) { @plan.refusals.push(refusal) }
 }
 
-// Someone who changes their mind has still been asked, so they keep their turn.
+// Someone who changes their mind has still been asked, so they stay where they are in turn.
 pub fn Desk.withdraw_refusal(edit self, refusal: Refusal) {
   claim identical(@plan, Plan { ..old @plan, refusals: @plan.refusals })
   claim every no: Refusal {
