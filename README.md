@@ -17,21 +17,40 @@ It's written in Stet, whose pages are experimental. It has only been tried in Ch
 
 ## What's proved
 
-These hold for any league, and not just the sample. [brief.stet](site/src/rules/brief.stet) spells them out for the prover.
+These hold for any league, and not just the sample. [brief.stet](site/src/rules/brief.stet) and [effects.stet](site/src/rules/effects.stet) spell them out for the prover. They work out ratings, appearances, vacancies and turns in [figures.stet](site/src/rules/figures.stet), and the code's own figures are proved to agree.
+
+**The lists**
 
 - **Nobody who is playing or refereeing at that time is offered.** That covers any match that overlaps by a minute, and those who are playing as substitutes.
-- **A list has exactly the people who qualify.** They work in the match's building, play the position, have no meeting then, have an appearance left, haven't refused this match and haven't dropped out that day. They also pass the next rule.
+- **A list has exactly the people who qualify, and no name twice.** They work in the match's building, play the position, have no meeting then, have an appearance left, haven't refused this match and haven't dropped out that day. They also pass the next rule.
 - **A candidate is listed only if the other vacancies can still be filled within the rating cap,** each by a different person. Straight after any pick, the team can still be completed.
-- **The nearest to the ideal rating come first, and equals go by who was asked longest ago.**
+- **Whoever leaves the team nearest its usual rating comes first, and equals go by who was asked longest ago.** The other vacancies count at their regulars' ratings.
+- **"Pick for me" fills every place whenever that can be done,** and otherwise changes nothing. A team with a vacancy counts as stuck exactly when it can't be done.
+
+**The changes**
+
 - **A refusal removes that person from that match alone.** It doesn't make them unavailable for any other match, or make anyone else unavailable.
-- **No later change makes a pick break the rules.** A team with a substitute is never over the rating cap. A substitute is never over the appearance cap, in two places at once, or in a match that they've refused. That holds for a week that's loaded from storage too.
+- **A change does its own work, and leaves every other seat, yes, refusal and cap as it was.** One that's turned down changes nothing.
+- **A yes or a no puts that person last in turn, and keeps everyone else's order.** No other change costs a turn, not even a pick.
+- **No later change makes a pick break the rules.** A team with a substitute is never over the rating cap. A substitute is never over the appearance cap, in two places at once, or in a match that they've refused. That holds for a week that's loaded from storage too, even if it was edited by hand.
+- **A saved week comes back exactly the same,** through its JSON too, with every pick, yes and refusal, both caps and the order of answers. That's for a league that hasn't changed in between.
+
+The proofs stop at the edge of site/src/rules, and are about calls that don't panic. They don't cover the views, the browser's storage or the JavaScript that the compiler writes.
+
+## What's checked as it runs
+
+- No two people on a roster or in a match share a name, and no two matches share an id. The proofs rely on that, and the sample league is checked as the page is built.
+- A change names a seat that exists, and a no comes from someone on the roster.
+- A cap that's typed or loaded is within its range.
 
 ## What's only tested
 
-- The figures that those rules share with the code: a team's rating and its vacant positions, the ideal rating for a place, a person's count of appearances, and when they were last asked.
-- That a saved week comes back the same, and that Undo and a second tab work.
-- "Pick for me", the preview, and the explanations of who is left out and why a team is stuck.
-- All that's drawn. Page tests read back the lists and figures.
+- That each control makes the change that it names, and that the week reaches the browser's storage.
+- Undo, starting over and a second tab. A browser has no lock on its storage, so of two saves within a few milliseconds, one can be lost.
+- Whom "Pick for me" takes, which is the top of the shortest list each time.
+- Which entries survive in a saved week that's damaged or was edited by hand.
+- The preview, and the explanations of who is left out and why a team is stuck.
+- All that's drawn. Page tests read back the lists, the figures and what the captain is told about an impossible cap.
 
 ## Where the brief was silent
 
@@ -41,6 +60,7 @@ These hold for any league, and not just the sample. [brief.stet](site/src/rules/
 - **Someone who drops out isn't offered again that day.** If another team had already picked them, the pick stays and shows a warning.
 - **The rating cap only binds a team that has borrowed someone.**
 - **A lower cap, or a returning player, is refused if it would put a pick over a cap.** The captain chooses whom to release first.
+- **If another tab changes a cap while League settings is being edited,** Save stops once to show the new value.
 - **A refusal, a lower cap or another team's pick can still leave a team stuck.** Its lists are then empty, and the page says why.
 
 ## The code
