@@ -1,4 +1,4 @@
-// Ways to read the page back, which the page tests share.
+// Ways to read the page back and to fill it in, which the page tests share.
 import test_tabs { BrowserTab, css }
 
 // The team's rating, its usual rating and the cap.
@@ -15,3 +15,9 @@ pub fn offered(tab: BrowserTab, regular: Str) -> Text {
 }
 
 pub fn banner(tab: BrowserTab) -> Text { tab.texts(css(".progress h2, .progress p")).join(": ") }
+
+pub fn set_cap(tab: BrowserTab, field: Str, text: Str) {
+  tab.click(css("button[aria-label='League settings']"))
+  tab.type(field, text)
+  tab.click("Save")
+}

@@ -1,7 +1,14 @@
-import test_tabs { css, open_tab }
-import ./reading { figures, offered, on_card }
+import test_tabs { BrowserTab, css, open_tab }
+import ./reading { figures, offered, on_card, set_cap }
 
 with test_tabs
+
+fn saved_week(tab: BrowserTab) -> Text? { tab.stored(:local, "week") }
+
+// Puts another browser's week in this one's storage, as a save that the tab hasn't heard of yet.
+fn slip_in(tab: BrowserTab, other: BrowserTab) {
+  tab.store(:local, "week", saved_week(other), is_heard: false)
+}
 
 test "Undo takes back a refusal and the turn it cost, and shows the sheet it was on" {
   tab = open_tab("/")
@@ -28,7 +35,7 @@ test "a click that crosses with another tab's is refused, and keeps that tab's w
   // The other tab has given that seat to Ravi, and this one hasn't heard yet.
   other = open_tab("/", browser: "other")
   other.click("Pick Ravi Menon for Priya")
-  tab.store(:local, "week", other.stored(:local, "week"), is_heard: false)
+  slip_in(tab, other)
 
   tab.click(
     each(
@@ -39,7 +46,24 @@ test "a click that crosses with another tab's is refused, and keeps that tab's w
     )
   )
   expect tab.is_visible("That was no longer possible, because the lists had just changed.")
-  expect tab.stored(:local, "week") == other.stored(:local, "week")
+  expect saved_week(tab) == saved_week(other)
+}
+
+test "Undo keeps a yes that another tab has only just saved" {
+  (tab, other) = (open_tab("/"), open_tab("/", browser: "other"))
+  tab.click("Pick Aisha Rahman for Ingrid")
+  for label in ["Pick Amara Diallo for Priya", "Amara Diallo said yes"] { other.click(label) }
+  slip_in(tab, other)
+  tab.click("Undo")
+  expect on_card(tab, "Priya", ".badge") == ["Playing"]
+}
+
+test "saving one cap keeps the other, which another tab has only just saved" {
+  (tab, other) = (open_tab("/"), open_tab("/", browser: "other"))
+  set_cap(other, "Rating cap", "35")
+  slip_in(tab, other)
+  set_cap(tab, "Appearance cap", "4")
+  expect figures(tab)[2] == "35"
 }
 
 test "picks, a yes, a refusal and the order of answers all last through a reload" {

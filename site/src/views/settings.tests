@@ -1,26 +1,20 @@
-import test_tabs { BrowserTab, css, open_tab }
-import ../reading { figures, offered }
+import test_tabs { css, open_tab }
+import ../reading { figures, offered, set_cap }
 
 with test_tabs
 
-fn set(tab: BrowserTab, field: Str, text: Str) {
-  tab.click(css("button[aria-label='League settings']"))
-  tab.type(field, text)
-  tab.click("Save")
-}
-
 test "both caps change the lists" {
   tab = open_tab("/")
-  set(tab, "Appearance cap", "4")
+  set_cap(tab, "Appearance cap", "4")
   expect offered(tab, "Priya") == "Amara Ravi Hana Luis Owen Zainab"
-  set(tab, "Rating cap", "35")
+  set_cap(tab, "Rating cap", "35")
   tab.reload()
   expect offered(tab, "Priya") == "Amara Ravi Hana Owen" and figures(tab)[2] == "35"
 }
 
 test "a blank or impossible cap isn't saved" {
   tab = open_tab("/")
-  set(tab, "Rating cap", each("", "61", "lots"))
+  set_cap(tab, "Rating cap", each("", "61", "lots"))
   tab.click("Cancel")
   expect figures(tab)[2] == "38"
 }
@@ -35,7 +29,7 @@ test "the captain is told which caps are possible" {
     ("Appearance cap", "100", "Enter a whole number from 0 to 99."),
   )
   tab = open_tab("/")
-  set(tab, field, text)
+  set_cap(tab, field, text)
   expect tab.texts(css("dialog .field-error")) == [message]
 }
 
@@ -47,7 +41,7 @@ test "a cap can be set to either end of its range, after a mistake too" {
     ("Appearance cap", "99"),
   )
   tab = open_tab("/")
-  set(tab, field, "100")
+  set_cap(tab, field, "100")
   tab.type(field, text)
   tab.click("Save")
   tab.reload()
@@ -59,7 +53,7 @@ test "saving one cap doesn't undo another tab's change to the other" {
   (ours, theirs) = (open_tab("/"), open_tab("/"))
   ours.click(css("button[aria-label='League settings']"))
   ours.type("Appearance cap", "4")
-  set(theirs, "Rating cap", "35")
+  set_cap(theirs, "Rating cap", "35")
   ours.click("Save")
   expect ours.texts(css("dialog .field-error")) == ["This changed while you were editing."]
   ours.click("Save")
@@ -69,7 +63,7 @@ test "saving one cap doesn't undo another tab's change to the other" {
 test "a cap that an existing pick would break is refused, with the reason" {
   tab = open_tab("/")
   tab.click("Pick Sam Whitlock for Ingrid")
-  set(tab, "Appearance cap", "2")
+  set_cap(tab, "Appearance cap", "2")
   expect tab.has_text(
     css("dialog .alert"),
     "Sam Whitlock would be over the cap, with 3 appearances.",
@@ -81,7 +75,7 @@ test "a cap that an existing pick would break is refused, with the reason" {
 test "starting over asks first, and can be undone" {
   tab = open_tab("/")
   tab.click("Pick for me")
-  set(tab, "Rating cap", "40")
+  set_cap(tab, "Rating cap", "40")
   tab.click(css("button[aria-label='League settings']"))
   tab.click("Start over…")
   tab.click("Start over")
