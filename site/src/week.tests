@@ -66,6 +66,58 @@ test "saving one cap keeps the other, which another tab has only just saved" {
   expect figures(tab)[2] == "35"
 }
 
+// Every control that saves.
+type Control = click(Text) | cap(field: Text, text: Text) | start_over
+
+fn use(tab: BrowserTab, control: Control) {
+  match control {
+    :click(label) => tab.click(label)
+    :cap(field, text) => set_cap(tab, field, text)
+    :start_over => {
+      tab.click(css("button[aria-label='League settings']"))
+      for label in ["Start over…", "Start over"] { tab.click(label) }
+    }
+  }
+}
+
+const controls: List<Control> = [
+  :click("Lucy Tran is missing"),
+  :click("Priya Nair is missing"),
+  :click("Pick Nadia Karim for Tomás"),
+  :click("Sam Whitlock said no to standing in for Ingrid"),
+  :click("Pick for me"),
+  :click("Amara Diallo said yes"),
+  :click("Amara Diallo said no"),
+  :click("Release Amara Diallo"),
+  :click("Ravi Menon can play after all"),
+  :click("Undo"),
+  :cap("Rating cap", "35"),
+  :cap("Appearance cap", "4"),
+  :start_over,
+]
+
+// Opens a tab in which each of those controls can be used.
+fn mid_search(browser: Str) -> BrowserTab {
+  tab = open_tab("/", browser: browser)
+  tab.click("Ravi Menon said no to standing in for Tomás")
+  tab.click(css(".funnel .title", text: "Said no to this match"))
+  tab.click("Pick Amara Diallo for Priya")
+  tab
+}
+
+test "no control saves over a week that its tab hasn't shown yet" {
+  set_time_limit(120s)
+  at = each(0..controls.size)
+  (ours, theirs) = (mid_search("ours"), mid_search("theirs"))
+  use(theirs, controls[(at + each(1, 7)) % controls.size])
+  slip_in(ours, theirs)
+  use(ours, controls[at])
+
+  expect saved_week(ours) == saved_week(theirs)
+  expect ours.screen().contains("just changed") and ours.is_disabled("Undo")
+  expect figures(ours) == figures(theirs)
+}
+
 test "picks, a yes, a refusal and the order of answers all last through a reload" {
   tab = open_tab("/")
   tab.click("Ravi Menon said no to standing in for Tomás")
