@@ -42,6 +42,16 @@ pub live can_undo = @history.can_undo()
 
 fn version() -> Version { Version { saved: @stored.value, sheet_index: @sheet_index } }
 
+// Every save goes through here. It fails if another tab has saved a week that this one hasn't shown
+// yet, since the captain's choice, the notice about it and Undo's steps all rest on the one shown.
+fn save(wanted: Saved) {
+  shown = @stored.value
+  @stored.change(it => {
+    if it != shown { fail Objection.out_of_date }
+    it = wanted
+  })
+}
+
 fn remember(take before: Version) {
   if before != version() { @history.record(before) }
 }
@@ -49,26 +59,22 @@ fn remember(take before: Version) {
 pub fn undo_last() {
   var wanted = version()
   if not @history.undo(edit wanted) { return }
-  @stored.set(wanted.saved)
+  save(wanted.saved) catch objection { return warn(objection) }
   choose_sheet(wanted.sheet_index)
 }
 
 pub fn start_over() {
   before = version()
-  @stored.set(first_visit)
+  save(first_visit) catch objection { return warn(objection) }
   choose_sheet(first_sheet)
   remember(before)
 }
 
 pub fn choose_sheet(index: Int) { @chosen.set(index) }
 
-// The change is made to the newest saved week, so it's checked against other tabs' work too.
 pub fn attempt(change: Change) -> Objection? {
   before = version()
-  @stored.change(it => it = saved_after(lunch_league, it, change)) catch objection {
-    return objection
-  }
-
+  save(saved_after(lunch_league, before.saved, change)) catch objection { return objection }
   remember(before)
   none
 }
@@ -77,8 +83,12 @@ pub fn attempt(change: Change) -> Objection? {
 pub fn make(change: Change) {
   notice = wording.notice(@plan, change)
   if attempt(change) is some(objection) {
-    toasts.show(wording.objection(objection), kind: :warning, duration: 10s)
+    warn(objection)
   } else if notice is some(text) {
     toasts.show(text)
   }
+}
+
+fn warn(objection: Objection) {
+  toasts.show(wording.objection(objection), kind: :warning, duration: 10s)
 }

@@ -45,7 +45,9 @@ test "a click that crosses with another tab's is refused, and keeps that tab's w
       "Ravi Menon said no to standing in for Tomás",
     )
   )
-  expect tab.is_visible("That was no longer possible, because the lists had just changed.")
+  expect tab.is_visible(
+    "That wasn't done, because the week had just changed. Check it, and try again."
+  )
   expect saved_week(tab) == saved_week(other)
 }
 
@@ -64,6 +66,10 @@ test "saving one cap keeps the other, which another tab has only just saved" {
   slip_in(tab, other)
   set_cap(tab, "Appearance cap", "4")
   expect figures(tab)[2] == "35"
+
+  // The form then stops once to show the new cap, as it does for any change by another tab.
+  for _ in 0..2 { tab.click("Save") }
+  expect offered(tab, "Priya") == "Amara Ravi Hana Owen" and figures(tab)[2] == "35"
 }
 
 // Every control that saves.
@@ -149,6 +155,20 @@ test "a captain can finish even if the browser can't save" {
   tab.click("Pick Amara Diallo for Priya")
   tab.click("Pick Aisha Rahman for Ingrid")
   expect figures(tab)[0] == "30"
+}
+
+test "work that couldn't be saved isn't mistaken for another tab's, and is saved once there's room" {
+  tab = open_tab("/")
+  tab.click("Pick Amara Diallo for Priya")
+  tab.set_storage_full(true)
+  for label in ["Pick Aisha Rahman for Ingrid", "Pick Ravi Menon for Tomás", "Undo"] {
+    tab.click(label)
+  }
+
+  tab.set_storage_full(false)
+  tab.click("Pick Nadia Karim for Tomás")
+  tab.reload()
+  expect tab.texts(css(".player.borrowed b")) == ["Nadia", "Aisha", "Amara"]
 }
 
 test "the captain is told when a change takes someone off the screen" {
