@@ -25,8 +25,14 @@ data Version { saved: Saved, sheet_index: Size }
 
 var history = History<Version>.new()
 
-// The history is dropped when another tab saves, or Undo would erase that captain's work.
-live stored = storage.slot("week", first_visit, on.outside_change: @history.clear())
+// The page's first release kept the week here. It stands in until the next change is saved.
+live carried_over = storage.slot("week", first_visit)
+
+// Only `:unsent` outlasts a browser that's killed. The history is dropped when another tab saves,
+// or Undo would erase that captain's work.
+live stored =
+  storage.slot("week", @carried_over.value, area: :unsent, on.outside_change: @history.clear())
+
 live chosen = storage.slot("sheet", first_sheet, area: :session)
 
 pub live plan = restore(lunch_league, @stored.value).plan

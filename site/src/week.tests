@@ -1,13 +1,13 @@
-import test_tabs { BrowserTab, css, open_tab }
+import test_tabs { BrowserTab, css, open_blank_tab, open_tab }
 import ./reading { figures, offered, on_card, set_cap }
 
 with test_tabs
 
-fn saved_week(tab: BrowserTab) -> Text? { tab.stored(:local, "week") }
+fn saved_week(tab: BrowserTab) -> Text? { tab.stored(:unsent, "week") }
 
 // Puts another browser's week in this one's storage, as a save that the tab hasn't heard of yet.
 fn slip_in(tab: BrowserTab, other: BrowserTab) {
-  tab.store(:local, "week", saved_week(other), is_heard: false)
+  tab.store(:unsent, "week", saved_week(other), is_heard: false)
 }
 
 test "Undo takes back a refusal and the turn it cost, and shows the sheet it was on" {
@@ -141,9 +141,26 @@ test "picks, a yes, a refusal and the order of answers all last through a reload
   expect offered(tab, "Tomás") == "Maya Nadia Keiko Elena"
 }
 
+test "a week that the first release saved is carried over, and doesn't come back afterwards" {
+  tab = open_blank_tab()
+  tab.store(
+    :local,
+    "week",
+    `{"absences":[{"fixture_id":3,"regular":"Priya Nair","substitute":"Amara Diallo"}]}`,
+  )
+  tab.visit("/")
+  tab.click("Amara Diallo said yes")
+  tab.reload()
+  expect on_card(tab, "Priya", ".badge") == ["Playing"] and tab.count(css(".vacancy")) == 1
+
+  use(tab, :start_over)
+  tab.reload()
+  expect tab.texts(css(".player.vacant b")) == ["Tomás", "Ingrid", "Priya"]
+}
+
 test "the page still opens if what it saved is damaged" {
   tab = open_tab("/")
-  tab.store(:local, "week", each("not json", `{"limits":{"rating":-1}}`))
+  tab.store(:unsent, "week", each("not json", `{"limits":{"rating":-1}}`))
   tab.store(:session, "sheet", "99")
   tab.reload()
   expect tab.texts(css(".player.vacant b")) == ["Tomás", "Ingrid", "Priya"]
