@@ -1,4 +1,6 @@
+import json
 import test_tabs { BrowserTab, css, open_blank_tab, open_tab }
+import ./rules/plan { Place }
 import ./reading { figures, offered, on_card, set_cap }
 
 with test_tabs
@@ -102,26 +104,23 @@ const controls: List<Control> = [
   :start_over,
 ]
 
-// Opens a tab in which each of those controls can be used.
-fn mid_search(browser: Str) -> BrowserTab {
-  tab = open_tab("/", browser: browser)
+test "no control saves over a week that its tab hasn't shown yet" {
+  set_time_limit(120s)
+  control = controls[each(0..controls.size)]
+  tab = open_tab("/")
   tab.click("Ravi Menon said no to standing in for Tomás")
   tab.click(css(".funnel .title", text: "Said no to this match"))
   tab.click("Pick Amara Diallo for Priya")
-  tab
-}
 
-test "no control saves over a week that its tab hasn't shown yet" {
-  set_time_limit(120s)
-  at = each(0..controls.size)
-  (ours, theirs) = (mid_search("ours"), mid_search("theirs"))
-  use(theirs, controls[(at + each(1, 7)) % controls.size])
-  slip_in(ours, theirs)
-  use(ours, controls[at])
+  // The other tab's change gets in the way of none of these, so the desk would take any of them.
+  ours = json.decode<Saved>(saved_week(tab) else "")
+  theirs = json.encode(saved_after(lunch_league, ours, :drop_out(Place { sheet: 4, seat: 2 })))
+  tab.store(:unsent, "week", theirs, is_heard: false)
+  use(tab, control)
 
-  expect saved_week(ours) == saved_week(theirs)
-  expect ours.screen().contains("just changed") and ours.is_disabled("Undo")
-  expect figures(ours) == figures(theirs)
+  expect saved_week(tab) == theirs
+  expect tab.screen().contains("just changed") and tab.is_disabled("Undo")
+  expect tab.is_checked("Kwame Boateng is missing")
 }
 
 test "picks, a yes, a refusal and the order of answers all last through a reload" {
