@@ -7,6 +7,8 @@ with test_tabs
 
 fn saved_week(tab: BrowserTab) -> Text? { tab.stored(:unsent, "week") }
 
+fn warns_of_a_loss(tab: BrowserTab) -> Bool { tab.screen().contains("couldn't be brought back") }
+
 // Puts another browser's week in this one's storage, as a save that the tab hasn't heard of yet.
 fn slip_in(tab: BrowserTab, other: BrowserTab) {
   tab.store(:unsent, "week", saved_week(other), is_heard: false)
@@ -163,6 +165,15 @@ test "the page still opens if what it saved is damaged" {
   tab.store(:session, "sheet", "99")
   tab.reload()
   expect tab.texts(css(".player.vacant b")) == ["Tomás", "Ingrid", "Priya"]
+}
+
+test "the captain is told if a saved yes can't be brought back" {
+  tab = open_tab("/")
+  for label in ["Pick Amara Diallo for Priya", "Amara Diallo said yes"] { tab.click(label) }
+  tab.store(:unsent, "week", saved_week(tab).map(it => it.replace("Diallo", "Dialo")))
+  tab.reload()
+  expect on_card(tab, "Priya", ".badge").is_empty()
+  expect warns_of_a_loss(tab)
 }
 
 test "a captain can finish even if the browser can't save" {
