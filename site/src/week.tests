@@ -1,6 +1,7 @@
 import json
-import test_tabs { BrowserTab, css, open_blank_tab, open_tab }
+import test_tabs { BrowserTab, TabStorageArea, css, open_blank_tab, open_tab }
 import ./rules/plan { Place }
+import ./rules/saved { SavedRefusal }
 import ./reading { figures, offered, on_card, set_cap }
 
 with test_tabs
@@ -174,6 +175,36 @@ test "the captain is told if a saved yes can't be brought back" {
   tab.reload()
   expect on_card(tab, "Priya", ".badge").is_empty()
   expect warns_of_a_loss(tab)
+}
+
+// It has one of everything that's saved.
+const whole_week = json.encode(Saved {
+  absences: [Absence { fixture_id: 3, regular: "Priya Nair", substitute: "Amara Diallo" }],
+  refusals: [SavedRefusal { fixture_id: 5, name: "Ravi Menon" }],
+  asked_today: ["Nadia Karim"],
+})
+
+test "whatever part of a saved week is lost, the page says so until the next change" {
+  (part, damaged) = each(
+    ("]}", ""),
+    ("38", "61"),
+    (`"appearances":3`, `"appearances":1`),
+    (`"fixture_id":3`, `"fixture_id":99`),
+    ("Priya Nair", "A Stranger"),
+    ("Amara Diallo", "A Stranger"),
+    ("Amara Diallo", "Greta Hoffmann"),
+    ("Ravi Menon", "A Stranger"),
+    ("Nadia Karim", "A Stranger"),
+  )
+  area = each(TabStorageArea.unsent, :local)
+  tab = open_tab("/")
+  tab.store(area, "week", whole_week)
+  expect figures(tab)[0] == "36" and not warns_of_a_loss(tab)
+
+  tab.store(area, "week", whole_week.replace(part, damaged))
+  expect warns_of_a_loss(tab)
+  tab.click("Lucy Tran is missing")
+  expect not warns_of_a_loss(tab)
 }
 
 test "a captain can finish even if the browser can't save" {
