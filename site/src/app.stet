@@ -23,6 +23,11 @@ var is_in_settings = false
 view Page() {
   <Masthead/>
   <main>
+    if week.has_lost_work {
+      <p class="alert warning" role="alert">
+        "Some of what was saved in this browser couldn't be brought back. Check each team's ticks, picks and answers, and both caps."
+      </p>
+    }
     <tabs.Panel id="screens">
       match @screen {
         :finder => <Finder/>

@@ -5,7 +5,7 @@ import widgets/toasts
 import ./rules/change { Change }
 import ./rules/click { saved_after }
 import ./rules/desk { Objection }
-import ./rules/saved { Absence, Saved, restore }
+import ./rules/saved { Absence, Saved, is_all_back, restore }
 import ./sample/fixtures { lunch_league }
 import ./wording
 
@@ -35,7 +35,12 @@ live stored =
 
 live chosen = storage.slot("sheet", first_sheet, area: :session)
 
-pub live plan = restore(lunch_league, @stored.value).plan
+live desk = restore(lunch_league, @stored.value)
+pub live plan = @desk.plan
+
+pub live has_lost_work = @stored.is_unreadable
+  or (@stored.found is none and @carried_over.is_unreadable)
+  or not is_all_back(@stored.value, @desk)
 
 pub live sheet_index: Size = if 0 <= @chosen.value < @plan.sheets.size {
   @chosen.value

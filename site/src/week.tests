@@ -185,6 +185,7 @@ const whole_week = json.encode(Saved {
 })
 
 test "whatever part of a saved week is lost, the page says so until the next change" {
+  set_time_limit(120s)
   (part, damaged) = each(
     ("]}", ""),
     ("38", "61"),

@@ -76,6 +76,14 @@ pub fn restore(league: League, saved: Saved) -> Desk {
   desk
 }
 
+// Whether the desk has everything that was saved.
+pub fn is_all_back(saved: Saved, desk: Desk) -> Bool {
+  kept = save(desk.plan)
+  saved.absences.all(it => kept.absences.has(it))
+    and saved.refusals.all(it => kept.refusals.has(it))
+    and saved.asked_today.all(it => kept.asked_today.has(it))
+}
+
 pub proof fn comes_back_the_same(desk: Desk) {
   claim restore(desk.plan.league, json.decode<Saved>(json.encode(save(desk.plan)))) == desk
 }
