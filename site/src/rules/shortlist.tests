@@ -40,3 +40,9 @@ test "the only person who can fill one vacancy isn't offered for another" {
   week.league.people = ["Nadia", "Maya"].map(it => who(it))
   expect names(week, outside) == "Maya" and names(week, middle) == "Nadia"
 }
+
+test "a player or referee is still busy if only the roster's record of them is updated" {
+  var week = with_vacancies([setter])
+  week.league.people = week.league.people.map(it => Person { ..it, days_since_asked: 1 })
+  expect names(week, setter) == "Ravi Amara Luis Zainab Owen"
+}
