@@ -10,10 +10,11 @@ import ./league { Fixture, League, Person, Position }
 import ./plan { Limits, Place, Plan }
 import ./sheet { Sheet }
 
+// A fixture has its own record of each person, so it's the name that says who they are.
 pub spec fn has_a_part_in(person: Person, fixture: Fixture) -> Bool {
-  fixture.referee == person
-    or (any regular in fixture.home.regulars { regular.person == person })
-    or (any regular in fixture.away.regulars { regular.person == person })
+  fixture.referee.name == person.name
+    or (any regular in fixture.home.regulars { regular.person.name == person.name })
+    or (any regular in fixture.away.regulars { regular.person.name == person.name })
 }
 
 // They work in the building, and have no meeting, match or refereeing at that time.
@@ -31,7 +32,7 @@ pub spec fn leaves_free(sheet: Sheet, person: Person, fixture: Fixture) -> Bool 
   every seat in sheet.seats {
     not (period.overlaps(fixture.period) and holds(person, seat))
       and not (period.day == fixture.period.day
-        and seat.regular == person
+        and seat.regular.name == person.name
         and seat.status != :present)
   }
 }
