@@ -32,6 +32,9 @@ pub data Person {
   days_since_asked: Size? = none,
 }
 
+// A team or a fixture has its own record of a person, which may be older than the roster's.
+pub fn Person.is_same_as(self, other: Person) -> Bool { @name == other.name }
+
 pub fn Person.is_in_meeting(self, period: Period) -> Bool {
   @meetings.any(meeting => meeting.period.overlaps(period))
 }
@@ -45,7 +48,9 @@ pub data Team { key name: Text, regulars: List<Regular> }
     every earlier in 0..i { regulars[earlier].person.name != regular.person.name }
   }
 
-pub fn Team.has(self, person: Person) -> Bool { @regulars.any(regular => regular.person == person) }
+pub fn Team.has(self, person: Person) -> Bool {
+  @regulars.any(regular => regular.person.is_same_as(person))
+}
 
 pub data Fixture {
   key id: Int,
@@ -84,5 +89,5 @@ pub fn League.is_playing(self, person: Person, period: Period) -> Bool {
 }
 
 pub fn League.is_refereeing(self, person: Person, period: Period) -> Bool {
-  @fixtures.any(fixture => fixture.period.overlaps(period) and fixture.referee == person)
+  @fixtures.any(fixture => fixture.period.overlaps(period) and fixture.referee.is_same_as(person))
 }

@@ -59,11 +59,11 @@ pub fn Sheet.borrows(self, person: Person) -> Bool {
 }
 
 pub fn Sheet.has_regular(self, person: Person) -> Bool {
-  @seats.any(seat => seat.regular == person)
+  @seats.any(seat => seat.regular.is_same_as(person))
 }
 
 pub fn Sheet.is_missing(self, person: Person) -> Bool {
-  @seats.any(seat => seat.status is not :present and seat.regular == person)
+  @seats.any(seat => seat.status is not :present and seat.regular.is_same_as(person))
 }
 
 pub fn vacant_positions(seats: [Seat]) -> List<Position> {
