@@ -25,3 +25,11 @@ test "the preview ends with the pick, and the lists say why their order changed"
   tab.click("Release Dmitri Volkov")
   expect tab.count(css(".would-go, .balance")) == 0
 }
+
+test "nobody is still struck out after a visit to another screen" {
+  tab = open_tab("/")
+  tab.hover("Pick Dmitri Volkov for Ingrid")
+  tab.press_in("Matches", "enter")
+  tab.click("Substitutes")
+  expect tab.count(css(".would-go")) == 0
+}
