@@ -33,3 +33,21 @@ test "nobody is still struck out after a visit to another screen" {
   tab.click("Substitutes")
   expect tab.count(css(".would-go")) == 0
 }
+
+test "however the button under the pointer goes, its preview goes too" {
+  set_time_limit(120s)
+  tab = open_tab("/")
+  tab.hover("Pick Dmitri Volkov for Ingrid")
+  expect tab.count(css(".would-go")) == 6
+
+  (target, key, way_back) = each(
+    ("Matches", "enter", "Substitutes"),
+    ("Roster", "enter", "Substitutes"),
+    ("Pick for me", "enter", "Undo"),
+    ("Ingrid Solberg is missing", "space", "Undo"),
+    ("Dmitri Volkov said no to standing in for Ingrid", "enter", "Undo"),
+  )
+  tab.press_in(target, key)
+  tab.click(way_back)
+  expect tab.is_visible("Pick Dmitri Volkov for Ingrid") and tab.count(css(".would-go")) == 0
+}
