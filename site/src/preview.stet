@@ -9,13 +9,6 @@ var pointed_at: (Place, Person)? = none
 pub fn start(place: Place, person: Person) { @pointed_at = (place, person) }
 pub fn stop() { @pointed_at = none }
 
-// A button that's removed never hears the pointer leave it.
-task stop_at_any_change {
-  restart on week.plan, week.sheet_index
-
-  stop()
-}
-
 // Who would still be offered for another place, or none if no pick elsewhere is being considered.
 pub fn survivors(place: Place) -> List<Person>? {
   (picked, person) = try @pointed_at

@@ -1,5 +1,6 @@
 // The main screen: one team's sheet for one match.
 import icons { Icon }
+import ../preview
 import ../sample/fixtures { now, today }
 import ../week
 import ../wording
@@ -10,6 +11,14 @@ import ./strength { Strength }
 import ./vacancy { Vacancy }
 
 pub view Finder() {
+  // A button that's removed never hears the pointer leave it. So a preview ends at any change, and
+  // when this screen comes back.
+  task end_preview {
+    restart on week.plan, week.sheet_index
+
+    preview.stop()
+  }
+
   <Heading/>
   <div class="finder">
     <section class="panel stack" aria-label="Team sheet">
