@@ -2,7 +2,10 @@
 import ./brief { can_be_completed }
 import ./dead_ends { an_offer_completes_the_team, someone_is_offered }
 import ./desk { Desk }
-import ./effects { limits_follow, only_adds_picks, refusals_follow, seats_follow, turns_follow }
+import ./effects {
+  is_allowed, limits_follow, only_adds_picks, picks_follow, refusals_follow, seats_follow,
+  turns_follow,
+}
 import ./league { Person }
 import ./plan { Limits, Place, Refusal }
 import ./shortlist { shortlist }
@@ -20,6 +23,8 @@ pub type Change =
 
 pub fn apply(edit desk: Desk, change: Change) {
   spec before = old desk.plan
+  claim succeeds == is_allowed(change, before)
+  claim if succeeds { picks_follow(change, before, desk.plan) }
   claim if succeeds { seats_follow(change, before, desk.plan) }
   claim if succeeds { refusals_follow(change, before, desk.plan) }
   claim if succeeds { turns_follow(change, before, desk.plan) }

@@ -4,7 +4,7 @@ import ./brief {
   should_be_offered,
 }
 import ./dead_ends { leaves_no_dead_end }
-import ./effects { goes_last, with_status }
+import ./effects { goes_last, may_come_back, may_refuse, with_status }
 import ./figures { appearances_of, holds, seat_at, stands_in, team_rating }
 import ./league { Fixture, League, Person }
 import ./plan { Limits, Place, Plan, Refusal }
@@ -42,10 +42,7 @@ pub fn Desk.drop_out(edit self, place: Place) {
 pub fn Desk.come_back(edit self, place: Place) {
   require @plan.has(place)
   spec wanted = with_status(old @plan, place, :present)
-  spec team = wanted.sheets[place.sheet]
-  claim fails
-    == (team_rating(team) > wanted.limits.rating
-      and any seat in team.seats { seat.status is :borrowed(_, _) })
+  claim succeeds == may_come_back(old @plan, place)
   claim if fails { identical(self, old self) } else { identical(@plan, wanted) }
 
   var sheet = copy @plan.sheets[place.sheet]
@@ -170,15 +167,11 @@ pub fn Desk.refuse(edit self, place: Place, person: Person) {
     goes_last((old @plan).asked_today, @plan.asked_today, person)
   }
 
-  spec is_theirs = holds(person, seat_at(old @plan, place))
-  spec is_picked = any sheet in (old @plan).sheets {
-    sheet.fixture.id == refused.id and stands_in(person, sheet)
-  }
-
-  claim succeeds == (is_theirs or not is_picked)
+  claim succeeds == may_refuse(old @plan, place, person)
   claim if fails { identical(self, old self) }
 
   // They give back this seat if it's theirs, and no other seat or refusal changes.
+  spec is_theirs = holds(person, seat_at(old @plan, place))
   spec vacated = if is_theirs { with_status(old @plan, place, :vacant) } else { old @plan }
 
   claim identical(@plan, Plan {

@@ -1,6 +1,7 @@
 // What each change does to the week, and what it leaves alone, written out for the prover.
+import ./brief { can_be_completed, is_within, should_be_offered }
 import ./change { Change }
-import ./figures { holds, seat_at, was_asked_no_later }
+import ./figures { holds, seat_at, stands_in, team_rating, was_asked_no_later }
 import ./league { Person }
 import ./plan { Place, Plan, Refusal }
 import ./sheet { Seat, Sheet, Status }
@@ -37,6 +38,49 @@ pub spec fn only_adds_picks(before: Plan, after: Plan, sheet: Size) -> Bool {
         (was, now) = (seat_at(before, place).status, seat_at(after, place).status)
         now == was or (place.sheet == sheet and was is :vacant and now is :borrowed(_, false))
       }
+  }
+}
+
+// Exactly which changes are accepted.
+pub spec fn is_allowed(change: Change, plan: Plan) -> Bool {
+  match change {
+    :pick(place, person) => should_be_offered(plan, place, person)
+    :release(place, person) | :confirm(place, person) =>
+      plan.has(place) and holds(person, seat_at(plan, place))
+    :refuse(place, person) => plan.has(place) and may_refuse(plan, place, person)
+    :come_back(place) => plan.has(place) and may_come_back(plan, place)
+    :set_limits(limits) => is_within(plan, limits)
+    :drop_out(_) | :withdraw_refusal(_) | :pick_the_rest(_) => true
+  }
+}
+
+// Someone who holds another seat in the match has to be asked about that one.
+pub spec fn may_refuse(plan: Plan, place: Place, person: Person) -> Bool {
+  require plan.has(place)
+
+  holds(person, seat_at(plan, place)) or every sheet in plan.sheets {
+    not (sheet.fixture.id == plan.sheets[place.sheet].fixture.id and stands_in(person, sheet))
+  }
+}
+
+pub spec fn may_come_back(plan: Plan, place: Place) -> Bool {
+  require plan.has(place)
+
+  team = with_status(plan, place, :present).sheets[place.sheet]
+  team_rating(team) <= plan.limits.rating
+    or every seat in team.seats { seat.status is not :borrowed(_, _) }
+}
+
+// A pick leaves a team that can be completed, and "Pick for me" completes any team that can be.
+pub spec fn picks_follow(change: Change, before: Plan, after: Plan) -> Bool {
+  match change {
+    :pick(place, _) => after.has(place) and can_be_completed(after, after.sheets[place.sheet])
+    :pick_the_rest(sheet)
+      if before.sheets.get(sheet) is some(team) and can_be_completed(before, team) => sheet
+          < after.sheets.size
+        and every seat in after.sheets[sheet].seats { seat.status is not :vacant }
+    :pick_the_rest(_) => after == before
+    else => true
   }
 }
 
