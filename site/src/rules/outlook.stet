@@ -20,9 +20,12 @@ pub fn outlook(plan: Plan, sheet: Sheet) -> Outlook {
   spec has_vacancy = any seat in sheet.seats { seat.status is :vacant }
   claim (result is :open(_)) == (has_vacancy and can_be_completed(plan, sheet))
   claim (result is :stuck(_)) == (has_vacancy and not can_be_completed(plan, sheet))
-  claim if result is :ready {
-    every seat in sheet.seats { seat.status is :present | :borrowed(_, true) }
-  }
+
+  // A captain stops looking once told that nobody is missing, or that the team is ready.
+  spec is_all_present = every seat in sheet.seats { seat.status is :present }
+  spec is_settled = every seat in sheet.seats { seat.status is :present | :borrowed(_, true) }
+  claim (result is :all_present) == is_all_present
+  claim (result is :ready) == (is_settled and not is_all_present)
 
   vacant = vacant_positions(sheet.seats)
   if not vacant.is_empty() {
