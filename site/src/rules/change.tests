@@ -70,3 +70,22 @@ test "picking the rest is the same as taking the top of the shortest list by han
   apply(edit desk, :pick_the_rest(sheet))
   expect desk == by_hand
 }
+
+test "a pick only ever narrows the other lists" (
+  sheet: AnySheet,
+  cap: NearbyCap,
+  is_missing: [Bool; 6],
+  choice: u8,
+) {
+  set_time_limit(120s)
+  before = short_of_players(sheet, cap, is_missing)
+  lists = before.plan.vacancies(sheet).map(it => (it, shortlist(before.plan, it)))
+  offers = lists.flat_map(((place, people)) => people.map(it => Change.pick(place, it)))
+  if offers.is_empty() { return }
+
+  var after = copy before
+  apply(edit after, offers[Int(choice) % offers.size])
+  for (place, people) in lists {
+    expect shortlist(after.plan, place).all(it => people.has(it))
+  }
+}
