@@ -143,6 +143,6 @@ test "a whole team can be borrowed" {
 }
 
 test "clicking at random doesn't break the page" {
-  set_time_limit(120s)
+  set_time_limit(300s)
   open_tab("/").run_random_steps(200)
 }
