@@ -12,8 +12,19 @@ It's written in Stet, whose pages are experimental. It has only been tried in Ch
 
     stet run --watch    # serves the page, and needs Node 22.15 or later
     stet prove          # proves the claims
-    stet test           # runs the tests
+    stet test           # runs the tests, and with --scripts the one that kills a browser
     stet release        # writes the site to site/dist
+
+## Questions for the owner
+
+The brief doesn't settle these, and each can hurt someone as it stands.
+
+1. **Should a yes lapse when the substitute drops out of their own match that day?** Now the pick stays and its card shows a warning. But the banner and Matches still say "Ready to play", and the copied lineup has them. It could go back to waiting for an answer, or be released.
+2. **Should one team's pick be able to leave another with no full team?** Now it can, since a list only leaves room for its own team's vacancies. The pick could come with a warning, or be left off the list.
+3. **Should "Pick for me" find the team that's nearest its usual rating?** Now it fills one place at a time. With Dmitri, Aisha and Felix missing on Thursday, that leaves Block Chain 4 points weaker, though a level team exists. Searching whole teams would mend that, but would sometimes pass over the top of a list.
+4. **Does copying the message count as asking?** Now only a recorded yes or no does, so someone who never replies stays at the top.
+5. **Should the rating cap bind a team that has borrowed nobody?** Now it doesn't, so under a cap of 30, Block Chain's own six play at 37.
+6. **Will captains use different devices?** Each browser has its own week, so two devices can pick the same person, or both spend their last appearance. Only a server could stop that.
 
 ## What's proved
 
@@ -21,18 +32,20 @@ These hold for any league, and not just the sample. [brief.stet](site/src/rules/
 
 **The lists**
 
-- **Nobody who is playing or refereeing at that time is offered.** That covers any match that overlaps by a minute, and those who are playing as substitutes.
+- **Nobody who is playing or refereeing at that time is offered.** That covers any match that overlaps by a minute, and those who are playing as substitutes. Players and referees are known by their names.
 - **A list has exactly the people who qualify, and no name twice.** They work in the match's building, play the position, have no meeting then, have an appearance left, haven't refused this match and haven't dropped out that day. They also pass the next rule.
 - **A candidate is listed only if the other vacancies can still be filled within the rating cap,** each by a different person. Straight after any pick, the team can still be completed.
 - **Whoever leaves the team nearest its usual rating comes first, and equals go by who was asked longest ago.** The other vacancies count at their regulars' ratings.
 - **"Pick for me" fills every place whenever that can be done,** and otherwise changes nothing. A team with a vacancy counts as stuck exactly when it can't be done.
+- **A team counts as ready exactly when it has substitutes, no vacancy and a yes from each.** It counts as missing nobody exactly when all its regulars are there.
 
 **The changes**
 
 - **A refusal removes that person from that match alone.** It doesn't make them unavailable for any other match, or make anyone else unavailable.
 - **A change does its own work, and leaves every other seat, yes, refusal and cap as it was.** One that's turned down changes nothing.
+- **The rules accept a pick exactly when that person is on the list.** [effects.stet](site/src/rules/effects.stet) says just as exactly when they accept each other change.
 - **A yes or a no puts that person last in turn, and keeps everyone else's order.** No other change costs a turn, not even a pick.
-- **No later change makes a pick break the rules.** A team with a substitute is never over the rating cap. A substitute is never over the appearance cap, in two places at once, or in a match that they've refused. That holds for a week that's loaded from storage too, even if it was edited by hand.
+- **No later change puts a pick over a cap, or makes it clash.** A team with a substitute is never over the rating cap. A substitute is never over the appearance cap, in two places at once, or in a match that they've refused. That holds for a week that's loaded from storage too, even if it was edited by hand. They may since have dropped out of their own match, though.
 - **A saved week comes back exactly the same,** through its JSON too, with every pick, yes and refusal, both caps and the order of answers. That's for a league that hasn't changed in between.
 
 The proofs stop at the edge of site/src/rules, and are about calls that don't panic. They don't cover the views, the browser's storage or the JavaScript that the compiler writes.
@@ -42,26 +55,28 @@ The proofs stop at the edge of site/src/rules, and are about calls that don't pa
 - No two people on a roster or in a match share a name, and no two matches share an id. The proofs rely on that, and the sample league is checked as the page is built.
 - A change names a seat that exists, and a no comes from someone on the roster.
 - A cap that's typed or loaded is within its range.
+- Nothing is saved over a week that the tab hasn't shown yet. The captain is told to check and try again.
 
 ## What's only tested
 
-- That each control makes the change that it names, and that the week reaches the browser's storage.
+- That each control makes the change that it names, that the week reaches the browser's storage, and that it outlasts a browser that's killed.
+- That a pick never adds a name to the team's other lists.
 - Undo, starting over and a second tab. A browser has no lock on its storage, so of two saves within a few milliseconds, one can be lost.
 - Whom "Pick for me" takes, which is the top of the shortest list each time.
-- Which entries survive in a saved week that's damaged or was edited by hand.
+- Which entries survive in a saved week that's damaged or was edited by hand, and that the page warns of any loss until the week is next changed.
 - The preview, and the explanations of who is left out and why a team is stuck.
 - All that's drawn. Page tests read back the lists, the figures and what the captain is told about an impossible cap.
 
 ## Where the brief was silent
 
 - **Suitable** means leaving the team closest to its usual rating. So after a strong pick, weaker people rise in the other lists. Someone who has never been asked goes before their equals.
-- **A pick holds the place and uses an appearance at once,** so that two captains can't count on the same person. It only counts as asking them once a yes or a no is recorded, so trying out picks costs nobody their turn.
+- **A pick holds the place and uses an appearance at once,** so that two captains who share a browser can't count on the same person. It only counts as asking them once a yes or a no is recorded, so trying out picks costs nobody their turn.
 - **A refusal covers both teams in the match.** It counts as being asked, so it moves that person behind their equals elsewhere.
 - **Someone who drops out isn't offered again that day.** If another team had already picked them, the pick stays and shows a warning.
 - **The rating cap only binds a team that has borrowed someone.**
 - **A lower cap, or a returning player, is refused if it would put a pick over a cap.** The captain chooses whom to release first.
 - **If another tab changes a cap while League settings is being edited,** Save stops once to show the new value.
-- **A refusal, a lower cap or another team's pick can still leave a team stuck.** Its lists are then empty, and the page says why.
+- **A refusal, a dropout, a returning player, a lower cap or another team's pick can still leave a team stuck.** Its lists are then empty, and the page says why.
 
 ## The code
 
