@@ -177,6 +177,16 @@ test "the captain is told if a saved yes can't be brought back" {
   expect warns_of_a_loss(tab)
 }
 
+test "a saved pick of someone who has dropped out opens vacant, with a warning" {
+  pick = `{"fixture_id":3,"regular":"Priya Nair","substitute":"Ravi Menon","is_confirmed":true}`
+  dropout = `{"fixture_id":1,"regular":"Ravi Menon"}`
+  absences = each([pick, dropout], [dropout, pick]).join(",")
+  tab = open_tab("/")
+  tab.store(:unsent, "week", "\{\"absences\":[{absences}]}")
+  tab.reload()
+  expect tab.texts(css(".player.vacant b")) == ["Priya"] and warns_of_a_loss(tab)
+}
+
 // It has one of everything that's saved.
 const whole_week = json.encode(Saved {
   absences: [Absence { fixture_id: 3, regular: "Priya Nair", substitute: "Amara Diallo" }],
