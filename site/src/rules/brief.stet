@@ -7,6 +7,7 @@ import ./figures {
   was_asked_no_later,
 }
 import ./league { Fixture, League, Person, Position }
+import ./period { Day }
 import ./plan { Limits, Place, Plan }
 import ./sheet { Sheet }
 
@@ -130,9 +131,27 @@ pub spec fn nobody_is_double_booked(sheets: [Sheet]) -> Bool {
   }
 }
 
+pub spec fn is_out_on(plan: Plan, person: Person, day: Day) -> Bool {
+  any sheet in plan.sheets {
+    sheet.fixture.period.day == day
+      and any seat in sheet.seats { seat.regular.name == person.name and seat.status != :present }
+  }
+}
+
+pub spec fn counts_on_no_dropout(plan: Plan) -> Bool {
+  every sheet in plan.sheets {
+    every seat in sheet.seats {
+      if seat.status is :borrowed(person, _) {
+        not is_out_on(plan, person, sheet.fixture.period.day)
+      }
+    }
+  }
+}
+
 // What has to stay true of every pick, whatever happens after it's made.
 pub spec fn keeps_rules(plan: Plan) -> Bool {
   substitutes_may_play(plan)
     and is_within(plan, plan.limits)
     and nobody_is_double_booked(plan.sheets)
+    and counts_on_no_dropout(plan)
 }
