@@ -19,12 +19,11 @@ It's written in Stet, whose pages are experimental. It has only been tried in Ch
 
 The brief doesn't settle these, and each can hurt someone as it stands.
 
-1. **Should a yes lapse when the substitute drops out of their own match that day?** Now the pick stays and its card shows a warning. But the banner and Matches still say "Ready to play", and the copied lineup has them. It could go back to waiting for an answer, or be released.
-2. **Should one team's pick be able to leave another with no full team?** Now it can, since a list only leaves room for its own team's vacancies. The pick could come with a warning, or be left off the list.
-3. **Should "Pick for me" find the team that's nearest its usual rating?** Now it fills one place at a time. With Dmitri, Aisha and Felix missing on Thursday, that leaves Block Chain 4 points weaker, though a level team exists. Searching whole teams would mend that, but would sometimes pass over the top of a list.
-4. **Does copying the message count as asking?** Now only a recorded yes or no does, so someone who never replies stays at the top.
-5. **Should the rating cap bind a team that has borrowed nobody?** Now it doesn't, so under a cap of 30, Block Chain's own six play at 37.
-6. **Will captains use different devices?** Each browser has its own week, so two devices can pick the same person, or both spend their last appearance. Only a server could stop that.
+1. **Should one team's pick be able to leave another with no full team?** Now it can, since a list only leaves room for its own team's vacancies. The pick could come with a warning, or be left off the list.
+2. **Should "Pick for me" find the team that's nearest its usual rating?** Now it fills one place at a time. With Dmitri, Aisha and Felix missing on Thursday, that leaves Block Chain 4 points weaker, though a level team exists. Searching whole teams would mend that, but would sometimes pass over the top of a list.
+3. **Does copying the message count as asking?** Now only a recorded yes or no does, so someone who never replies stays at the top.
+4. **Should the rating cap bind a team that has borrowed nobody?** Now it doesn't, so under a cap of 30, Block Chain's own six play at 37.
+5. **Will captains use different devices?** Each browser has its own week, so two devices can pick the same person, or both spend their last appearance. Only a server could stop that.
 
 ## What's proved
 
@@ -45,7 +44,8 @@ These hold for any league, and not just the sample. [brief.stet](site/src/rules/
 - **A change does its own work, and leaves every other seat, yes, refusal and cap as it was.** One that's turned down changes nothing.
 - **The rules accept a pick exactly when that person is on the list.** [effects.stet](site/src/rules/effects.stet) says just as exactly when they accept each other change.
 - **A yes or a no puts that person last in turn, and keeps everyone else's order.** No other change costs a turn, not even a pick.
-- **No later change puts a pick over a cap, or makes it clash.** A team with a substitute is never over the rating cap. A substitute is never over the appearance cap, in two places at once, or in a match that they've refused. That holds for a week that's loaded from storage too, even if it was edited by hand. They may since have dropped out of their own match, though.
+- **No later change puts a pick over a cap, or makes it clash.** A team with a substitute is never over the rating cap. A substitute is never over the appearance cap, in two places at once, or in a match that they've refused. That holds for a week that's loaded from storage too, even if it was edited by hand.
+- **Nobody who has dropped out on a day holds a substitute's place that day,** in a loaded week either. Ticking someone as missing vacates their own seat and those places, and no others. It isn't a refusal.
 - **A saved week comes back exactly the same,** through its JSON too, with every pick, yes and refusal, both caps and the order of answers. That's for a league that hasn't changed in between.
 
 The proofs stop at the edge of site/src/rules, and are about calls that don't panic. They don't cover the views, the browser's storage or the JavaScript that the compiler writes.
@@ -64,7 +64,7 @@ The proofs stop at the edge of site/src/rules, and are about calls that don't pa
 - Undo, starting over and a second tab. A browser has no lock on its storage, so of two saves within a few milliseconds, one can be lost.
 - Whom "Pick for me" takes, which is the top of the shortest list each time.
 - Which entries survive in a saved week that's damaged or was edited by hand, and that the page warns of any loss until the week is next changed.
-- The preview, and the explanations of who is left out and why a team is stuck.
+- The notices, the preview, and the explanations of who is left out and why a team is stuck.
 - All that's drawn. Page tests read back the lists, the figures and what the captain is told about an impossible cap.
 
 ## Where the brief was silent
@@ -72,7 +72,7 @@ The proofs stop at the edge of site/src/rules, and are about calls that don't pa
 - **Suitable** means leaving the team closest to its usual rating. So after a strong pick, weaker people rise in the other lists. Someone who has never been asked goes before their equals.
 - **A pick holds the place and uses an appearance at once,** so that two captains who share a browser can't count on the same person. It only counts as asking them once a yes or a no is recorded, so trying out picks costs nobody their turn.
 - **A refusal covers both teams in the match.** It counts as being asked, so it moves that person behind their equals elsewhere.
-- **Someone who drops out isn't offered again that day.** If another team had already picked them, the pick stays and shows a warning.
+- **Someone who drops out isn't offered again that day, and is released from that day's places,** even after a yes. They get those appearances back, and a notice names each team that has lost them. Unticking doesn't pick them again, but Undo does. An older saved week that has such a pick opens with the place vacant, and a warning.
 - **The rating cap only binds a team that has borrowed someone.**
 - **A lower cap, or a returning player, is refused if it would put a pick over a cap.** The captain chooses whom to release first.
 - **If another tab changes a cap while League settings is being edited,** Save stops once to show the new value.

@@ -115,16 +115,6 @@ test "two captains in two tabs can't both have one person" {
   expect offered(ours, "Priya") == "Amara Ravi Owen Zainab"
 }
 
-test "a substitute who drops out of their own match is flagged" {
-  tab = open_tab("/")
-  tab.click("Pick Ravi Menon for Priya")
-  expect on_card(tab, "Priya", ".alert").is_empty()
-  tab.type("Your team and match", "Today 11:45 · Block Chain")
-  tab.click("Ravi Menon is missing")
-  tab.type("Your team and match", "Today 12:30 · Net Profit")
-  expect on_card(tab, "Priya", ".alert").size == 1
-}
-
 test "every screen fits a small phone" {
   set_time_limit(120s)
   tab = open_tab("/")

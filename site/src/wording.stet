@@ -64,6 +64,12 @@ pub fn lineup(sheet: Sheet) -> Text {
 pub fn notice(before: Plan, change: Change) -> Text? {
   match change {
     :refuse(_, person) => "{person.name} is off the lists for this match only."
+    :drop_out(place) => {
+      teams = before.places_given_up(place).map(it => before.sheets[it.sheet].team)
+      if teams.is_empty() { return none }
+      name = before.seat(place).regular.name
+      "{name} has dropped out, and is no longer standing in for {teams.join(" or ")}."
+    }
     :come_back(place) => before.seat(place)
       .substitute()
       .map(it => "{it.name} is no longer needed, and has been released.")

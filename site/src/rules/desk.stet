@@ -1,11 +1,13 @@
 // The league's desk holds the plan, and every change goes through it.
 import ./brief {
-  can_be_completed, is_within, keeps_rules, may_be_asked, may_hold, nobody_is_double_booked,
-  should_be_offered,
+  can_be_completed, is_out_on, is_within, keeps_rules, may_be_asked, may_hold,
+  nobody_is_double_booked, should_be_offered,
 }
 import ./dead_ends { leaves_no_dead_end }
-import ./effects { goes_last, may_come_back, may_refuse, with_status }
-import ./figures { appearances_of, holds, seat_at, stands_in, team_rating }
+import ./effects {
+  goes_last, is_vacated_by_dropout, may_come_back, may_refuse, vacates_only, with_status,
+}
+import ./figures { appearances_of, holds, is_lent_that_day, seat_at, stands_in, team_rating }
 import ./league { Fixture, League, Person }
 import ./plan { Limits, Place, Plan, Refusal }
 import ./shape { follows_the_fixtures, names_no_stranger, repeats_no_answer }
@@ -26,15 +28,40 @@ pub type Desk { pub readonly plan: Plan }
 
 pub fn Desk.new(league: League) -> Desk { Desk { plan: Plan(league) } }
 
+// Someone who can't play their own match is also released from any others that day.
 pub fn Desk.drop_out(edit self, place: Place) {
   require @plan.has(place)
-  claim if seat_at(old @plan, place).status is :present {
-    identical(@plan, with_status(old @plan, place, :vacant))
-  } else {
-    identical(self, old self)
+  spec before = old @plan
+  claim identical(@plan, Plan { ..before, sheets: @plan.sheets })
+  claim if seat_at(before, place).status is not :present { identical(self, old self) }
+  claim every other: Place {
+    if before.has(other) {
+      @plan.has(other)
+        and seat_at(@plan, other).status
+          == if is_vacated_by_dropout(before, place, other) {
+            :vacant
+          } else {
+            seat_at(before, other).status
+          }
+    }
   }
 
-  if @plan.seat(place).status is :present { set_status(edit @plan, place, :vacant) }
+  if @plan.seat(place).status is not :present { return }
+  @release_for_the_day(place)
+  @vacate(place)
+}
+
+fn Desk.release_for_the_day(edit self, own: Place) {
+  require @plan.has(own)
+  spec before = old @plan
+  claim vacates_only(before, @plan, before.places_given_up(own))
+
+  given_up = @plan.places_given_up(own)
+  for done, place in given_up {
+    invariant vacates_only(before, @plan, given_up[..done])
+
+    @vacate(place)
+  }
 }
 
 // A player who comes back takes their seat from its substitute. That's refused if the team's other
@@ -116,13 +143,14 @@ pub fn can_borrow(plan: Plan, place: Place, person: Person) -> Bool {
     == (seat_at(plan, place).status is :vacant
       and may_hold(plan, person, team.fixture, seat_at(plan, place).position)
       and not is_busy
+      and not is_out_on(plan, person, team.fixture.period.day)
       and appearances_of(plan, person) < plan.limits.appearances
       and team_rating(team) + person.rating <= plan.limits.rating)
 
   sheet = plan.sheets[place.sheet]
   plan.seat(place).status is :vacant
     and person.positions.has(plan.seat(place).position)
-    and plan.obstacle(person, sheet.fixture) is none | some(:dropped_out)
+    and plan.obstacle(person, sheet.fixture) is none
     and sheet.rating() + person.rating <= plan.limits.rating
 }
 
@@ -136,6 +164,20 @@ pub fn Desk.release(edit self, place: Place, person: Person) {
   }
 
   if not @plan.seat(place).borrows(person) { fail Objection.out_of_date }
+  @vacate(place)
+}
+
+// A regular can only leave their own seat once they stand in for nobody that day.
+fn Desk.vacate(edit self, place: Place) {
+  require @plan.has(place)
+  proved require seat_at(@plan, place).status is not :present or every a, sheet in @plan.sheets {
+    every i in 0..sheet.seats.size {
+      not is_lent_that_day(@plan, place, Place { sheet: a, seat: i })
+    }
+  }
+
+  claim identical(@plan, with_status(old @plan, place, :vacant))
+
   set_status(edit @plan, place, :vacant)
 }
 

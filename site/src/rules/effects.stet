@@ -1,7 +1,7 @@
 // What each change does to the week, and what it leaves alone, written out for the prover.
 import ./brief { can_be_completed, is_within, should_be_offered }
 import ./change { Change }
-import ./figures { holds, seat_at, stands_in, team_rating, was_asked_no_later }
+import ./figures { holds, is_lent_that_day, seat_at, stands_in, team_rating, was_asked_no_later }
 import ./league { Person }
 import ./plan { Place, Plan, Refusal }
 import ./sheet { Seat, Sheet, Status }
@@ -13,6 +13,17 @@ pub spec fn with_status(plan: Plan, place: Place, status: Status) -> Plan {
   sheet = plan.sheets[place.sheet]
   seats = sheet.seats.with_item_at(place.seat, Seat { ..sheet.seats[place.seat], status })
   Plan { ..plan, sheets: plan.sheets.with_item_at(place.sheet, Sheet { ..sheet, seats }) }
+}
+
+// They're the same week, apart from these places being vacant.
+pub spec fn vacates_only(before: Plan, after: Plan, places: [Place]) -> Bool {
+  identical(after, Plan { ..before, sheets: after.sheets }) and every place: Place {
+    after.has(place) == before.has(place)
+      and if before.has(place) {
+        seat_at(after, place).status
+          == if places.has(place) { :vacant } else { seat_at(before, place).status }
+      }
+  }
 }
 
 // This person is now behind everyone else in turn, and the others are in the order that they were.
@@ -84,9 +95,21 @@ pub spec fn picks_follow(change: Change, before: Plan, after: Plan) -> Bool {
   }
 }
 
-spec fn seat_follows(change: Change, place: Place, was: Seat, now: Status) -> Bool {
+// A player who drops out leaves their own seat, and each that they hold as a substitute that day.
+pub spec fn is_vacated_by_dropout(plan: Plan, own: Place, place: Place) -> Bool {
+  require plan.has(place)
+
+  plan.has(own)
+    and seat_at(plan, own).status is :present
+    and (place == own or is_lent_that_day(plan, own, place))
+}
+
+spec fn seat_follows(change: Change, before: Plan, place: Place, now: Status) -> Bool {
+  require before.has(place)
+
+  was = seat_at(before, place)
   match change {
-    :drop_out(at) if at == place and was.status is :present => now is :vacant
+    :drop_out(at) if is_vacated_by_dropout(before, at, place) => now is :vacant
     :come_back(at) if at == place => now is :present
     :pick(at, person) if at == place => was.status is :vacant and now == :borrowed(person, false)
     :release(at, person) if at == place => holds(person, was) and now is :vacant
@@ -98,12 +121,12 @@ spec fn seat_follows(change: Change, place: Place, was: Seat, now: Status) -> Bo
   }
 }
 
-// A change does its work on the seat that it names, and every other pick and yes stays as it was.
+// A change does its work on the seats that it concerns, and every other pick and yes stays as it
+// was.
 pub spec fn seats_follow(change: Change, before: Plan, after: Plan) -> Bool {
   every place: Place {
     if before.has(place) {
-      after.has(place)
-        and seat_follows(change, place, seat_at(before, place), seat_at(after, place).status)
+      after.has(place) and seat_follows(change, before, place, seat_at(after, place).status)
     }
   }
 }

@@ -19,6 +19,15 @@ pub spec fn stands_in(person: Person, sheet: Sheet) -> Bool {
   any seat in sheet.seats { holds(person, seat) }
 }
 
+// The regular from `own` is the substitute in `other`, which is in a match on the same day.
+pub spec fn is_lent_that_day(plan: Plan, own: Place, other: Place) -> Bool {
+  require plan.has(own) and plan.has(other)
+
+  plan.sheets[other.sheet].fixture.period.day == plan.sheets[own.sheet].fixture.period.day
+    and seat_at(plan, other).status is :borrowed(person, _)
+    and person.name == seat_at(plan, own).regular.name
+}
+
 pub spec fn appearances_of(plan: Plan, person: Person) -> Int {
   person.past_appearances + plan.sheets.count(sheet => stands_in(person, sheet))
 }

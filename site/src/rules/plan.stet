@@ -1,7 +1,7 @@
 // The week as the captains have arranged it so far, and who that leaves available for a match.
 import json { Json }
 import ./brief { may_be_asked }
-import ./figures { appearances_of, seat_at, was_asked_no_later }
+import ./figures { appearances_of, is_lent_that_day, seat_at, was_asked_no_later }
 import ./league { Fixture, League, Person }
 import ./period { Day, Period }
 import ./shape { follows_the_fixtures }
@@ -91,6 +91,28 @@ pub fn Plan.has_dropped_out(self, person: Person, day: Day) -> Bool {
   @sheets.any(sheet => sheet.fixture.period.day == day and sheet.is_missing(person))
 }
 
+// The places that a seat's regular holds as a substitute that day, and loses if they drop out.
+pub fn Plan.places_given_up(self, place: Place) -> List<Place> {
+  require @has(place)
+  claim every other: Place {
+    result.has(other) == (@has(other) and is_lent_that_day(self, place, other))
+  }
+
+  (regular, day) = (@seat(place).regular, @sheets[place.sheet].fixture.period.day)
+  var held = List<Place>()
+  for index, sheet in @sheets {
+    invariant every other: Place {
+      held.has(other)
+        == (other.sheet < index and @has(other) and is_lent_that_day(self, place, other))
+    }
+
+    if sheet.fixture.period.day != day { continue }
+    held += @places(index).filter(it => @seat(it).substitute()?.name == regular.name)
+  }
+
+  held
+}
+
 pub fn Plan.is_borrowed(self, person: Person, period: Period) -> Bool {
   @sheets.any(sheet => sheet.fixture.period.overlaps(period) and sheet.borrows(person))
 }
@@ -115,8 +137,6 @@ pub fn Plan.obstacle(self, person: Person, fixture: Fixture) -> Obstacle? {
   if person.building != fixture.building { return :other_building }
   if person.is_in_meeting(period) { return :in_meeting }
   if @appearances(person) >= @limits.appearances { return :no_appearances_left }
-
-  // This comes last, as the only one that needn't undo a pick that was made earlier.
   if @has_dropped_out(person, period.day) { return :dropped_out }
   none
 }

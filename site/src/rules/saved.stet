@@ -58,6 +58,8 @@ pub fn save(plan: Plan) -> Saved {
 // Saved text may have been edited, or written for an older roster. So each entry goes through the
 // desk again, and one that names a stranger or breaks a rule is left out.
 pub fn restore(league: League, saved: Saved) -> Desk {
+  claim never panics
+  claim terminates
   claim result.plan.league == league
   claim every original: Desk {
     if original.plan.league == league and records(saved, original.plan) {

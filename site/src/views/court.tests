@@ -8,6 +8,11 @@ fn tick(tab: BrowserTab, sheet: Str, regular: Str) {
   tab.click("{regular} is missing")
 }
 
+// Each toast's text, without the button that dismisses it.
+fn notices(tab: BrowserTab) -> List<Text> {
+  tab.texts(css(".toast")).map(it => it.replace(" ×", ""))
+}
+
 // Net Profit are ready to play with Ravi, who also has a place on Thursday. Then he drops out of
 // his own match today.
 fn after_ravi_drops_out() -> BrowserTab {
@@ -58,7 +63,7 @@ test "unticking a dropout puts them back on the list, and doesn't pick them agai
 }
 
 test "a notice names the dropout and the team that has lost them" {
-  expect after_ravi_drops_out().texts(css(".toast"))
+  expect notices(after_ravi_drops_out())
     == ["Ravi Menon has dropped out, and is no longer standing in for Net Profit."]
 }
 
@@ -69,7 +74,7 @@ test "a dropout who hasn't answered is released from each team, and loses no tur
   tick(tab, "Today 11:45 · Block Chain", "Noor Aziz")
   tab.click("Pick Tariq Hussain for Noor")
   tick(tab, "Today 13:15 · Service Desk", "Tariq Hussain")
-  expect tab.texts(css(".toast")) == [
+  expect notices(tab) == [
     "Tariq Hussain has dropped out, and is no longer standing in for Block Chain or Net Profit.",
   ]
 
@@ -79,6 +84,6 @@ test "a dropout who hasn't answered is released from each team, and loses no tur
     ("Today 12:30 · Net Profit", "Omar"),
   ] {
     tab.type("Your team and match", sheet)
-    expect on_card(tab, regular, ".candidate div").has("Tariq HussainAsked 19 days ago")
+    expect on_card(tab, regular, ".candidate div").has("Tariq Hussain Asked 19 days ago")
   }
 }

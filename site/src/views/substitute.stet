@@ -21,11 +21,6 @@ pub view Substitute(place: Place, person: Person, is_confirmed: Bool) {
       <span class="badge warning">"Waiting for an answer"</span>
     }
   </div>
-  if week.plan.has_dropped_out(person, @sheet.fixture.period.day) {
-    <p class="alert warning">
-      "Has since dropped out of their own match that day. Check that they can still come."
-    </p>
-  }
   if not is_confirmed {
     <Invitation
       name={person.name}
