@@ -1,5 +1,5 @@
-import test_tabs { css, open_tab }
-import ../reading { banner, figures, offered }
+import test_tabs { BrowserTab, css, open_tab }
+import ../reading { banner, figures, offered, set_cap }
 
 with test_tabs
 
@@ -20,6 +20,41 @@ test "the banner follows a team from three vacancies to a full side" {
   expect banner(tab).ends_with("The team is 3 points weaker than usual.")
   for name in ["Tomás Ferreira", "Priya Nair"] { tab.click("{name} is missing") }
   expect banner(tab).starts_with("Nobody is missing:")
+}
+
+// Block Chain's usual rating is 37.
+fn block_chain_without_three() -> BrowserTab {
+  tab = open_tab("/")
+  tab.type("Your team and match", "Thursday 12:00 · Block Chain")
+  for name in ["Maya Goldberg", "Dmitri Volkov", "Noor Aziz"] { tab.click("{name} is missing") }
+  tab
+}
+
+// The substitutes in the order of their cards, and then the team's rating.
+fn pick_for_me(tab: BrowserTab) -> List<Text> {
+  tab.click("Pick for me")
+  tab.texts(css(".substitute b")) + figures(tab)[..1]
+}
+
+test "Pick for me passes over the top of a list to keep the team level" {
+  expect pick_for_me(block_chain_without_three())
+    == ["Jack Thornton", "Nadia Karim", "Theo Marsh", "37"]
+}
+
+test "Pick for me comes as near as the cap allows" {
+  tab = block_chain_without_three()
+  set_cap(tab, "Rating cap", "36")
+  expect pick_for_me(tab) == ["Jack Thornton", "Daniel Mensah", "Theo Marsh", "36"]
+}
+
+test "Pick for me keeps a pick that has been made, and makes up for it" {
+  tab = block_chain_without_three()
+  tab.click("Pick Elena Petrova for Maya")
+  expect pick_for_me(tab) == ["Elena Petrova", "Nadia Karim", "Keiko Sato", "37"]
+}
+
+test "Pick for me takes the top of each list if that keeps the team level" {
+  expect pick_for_me(open_tab("/")) == ["Nadia Karim", "Aisha Rahman", "Amara Diallo", "36"]
 }
 
 test "a refusal that leaves no room under the cap is explained" {
