@@ -3,7 +3,7 @@
 // here too. The few functions that it does call have claims that say exactly what they return.
 import ./cover { is_cover }
 import ./figures {
-  appearances_of, combined_rating, distance_from_usual, holds, open_positions, seat_at, team_rating,
+  appearances_of, combined_rating, distance_from_usual, distance_with, holds, open_positions, seat_at, team_rating,
   was_asked_no_later,
 }
 import ./league { Fixture, League, Person, Position }
@@ -64,10 +64,20 @@ pub spec fn leaves_room(plan: Plan, place: Place, person: Person) -> Bool {
   }
 }
 
+// The rules allow these people to fill the sheet's vacancies, in order.
+pub spec fn completes(plan: Plan, sheet: Sheet, rest: [Person]) -> Bool {
+  is_cover(rest, open_positions(sheet.seats), plan.available(sheet.fixture), [])
+    and team_rating(sheet) + combined_rating(rest) <= plan.limits.rating
+}
+
 pub spec fn can_be_completed(plan: Plan, sheet: Sheet) -> Bool {
-  any rest: List<Person> {
-    is_cover(rest, open_positions(sheet.seats), plan.available(sheet.fixture), [])
-      and team_rating(sheet) + combined_rating(rest) <= plan.limits.rating
+  any rest: List<Person> { completes(plan, sheet, rest) }
+}
+
+// No allowed way of filling the sheet's vacancies is nearer its usual rating than `full` is.
+pub spec fn is_as_level_as_can_be(plan: Plan, sheet: Sheet, full: Sheet) -> Bool {
+  every rest: List<Person> {
+    if completes(plan, sheet, rest) { distance_with(full, []) <= distance_with(sheet, rest) }
   }
 }
 

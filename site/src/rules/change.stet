@@ -1,5 +1,5 @@
 // Everything that a captain can do on the page.
-import ./brief { can_be_completed }
+import ./brief { can_be_completed, is_as_level_as_can_be }
 import ./dead_ends { an_offer_completes_the_team, someone_is_offered }
 import ./desk { Desk }
 import ./effects {
@@ -56,6 +56,7 @@ fn pick_the_rest(edit desk: Desk, sheet: Size) {
   claim if is_possible {
     sheet < desk.plan.sheets.size
       and every seat in desk.plan.sheets[sheet].seats { seat.status is not :vacant }
+      and is_as_level_as_can_be(before, before.sheets[sheet], desk.plan.sheets[sheet])
   } else {
     identical(desk, old desk)
   }

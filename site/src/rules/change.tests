@@ -1,5 +1,6 @@
 import ../sample/fixtures { lunch_league }
 import ./helpers { first_names, middle, outside, setter, tuesday }
+import ./sheet { Seat }
 
 test "the rest are picked from the top of the shortest list first" {
   var desk = Desk(lunch_league)
@@ -53,20 +54,58 @@ test "whichever names a captain picks, they end with a full team within the cap"
   expect desk.plan.vacancies(sheet).is_empty() and desk.plan.sheets[sheet].rating() <= cap
 }
 
-test "picking the rest is the same as taking the top of the shortest list by hand" (
+// Every rating that the full team could have, found by trying everyone in every vacancy.
+fn full_ratings(rating: Int, seats: [Seat], free: [Person], used: [Int]) -> Set<Int> {
+  seat = seats.first() else return Set.of([rating])
+  if seat.status is not :vacant { return full_ratings(rating, seats[1..], free, used) }
+
+  var ratings = Set<Int>()
+  for at, person in free {
+    if used.has(at) or not person.positions.has(seat.position) { continue }
+    for found in full_ratings(rating + person.rating, seats[1..], free, used + [at]) {
+      ratings.add(found)
+    }
+  }
+
+  ratings
+}
+
+fn best_distance(desk: Desk, index: Size) -> Int? {
+  sheet = desk.plan.sheets[index]
+  full_ratings(sheet.rating(), sheet.seats, desk.plan.available(sheet.fixture), [])
+    .keys()
+    .filter(rating => rating <= desk.plan.limits.rating)
+    .map(rating => (rating - sheet.usual_rating()).abs())
+    .min()
+}
+
+fn with_pick(desk: Desk, place: Place, person: Person) -> Desk {
+  var next = copy desk
+  next.pick(place, person)
+  next
+}
+
+// From the shortest list, takes the highest name that still allows the most level team.
+fn picked_by_hand(take desk: Desk, sheet: Size) -> Desk {
+  best = best_distance(desk, sheet) else return desk
+  left = desk.plan.vacancies(sheet).sorted_by(it => (shortlist(desk.plan, it).size, it.seat))
+  place = left.first() else return desk
+  for person in shortlist(desk.plan, place) {
+    next = with_pick(desk, place, person)
+    if best_distance(next, sheet) == best { return picked_by_hand(next, sheet) }
+  }
+
+  panic("nobody on the list allows the most level team")
+}
+
+test "picking the rest is the same as trying every team by hand" (
   sheet: AnySheet,
   cap: NearbyCap,
   is_missing: [Bool; 6],
 ) {
   set_time_limit(120s)
   var desk = short_of_players(sheet, cap, is_missing)
-  var by_hand = copy desk
-  for _ in 0..6 {
-    left = by_hand.plan.vacancies(sheet).sorted_by(it => shortlist(by_hand.plan, it).size)
-    place = left.first() else break
-    by_hand.pick(place, shortlist(by_hand.plan, place).first() else break)
-  }
-
+  by_hand = picked_by_hand(desk, sheet)
   apply(edit desk, :pick_the_rest(sheet))
   expect desk == by_hand
 }

@@ -53,6 +53,11 @@ pub spec fn distance_from_usual(sheet: Sheet, seat: Seat, person: Person) -> Int
   (team_rating(sheet) + person.rating + (missing - seat.regular.rating) - usual).abs()
 }
 
+// How far the team would be from its usual rating, above or below, if these people joined it.
+pub spec fn distance_with(sheet: Sheet, joining: [Person]) -> Int {
+  (team_rating(sheet) + combined_rating(joining) - sheet.seats.sum(it => it.regular.rating)).abs()
+}
+
 // `answers` are today's, with the latest last. Never having been asked counts as longest ago.
 pub spec fn was_asked_no_later(answers: [Person], a: Person, b: Person) -> Bool {
   if answers.last_where(it => it == a or it == b) is some(latest) { return latest == b }
