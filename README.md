@@ -20,10 +20,9 @@ It's written in Stet, whose pages are experimental. It has only been tried in Ch
 The brief doesn't settle these, and each can hurt someone as it stands.
 
 1. **Should one team's pick be able to leave another with no full team?** Now it can, since a list only leaves room for its own team's vacancies. The pick could come with a warning, or be left off the list.
-2. **Should "Pick for me" find the team that's nearest its usual rating?** Now it fills one place at a time. With Dmitri, Aisha and Felix missing on Thursday, that leaves Block Chain 4 points weaker, though a level team exists. Searching whole teams would mend that, but would sometimes pass over the top of a list.
-3. **Does copying the message count as asking?** Now only a recorded yes or no does, so someone who never replies stays at the top.
-4. **Should the rating cap bind a team that has borrowed nobody?** Now it doesn't, so under a cap of 30, Block Chain's own six play at 37.
-5. **Will captains use different devices?** Each browser has its own week, so two devices can pick the same person, or both spend their last appearance. Only a server could stop that.
+2. **Does copying the message count as asking?** Now only a recorded yes or no does, so someone who never replies stays at the top.
+3. **Should the rating cap bind a team that has borrowed nobody?** Now it doesn't, so under a cap of 30, Block Chain's own six play at 37.
+4. **Will captains use different devices?** Each browser has its own week, so two devices can pick the same person, or both spend their last appearance. Only a server could stop that.
 
 ## What's proved
 
@@ -36,6 +35,7 @@ These hold for any league, and not just the sample. [brief.stet](site/src/rules/
 - **A candidate is listed only if the other vacancies can still be filled within the rating cap,** each by a different person. Straight after any pick, the team can still be completed.
 - **Whoever leaves the team nearest its usual rating comes first, and equals go by who was asked longest ago.** The other vacancies count at their regulars' ratings.
 - **"Pick for me" fills every place whenever that can be done,** and otherwise changes nothing. A team with a vacancy counts as stuck exactly when it can't be done.
+- **After "Pick for me", no allowed way of filling those vacancies would have been nearer the team's usual rating.** Above and below count alike, and the picks that were already made stay.
 - **A team counts as ready exactly when it has substitutes, no vacancy and a yes from each.** It counts as missing nobody exactly when all its regulars are there.
 
 **The changes**
@@ -62,7 +62,7 @@ The proofs stop at the edge of site/src/rules, and are about calls that don't pa
 - That each control makes the change that it names, that the week reaches the browser's storage, and that it outlasts a browser that's killed.
 - That a pick never adds a name to the team's other lists.
 - Undo, starting over and a second tab. A browser has no lock on its storage, so of two saves within a few milliseconds, one can be lost.
-- Whom "Pick for me" takes, which is the top of the shortest list each time.
+- Which of the equally level teams "Pick for me" takes. It fills the shortest list first, or the earlier card if they're equally long, with the highest name that still allows such a team.
 - Which entries survive in a saved week that's damaged or was edited by hand, and that the page warns of any loss until the week is next changed.
 - The notices, the preview, and the explanations of who is left out and why a team is stuck.
 - All that's drawn. Page tests read back the lists, the figures and what the captain is told about an impossible cap.

@@ -3,8 +3,8 @@
 // here too. The few functions that it does call have claims that say exactly what they return.
 import ./cover { is_cover }
 import ./figures {
-  appearances_of, combined_rating, distance_from_usual, distance_with, holds, open_positions, seat_at, team_rating,
-  was_asked_no_later,
+  appearances_of, combined_rating, distance_from_usual, distance_with, holds, open_positions,
+  seat_at, team_rating, was_asked_no_later,
 }
 import ./league { Fixture, League, Person, Position }
 import ./period { Day }
@@ -47,21 +47,22 @@ pub spec fn may_be_asked(plan: Plan, person: Person, fixture: Fixture) -> Bool {
     and appearances_of(plan, person) < plan.limits.appearances
 }
 
-// With this person in the place, there is some way to fill all the other vacancies within the cap.
+// With this person in the place, these people can fill all the other vacancies within the cap.
+pub spec fn fills_the_others(plan: Plan, place: Place, person: Person, others: [Person]) -> Bool {
+  require plan.has(place)
+
+  sheet = plan.sheets[place.sheet]
+  is_cover(others, open_positions(sheet.seats.without(place.seat)), plan.available(sheet.fixture), [
+    person,
+  ]) and team_rating(sheet) + person.rating + combined_rating(others) <= plan.limits.rating
+}
+
 pub spec fn leaves_room(plan: Plan, place: Place, person: Person) -> Bool {
   opaque
 
   require plan.has(place)
 
-  sheet = plan.sheets[place.sheet]
-  any others: List<Person> {
-    is_cover(
-      others,
-      open_positions(sheet.seats.without(place.seat)),
-      plan.available(sheet.fixture),
-      [person],
-    ) and team_rating(sheet) + person.rating + combined_rating(others) <= plan.limits.rating
-  }
+  any others: List<Person> { fills_the_others(plan, place, person, others) }
 }
 
 // The rules allow these people to fill the sheet's vacancies, in order.
@@ -74,10 +75,10 @@ pub spec fn can_be_completed(plan: Plan, sheet: Sheet) -> Bool {
   any rest: List<Person> { completes(plan, sheet, rest) }
 }
 
-// No allowed way of filling the sheet's vacancies is nearer its usual rating than `full` is.
-pub spec fn is_as_level_as_can_be(plan: Plan, sheet: Sheet, full: Sheet) -> Bool {
+// No allowed way of filling the sheet's vacancies comes nearer than this to its usual rating.
+pub spec fn none_is_nearer(plan: Plan, sheet: Sheet, distance: Int) -> Bool {
   every rest: List<Person> {
-    if completes(plan, sheet, rest) { distance_with(full, []) <= distance_with(sheet, rest) }
+    if completes(plan, sheet, rest) { distance <= distance_with(sheet, rest) }
   }
 }
 

@@ -1,14 +1,15 @@
 // Everything that a captain can do on the page.
-import ./brief { can_be_completed, is_as_level_as_can_be }
-import ./dead_ends { an_offer_completes_the_team, someone_is_offered }
+import ./brief { can_be_completed, none_is_nearer }
+import ./dead_ends { an_offer_completes_the_team, leaves_no_dead_end, someone_is_offered }
 import ./desk { Desk }
 import ./effects {
   is_allowed, limits_follow, only_adds_picks, picks_follow, refusals_follow, seats_follow,
   turns_follow,
 }
+import ./figures { distance_with }
 import ./league { Person }
 import ./plan { Limits, Place, Refusal }
-import ./shortlist { shortlist }
+import ./shortlist { most_level, shortlist }
 
 pub type Change =
   | drop_out(Place)
@@ -45,8 +46,7 @@ pub fn apply(edit desk: Desk, change: Change) {
   }
 }
 
-// Takes the first name from each list. The shortest list goes first, so that the longer ones can
-// make up for a poor match there.
+// Fills the shortest list first, with the highest name on it that still allows the most level team.
 fn pick_the_rest(edit desk: Desk, sheet: Size) {
   require sheet < desk.plan.sheets.size
   spec before = old desk.plan
@@ -56,26 +56,19 @@ fn pick_the_rest(edit desk: Desk, sheet: Size) {
   claim if is_possible {
     sheet < desk.plan.sheets.size
       and every seat in desk.plan.sheets[sheet].seats { seat.status is not :vacant }
-      and is_as_level_as_can_be(before, before.sheets[sheet], desk.plan.sheets[sheet])
+      and none_is_nearer(before, before.sheets[sheet], distance_with(desk.plan.sheets[sheet], []))
   } else {
     identical(desk, old desk)
   }
 
-  loop {
-    invariant sheet < desk.plan.sheets.size and only_adds_picks(before, desk.plan, sheet)
-    invariant if is_possible {
-      can_be_completed(desk.plan, desk.plan.sheets[sheet])
-    } else {
-      identical(desk, old desk)
-    }
+  decreases desk.plan.sheets[sheet].seats.count(seat => seat.status is :vacant)
 
-    decreases desk.plan.sheets[sheet].seats.count(seat => seat.status is :vacant)
-
-    lists = desk.plan.vacancies(sheet).map(place => (place, shortlist(desk.plan, place)))
-    (place, people) = lists.min_by(it => it.1.size) else return
-    proof if is_possible { someone_is_offered(desk.plan, place) }
-    person = people.first() else return
-    proof an_offer_completes_the_team(desk.plan, place, person)
-    desk.pick(place, person)
-  }
+  lists = desk.plan.vacancies(sheet).map(place => (place, shortlist(desk.plan, place)))
+  (place, people) = lists.min_by(it => it.1.size) else return
+  proof someone_is_offered(desk.plan, place)
+  person = most_level(desk.plan, place, people) else return
+  proof an_offer_completes_the_team(desk.plan, place, person)
+  desk.pick(place, person)
+  proof leaves_no_dead_end(before, desk.plan, place, person)
+  pick_the_rest(edit desk, sheet)
 }

@@ -36,3 +36,16 @@ test "the search agrees with trying everything" (
   expect lowest_cover(vacant, free, []).map(it => total_rating(it))
     == all_totals(vacant, free).min()
 }
+
+type Total = Int where -2 <= it <= 42
+
+test "the search for the nearest total agrees with trying everything" (
+  vacant: [Position; 4],
+  skills: [(Rating, Position, Position); 7],
+  wanted: Total,
+  room: Total,
+) {
+  free = List.filled_by(7, i => player("P{i}", skills[i].0, [skills[i].1, skills[i].2]))
+  expect nearest_cover(vacant, free, [], wanted, room).map(it => (total_rating(it) - wanted).abs())
+    == all_totals(vacant, free).filter(it => it <= room).map(it => (it - wanted).abs()).min()
+}

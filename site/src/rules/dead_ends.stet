@@ -1,9 +1,11 @@
 // The proofs that a captain who picks from the lists can always finish a team that can be
 // completed.
-import ./brief { can_be_completed, leaves_room, may_be_asked, should_be_offered }
+import ./brief {
+  can_be_completed, completes, fills_the_others, leaves_room, may_be_asked, should_be_offered,
+}
 import ./cover { is_cover }
 import ./effects { with_status }
-import ./figures { combined_rating, open_positions, seat_at, team_rating }
+import ./figures { combined_rating, distance_with, open_positions, seat_at, team_rating }
 import ./league { Person }
 import ./plan { Place, Plan }
 import ./sheet { Seat }
@@ -13,9 +15,17 @@ pub proof fn leaves_no_dead_end(before: Plan, after: Plan, place: Place, person:
   require before.has(place) and seat_at(before, place).status is :vacant
   require leaves_room(before, place, person)
   require identical(after, with_status(before, place, :borrowed(person, false)))
-  claim can_be_completed(after, after.sheets[place.sheet])
 
-  (was, now) = (before.sheets[place.sheet], after.sheets[place.sheet])
+  spec was = before.sheets[place.sheet]
+  spec now = after.sheets[place.sheet]
+  claim can_be_completed(after, now)
+  claim every rest: List<Person> {
+    if fills_the_others(before, place, person, rest) {
+      completes(after, now, rest)
+        and distance_with(now, rest) == distance_with(was, [person] + rest)
+    }
+  }
+
   others = open_positions(was.seats.without(place.seat))
   prove team_rating(now) == team_rating(was) + person.rating
   prove open_positions(now.seats) == others
@@ -35,21 +45,24 @@ pub proof fn leaves_no_dead_end(before: Plan, after: Plan, place: Place, person:
 // Whoever has a vacancy in some way of completing the team is on its list.
 pub proof fn someone_is_offered(plan: Plan, place: Place) {
   require plan.has(place) and seat_at(plan, place).status is :vacant
-  require can_be_completed(plan, plan.sheets[place.sheet])
-  claim any person: Person { should_be_offered(plan, place, person) }
 
-  sheet = plan.sheets[place.sheet]
-  free = plan.available(sheet.fixture)
-  at = open_positions(sheet.seats[..place.seat]).size
-  vacancy_is_among_the_open(sheet.seats, place.seat)
-  prove every rest: List<Person> {
-    if is_cover(rest, open_positions(sheet.seats), free, [])
-        and team_rating(sheet) + combined_rating(rest) <= plan.limits.rating {
-      should_be_offered(plan, place, rest[at])
+  spec sheet = plan.sheets[place.sheet]
+  spec at = open_positions(sheet.seats[..place.seat]).size
+  claim every rest: List<Person> {
+    if completes(plan, sheet, rest) {
+      at < rest.size
+        and should_be_offered(plan, place, rest[at])
+        and fills_the_others(plan, place, rest[at], rest.without(at))
+        and distance_with(sheet, [rest[at]] + rest.without(at)) == distance_with(sheet, rest)
     }
   } by {
-    others = rest.without(at)
-    prove is_cover(others, open_positions(sheet.seats.without(place.seat)), free, [rest[at]])
+    vacancy_is_among_the_open(sheet.seats, place.seat)
+    prove is_cover(
+      rest.without(at),
+      open_positions(sheet.seats.without(place.seat)),
+      plan.available(sheet.fixture),
+      [rest[at]],
+    )
   }
 }
 

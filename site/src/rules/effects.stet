@@ -1,7 +1,9 @@
 // What each change does to the week, and what it leaves alone, written out for the prover.
-import ./brief { can_be_completed, is_as_level_as_can_be, is_within, should_be_offered }
+import ./brief { can_be_completed, is_within, none_is_nearer, should_be_offered }
 import ./change { Change }
-import ./figures { holds, is_lent_that_day, seat_at, stands_in, team_rating, was_asked_no_later }
+import ./figures {
+  distance_with, holds, is_lent_that_day, seat_at, stands_in, team_rating, was_asked_no_later,
+}
 import ./league { Person }
 import ./plan { Place, Plan, Refusal }
 import ./sheet { Seat, Sheet, Status }
@@ -82,7 +84,8 @@ pub spec fn may_come_back(plan: Plan, place: Place) -> Bool {
     or every seat in team.seats { seat.status is not :borrowed(_, _) }
 }
 
-// A pick leaves a team that can be completed, and "Pick for me" completes any team that can be, as near its usual rating as it can be.
+// A pick leaves a team that can be completed, and "Pick for me" completes any team that can be, as
+// near its usual rating as it can be.
 pub spec fn picks_follow(change: Change, before: Plan, after: Plan) -> Bool {
   match change {
     :pick(place, _) => after.has(place) and can_be_completed(after, after.sheets[place.sheet])
@@ -90,7 +93,7 @@ pub spec fn picks_follow(change: Change, before: Plan, after: Plan) -> Bool {
       if before.sheets.get(sheet) is some(team) and can_be_completed(before, team) => sheet
           < after.sheets.size
         and every seat in after.sheets[sheet].seats { seat.status is not :vacant }
-        and is_as_level_as_can_be(before, team, after.sheets[sheet])
+        and none_is_nearer(before, team, distance_with(after.sheets[sheet], []))
     :pick_the_rest(_) => after == before
     else => true
   }

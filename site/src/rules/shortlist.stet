@@ -1,6 +1,8 @@
 // Who is offered for a vacancy, and in what order.
-import ./brief { leaves_room, may_come_before, should_be_offered }
-import ./cover { lowest_cover, total_rating }
+import ./brief { fills_the_others, leaves_room, may_come_before, none_is_nearer, should_be_offered }
+import ./cover { lowest_cover, nearest_cover, total_rating }
+import ./dead_ends { someone_is_offered }
+import ./figures { distance_with }
 import ./league { Person }
 import ./plan { Place, Plan }
 import ./sheet { Sheet }
@@ -53,4 +55,51 @@ pub fn shortlist(plan: Plan, place: Place) -> List<Person> {
   claim every i in 1..result.size { may_come_before(plan, place, result[i - 1], result[i]) }
 
   most_suitable_first(plan, place, candidates(plan, place))
+}
+
+// How near its usual rating the full team can come, with someone from a place's list in it.
+fn least_distance(plan: Plan, place: Place, person: Person) -> Int {
+  require plan.has(place)
+  spec team = plan.sheets[place.sheet]
+  claim any others: List<Person> {
+    fills_the_others(plan, place, person, others)
+      and result == distance_with(team, [person] + others)
+  }
+
+  claim every others: List<Person> {
+    if fills_the_others(plan, place, person, others) {
+      result <= distance_with(team, [person] + others)
+    }
+  }
+
+  sheet = plan.sheets[place.sheet]
+  so_far = sheet.rating() + person.rating
+  (wanted, room) = (sheet.usual_rating() - so_far, plan.limits.rating - so_far)
+  free = plan.available(sheet.fixture)
+  nearest = nearest_cover(sheet.other_vacancies(place.seat), free, [person], wanted, room)
+    else panic("everyone on a list leaves room")
+  (total_rating(nearest) - wanted).abs()
+}
+
+// The highest name on a place's list that allows a full team as near its usual rating as any.
+pub fn most_level(plan: Plan, place: Place, people: [Person]) -> Person? {
+  require plan.has(place) and plan.seat(place).status is :vacant
+  proved require every person: Person {
+    people.has(person) == should_be_offered(plan, place, person)
+  }
+
+  spec team = plan.sheets[place.sheet]
+  claim (result is none) == people.is_empty()
+  claim if result is some(person) {
+    people.has(person) and any others: List<Person> {
+      fills_the_others(plan, place, person, others)
+        and none_is_nearer(plan, team, distance_with(team, [person] + others))
+    }
+  }
+
+  best = try people.min_by(it => least_distance(plan, place, it))
+  spec least = least_distance(plan, place, best)
+  prove every person in people { least <= least_distance(plan, place, person) }
+  prove none_is_nearer(plan, team, least) by { someone_is_offered(plan, place) }
+  best
 }
