@@ -36,3 +36,48 @@ test "Undo takes back the turn that a copy cost, and keeps the pick" {
   release_and_reload(tab)
   expect on_card(tab, "Tomás", "small")[0] == "Never asked"
 }
+
+test "copying the lineup costs nobody a turn" {
+  tab = open_tab("/")
+  tab.click("Pick for me")
+  for name in ["Amara Diallo", "Nadia Karim", "Aisha Rahman"] { tab.click("{name} said yes") }
+  before = tab.stored(:unsent, "week")
+  tab.click("Copy lineup")
+  expect tab.copied() is not none and before is not none and tab.stored(:unsent, "week") == before
+}
+
+// They're equally suitable for Tomás's place, so only their turns order them. They start like this.
+table Peer | full_name: Str {
+  nadia    | "Nadia Karim"
+  ravi     | "Ravi Menon"
+  maya     | "Maya Goldberg"
+}
+
+// What happens between picking someone and having them back on the list.
+type Dealing = nothing | message | yes | no
+
+fn deal_with(tab: BrowserTab, name: Str, dealing: Dealing) {
+  tab.click("Pick {name} for Tomás")
+  if dealing is :message { tab.click("Copy message to {name}") }
+  if dealing is :yes { tab.click("{name} said yes") }
+  if dealing is :no {
+    tab.click("{name} said no")
+    tab.click(css(".funnel .title", text: "Said no to this match"))
+    tab.click("{name} can play after all")
+  } else {
+    tab.click("Release {name}")
+  }
+}
+
+test "whoever was last sent a message or answered is last in turn, and the rest keep their order" (
+  dealings: [(Peer, Dealing); 5],
+) {
+  set_time_limit(120s)
+  tab = open_tab("/")
+  var in_turn: List<Peer> = Peer.all
+  for (peer, dealing) in dealings {
+    deal_with(tab, peer.full_name, dealing)
+    if dealing is not :nothing { in_turn = in_turn.filter(it => it != peer) + [peer] }
+    expect on_card(tab, "Tomás", "ol:first-of-type b") == in_turn.map(it => Text(it.full_name))
+  }
+}
