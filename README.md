@@ -20,9 +20,8 @@ It's written in Stet, whose pages are experimental. It has only been tried in Ch
 The brief doesn't settle these, and each can hurt someone as it stands.
 
 1. **Should one team's pick be able to leave another with no full team?** Now it can, since a list only leaves room for its own team's vacancies. The pick could come with a warning, or be left off the list.
-2. **Does copying the message count as asking?** Now only a recorded yes or no does, so someone who never replies stays at the top.
-3. **Should the rating cap bind a team that has borrowed nobody?** Now it doesn't, so under a cap of 30, Block Chain's own six play at 37.
-4. **Will captains use different devices?** Each browser has its own week, so two devices can pick the same person, or both spend their last appearance. Only a server could stop that.
+2. **Should the rating cap bind a team that has borrowed nobody?** Now it doesn't, so under a cap of 30, Block Chain's own six play at 37.
+3. **Will captains use different devices?** Each browser has its own week, so two devices can pick the same person, or both spend their last appearance. Only a server could stop that.
 
 ## What's proved
 
@@ -43,10 +42,10 @@ These hold for any league, and not just the sample. [brief.stet](site/src/rules/
 - **A refusal removes that person from that match alone.** It doesn't make them unavailable for any other match, or make anyone else unavailable.
 - **A change does its own work, and leaves every other seat, yes, refusal and cap as it was.** One that's turned down changes nothing.
 - **The rules accept a pick exactly when that person is on the list.** [effects.stet](site/src/rules/effects.stet) says just as exactly when they accept each other change.
-- **A yes or a no puts that person last in turn, and keeps everyone else's order.** No other change costs a turn, not even a pick.
+- **A copied message, a yes or a no puts that person last in turn, and keeps everyone else's order.** No other change costs a turn, not even a pick.
 - **No later change puts a pick over a cap, or makes it clash.** A team with a substitute is never over the rating cap. A substitute is never over the appearance cap, in two places at once, or in a match that they've refused. That holds for a week that's loaded from storage too, even if it was edited by hand.
 - **Nobody who has dropped out on a day holds a substitute's place that day,** in a loaded week either. Ticking someone as missing vacates their own seat and those places, and no others. It isn't a refusal.
-- **A saved week comes back exactly the same,** through its JSON too, with every pick, yes and refusal, both caps and the order of answers. That's for a league that hasn't changed in between.
+- **A saved week comes back exactly the same,** through its JSON too, with every pick, yes and refusal, both caps and the order of turns. That's for a league that hasn't changed in between.
 
 The proofs stop at the edge of site/src/rules, and are about calls that don't panic. They don't cover the views, the browser's storage or the JavaScript that the compiler writes.
 
@@ -70,7 +69,8 @@ The proofs stop at the edge of site/src/rules, and are about calls that don't pa
 ## Where the brief was silent
 
 - **Suitable** means leaving the team closest to its usual rating. So after a strong pick, weaker people rise in the other lists. Someone who has never been asked goes before their equals.
-- **A pick holds the place and uses an appearance at once,** so that two captains who share a browser can't count on the same person. It only counts as asking them once a yes or a no is recorded, so trying out picks costs nobody their turn.
+- **A pick holds the place and uses an appearance at once,** so that two captains who share a browser can't count on the same person. It doesn't count as asking them, so trying out picks costs nobody their turn.
+- **Pressing "Copy message" counts as asking,** even if the browser won't copy, and releasing them doesn't take it back. "Copy lineup" doesn't count. If another tab has just changed the week, the press is turned down, and nothing is copied.
 - **A refusal covers both teams in the match.** It counts as being asked, so it moves that person behind their equals elsewhere.
 - **Someone who drops out isn't offered again that day, and is released from that day's places,** even after a yes. They get those appearances back, and a notice names each team that has lost them. Unticking doesn't pick them again, but Undo does. An older saved week that has such a pick opens with the place vacant, and a warning.
 - **The rating cap only binds a team that has borrowed someone.**

@@ -90,14 +90,16 @@ pub fn attempt(change: Change) -> Objection? {
   none
 }
 
-// Makes a change, or says why it can't be made.
-pub fn make(change: Change) {
+// Makes a change, or else says why it can't be made and returns false.
+pub fn make(change: Change) -> ignorable Bool {
   notice = wording.notice(@plan, change)
   if attempt(change) is some(objection) {
     warn(objection)
-  } else if notice is some(text) {
-    toasts.show(text)
+    return false
   }
+
+  if notice is some(text) { toasts.show(text) }
+  true
 }
 
 fn warn(objection: Objection) {

@@ -44,6 +44,7 @@ test "a click that crosses with another tab's is refused, and keeps that tab's w
 
   tab.click(
     each(
+      "Copy message to Amara Diallo",
       "Amara Diallo said yes",
       "Release Amara Diallo",
       "Pick Ravi Menon for Tomás",
@@ -53,7 +54,7 @@ test "a click that crosses with another tab's is refused, and keeps that tab's w
   expect tab.is_visible(
     "That wasn't done, because the week had just changed. Check it, and try again."
   )
-  expect saved_week(tab) == saved_week(other)
+  expect saved_week(tab) == saved_week(other) and tab.copied() is none
 }
 
 test "Undo keeps a yes that another tab has only just saved" {
@@ -97,6 +98,7 @@ const controls: List<Control> = [
   :click("Pick Nadia Karim for Tomás"),
   :click("Sam Whitlock said no to standing in for Ingrid"),
   :click("Pick for me"),
+  :click("Copy message to Amara Diallo"),
   :click("Amara Diallo said yes"),
   :click("Amara Diallo said no"),
   :click("Release Amara Diallo"),

@@ -16,6 +16,7 @@ pub type Change =
   | come_back(Place)
   | pick(Place, Person)
   | release(Place, Person)
+  | ask(Place, Person)
   | confirm(Place, Person)
   | refuse(Place, Person)
   | withdraw_refusal(Refusal)
@@ -38,6 +39,7 @@ pub fn apply(edit desk: Desk, change: Change) {
     :come_back(place) => desk.come_back(place)
     :pick(place, person) => desk.pick(place, person)
     :release(place, person) => desk.release(place, person)
+    :ask(place, person) => desk.ask(place, person)
     :confirm(place, person) => desk.confirm(place, person)
     :refuse(place, person) => desk.refuse(place, person)
     :withdraw_refusal(refusal) => desk.withdraw_refusal(refusal)

@@ -181,6 +181,21 @@ fn Desk.vacate(edit self, place: Place) {
   set_status(edit @plan, place, :vacant)
 }
 
+// Records that a substitute has been sent the message, which costs a turn even if they never reply.
+pub fn Desk.ask(edit self, place: Place, person: Person) {
+  require @plan.has(place)
+  claim succeeds == holds(person, seat_at(old @plan, place))
+  claim identical(@plan, Plan { ..old @plan, asked_today: @plan.asked_today })
+  claim if fails {
+    identical(self, old self)
+  } else {
+    goes_last((old @plan).asked_today, @plan.asked_today, person)
+  }
+
+  if not @plan.seat(place).borrows(person) { fail Objection.out_of_date }
+  @note_asked(person)
+}
+
 pub fn Desk.confirm(edit self, place: Place, person: Person) {
   require @plan.has(place)
   spec confirmed = with_status(old @plan, place, :borrowed(person, true))

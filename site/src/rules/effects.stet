@@ -58,7 +58,7 @@ pub spec fn only_adds_picks(before: Plan, after: Plan, sheet: Size) -> Bool {
 pub spec fn is_allowed(change: Change, plan: Plan) -> Bool {
   match change {
     :pick(place, person) => should_be_offered(plan, place, person)
-    :release(place, person) | :confirm(place, person) =>
+    :release(place, person) | :ask(place, person) | :confirm(place, person) =>
       plan.has(place) and holds(person, seat_at(plan, place))
     :refuse(place, person) => plan.has(place) and may_refuse(plan, place, person)
     :come_back(place) => plan.has(place) and may_come_back(plan, place)
@@ -148,10 +148,10 @@ pub spec fn refusals_follow(change: Change, before: Plan, after: Plan) -> Bool {
   }
 }
 
-// A yes or a no costs a turn, and nothing else does.
+// A copied message, a yes or a no costs a turn, and nothing else does.
 pub spec fn turns_follow(change: Change, before: Plan, after: Plan) -> Bool {
   match change {
-    :confirm(_, person) | :refuse(_, person) =>
+    :ask(_, person) | :confirm(_, person) | :refuse(_, person) =>
       goes_last(before.asked_today, after.asked_today, person)
     else => after.asked_today == before.asked_today
   }

@@ -58,9 +58,9 @@ pub spec fn distance_with(sheet: Sheet, joining: [Person]) -> Int {
   (team_rating(sheet) + combined_rating(joining) - sheet.seats.sum(it => it.regular.rating)).abs()
 }
 
-// `answers` are today's, with the latest last. Never having been asked counts as longest ago.
-pub spec fn was_asked_no_later(answers: [Person], a: Person, b: Person) -> Bool {
-  if answers.last_where(it => it == a or it == b) is some(latest) { return latest == b }
+// `asked` were asked today, with the latest last. Never having been asked counts as longest ago.
+pub spec fn was_asked_no_later(asked: [Person], a: Person, b: Person) -> Bool {
+  if asked.last_where(it => it == a or it == b) is some(latest) { return latest == b }
   a_days = a.days_since_asked else return true
   b.days_since_asked is some(b_days) and a_days >= b_days
 }

@@ -20,7 +20,7 @@ pub data Plan {
   sheets: List<Sheet>,
   limits: Limits = Limits {},
   refusals: List<Refusal> = [],
-  // Those who have answered today, with the latest last.
+  // Those who have been sent the message or have answered today, with the latest last.
   asked_today: List<Person> = [],
 }
 
@@ -150,7 +150,7 @@ pub fn Plan.available(self, fixture: Fixture) -> List<Person> {
 
 pub type LastAsked = not_yet | days_ago(Size) | today(turn: Size)
 
-// Today's answers are ordered by when they were recorded, so the device's clock doesn't matter.
+// Today's turns go by when they were recorded, so the device's clock doesn't matter.
 pub fn Plan.last_asked(self, person: Person) -> LastAsked {
   if @asked_today.find_last_where(it => it == person) is some(turn) { return :today(turn) }
   if person.days_since_asked is some(days) { :days_ago(days) } else { :not_yet }

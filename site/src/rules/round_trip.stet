@@ -43,7 +43,7 @@ pub spec fn records_refusals(refusals: [SavedRefusal], plan: Plan) -> Bool {
   }
 }
 
-pub spec fn records_answers(names: [Text], plan: Plan) -> Bool {
+pub spec fn records_turns(names: [Text], plan: Plan) -> Bool {
   names.size == plan.asked_today.size
     and every i, person in plan.asked_today { names[i] == person.name }
 }
@@ -52,7 +52,7 @@ pub spec fn records(saved: Saved, plan: Plan) -> Bool {
   saved.limits == plan.limits
     and records_seats(saved.absences, plan)
     and records_refusals(saved.refusals, plan)
-    and records_answers(saved.asked_today, plan)
+    and records_turns(saved.asked_today, plan)
 }
 
 // These absences' seats are vacant, and everyone else is present.

@@ -5,7 +5,7 @@ import ./figures { holds, seat_at }
 import ./league { League }
 import ./plan { Limits, Place, Plan, Refusal }
 import ./round_trip {
-  a_pick_still_fits, is_about, is_true_of, is_vacated, lacks_only_picks, records, records_answers,
+  a_pick_still_fits, is_about, is_true_of, is_vacated, lacks_only_picks, records, records_turns,
   records_refusals, records_seats,
 }
 import ./shape { follows_the_fixtures, seats_are_told_apart }
@@ -69,7 +69,7 @@ pub fn restore(league: League, saved: Saved) -> Desk {
 
   var desk = Desk(league)
   desk.set_limits(saved.limits) catch _ { panic("a new desk has no picks to object") }
-  restore_answers(edit desk, saved.asked_today)
+  restore_turns(edit desk, saved.asked_today)
   restore_refusals(edit desk, saved.refusals)
 
   // Everyone drops out first, since a pick may only fit the cap without the other missing players.
@@ -91,19 +91,19 @@ pub proof fn comes_back_the_same(desk: Desk) {
 }
 
 // In each pass's claims, `original` is a desk that the entries could have been saved from.
-fn restore_answers(edit desk: Desk, names: [Text]) {
+fn restore_turns(edit desk: Desk, names: [Text]) {
   spec before = old desk.plan
   proved require before.asked_today.is_empty()
   claim identical(desk.plan, Plan { ..before, asked_today: desk.plan.asked_today })
   claim every original: Desk {
-    if original.plan.league == before.league and records_answers(names, original.plan) {
+    if original.plan.league == before.league and records_turns(names, original.plan) {
       desk.plan.asked_today == original.plan.asked_today
     }
   }
 
   for done, name in names {
     invariant every original: Desk {
-      if original.plan.league == before.league and records_answers(names, original.plan) {
+      if original.plan.league == before.league and records_turns(names, original.plan) {
         desk.plan.asked_today == original.plan.asked_today[..done]
       }
     }

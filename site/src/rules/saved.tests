@@ -51,6 +51,7 @@ type Move =
   | pick
   | pick_the_rest
   | release
+  | ask
   | confirm
   | refuse
   | withdraw_refusal
@@ -77,6 +78,7 @@ fn change_for(plan: Plan, sheets: [Size], move: Move, choice: Size) -> Change? {
     :pick => one_of(offers, choice).map(it => Change.pick(it.0, it.1))
     :pick_the_rest => :pick_the_rest((try one_of(vacant, choice)).sheet)
     :release => one_of(picks, choice).map(it => Change.release(it.0, it.1))
+    :ask => one_of(picks, choice).map(it => Change.ask(it.0, it.1))
     :confirm => one_of(picks, choice).map(it => Change.confirm(it.0, it.1))
     :refuse => one_of(picks + offers, choice).map(it => Change.refuse(it.0, it.1))
     :withdraw_refusal => :withdraw_refusal(try one_of(plan.refusals, choice))
@@ -107,8 +109,8 @@ test "whatever has been done comes back the same" (moves: [(Move, u8); 30]) {
 
 test "each kind of move takes effect and comes back, in both buildings" {
   moves: List<Move> = [
-    :drop_out, :pick, :confirm, :release, :pick_the_rest, :refuse, :withdraw_refusal, :come_back,
-    :set_limits,
+    :drop_out, :pick, :ask, :confirm, :release, :pick_the_rest, :refuse, :withdraw_refusal,
+    :come_back, :set_limits,
   ]
   expect Move.all.all(it => moves.has(it))
 

@@ -23,7 +23,8 @@ pub view Substitute(place: Place, person: Person, is_confirmed: Bool) {
   </div>
   if not is_confirmed {
     <Invitation
-      name={person.name}
+      place={place}
+      person={person}
       text={wording.invitation(@sheet, week.plan.seat(place), person)}
     />
   }
@@ -54,14 +55,15 @@ pub view Substitute(place: Place, person: Person, is_confirmed: Bool) {
   </footer>
 }
 
-view Invitation(name: Str, text: Str) {
+view Invitation(place: Place, person: Person, text: Str) {
+  // If the ask can't be recorded, another tab may have given the place away, so nothing is copied.
+  fn ask() {
+    if week.make(:ask(place, person)) { clipboard.copy_for_chat(text) }
+  }
+
   <div class="invitation">
     <p>{text}</p>
-    <button
-      class="link"
-      aria-label="Copy message to {name}"
-      on.click={clipboard.copy_for_chat(text)}
-    >
+    <button class="link" aria-label="Copy message to {person.name}" on.click={ask()}>
       <Icon name={icons.clipboard}/>"Copy message"
     </button>
   </div>
