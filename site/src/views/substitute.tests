@@ -1,3 +1,4 @@
+import random
 import test_tabs { BrowserTab, css, open_tab }
 import ../reading { offered, on_card }
 
@@ -69,10 +70,12 @@ fn deal_with(tab: BrowserTab, name: Str, dealing: Dealing) {
   }
 }
 
-test "whoever was last sent a message or answered is last in turn, and the rest keep their order" (
-  dealings: [(Peer, Dealing); 5],
-) {
+test "whoever was last sent a message or answered is last in turn, and the rest keep their order" {
   set_time_limit(120s)
+  pairs = Peer.all.flat_map(peer => Dealing.all.map(dealing => (peer, dealing)))
+  var dealings = pairs + pairs + pairs, shuffler = random.new(each(1..=3))
+  shuffler.shuffle(edit dealings)
+
   tab = open_tab("/")
   var in_turn: List<Peer> = Peer.all
   for (peer, dealing) in dealings {
