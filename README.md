@@ -12,16 +12,20 @@ It's written in Stet, whose pages are experimental. It has only been tried in Ch
 
     stet run --watch    # serves the page, and needs Node 22.15 or later
     stet prove          # proves the claims
-    stet test           # runs the tests, and with --scripts the one that kills a browser
+    stet test           # runs the tests, and with --scripts those that drive a real browser
     stet release        # writes the site to site/dist
 
-## Questions for the owner
+## Decisions and limits
 
-The brief doesn't settle these, and each can hurt someone as it stands.
+The owner has settled these.
 
-1. **Should one team's pick be able to leave another with no full team?** Now it can, since a list only leaves room for its own team's vacancies. The pick could come with a warning, or be left off the list.
-2. **Should the rating cap bind a team that has borrowed nobody?** Now it doesn't, so under a cap of 30, Block Chain's own six play at 37.
-3. **Will captains use different devices?** Each browser has its own week, so two devices can pick the same person, or both spend their last appearance. Only a server could stop that.
+- **Someone who drops out is released from every substitute's place that they hold that day,** even after a yes. They get those appearances back, and a notice names each team that has lost them. Unticking doesn't pick them again, but Undo does. An older saved week that has such a pick opens with the place vacant, and a warning.
+- **"Pick for me" keeps the team as level as it can be,** even if that passes over the top of a list. It fills the shortest list first, or the earlier card if they're equally long, with the highest name that still allows such a team.
+- **Pressing "Copy message" counts as asking,** even if the browser won't copy, and releasing that person doesn't take it back. "Copy lineup" doesn't count.
+- **Teams pick first come, first served,** even if that leaves another team stuck.
+- **The rating cap only binds a team that has borrowed someone.** So under a cap of 30, Block Chain's own six play at 37.
+- **Captains share one browser.** Each browser has its own week, so two devices could pick the same person.
+- **Of two saves within a few milliseconds, one can be lost,** since a browser has no lock on its storage.
 
 ## What's proved
 
@@ -58,10 +62,10 @@ The proofs stop at the edge of site/src/rules, and are about calls that don't pa
 
 ## What's only tested
 
-- That each control makes the change that it names, that the week reaches the browser's storage, and that it outlasts a browser that's killed.
+- That each control makes the change that it names, "Copy message" included, that the week reaches the browser's storage, and that it outlasts a browser that's killed.
 - That a pick never adds a name to the team's other lists.
-- Undo, starting over and a second tab. A browser has no lock on its storage, so of two saves within a few milliseconds, one can be lost.
-- Which of the equally level teams "Pick for me" takes. It fills the shortest list first, or the earlier card if they're equally long, with the highest name that still allows such a team.
+- Undo, starting over and a second tab.
+- Which of the equally level teams "Pick for me" takes, and that it fills six vacancies in the sample league within a second.
 - Which entries survive in a saved week that's damaged or was edited by hand, and that the page warns of any loss until the week is next changed.
 - The notices, the preview, and the explanations of who is left out and why a team is stuck.
 - All that's drawn. Page tests read back the lists, the figures and what the captain is told about an impossible cap.
@@ -70,10 +74,10 @@ The proofs stop at the edge of site/src/rules, and are about calls that don't pa
 
 - **Suitable** means leaving the team closest to its usual rating. So after a strong pick, weaker people rise in the other lists. Someone who has never been asked goes before their equals.
 - **A pick holds the place and uses an appearance at once,** so that two captains who share a browser can't count on the same person. It doesn't count as asking them, so trying out picks costs nobody their turn.
-- **Pressing "Copy message" counts as asking,** even if the browser won't copy, and releasing them doesn't take it back. "Copy lineup" doesn't count. If another tab has just changed the week, the press is turned down, and nothing is copied.
+- **"Copy message" copies nothing if another tab has only just changed the week,** since the ask can't be recorded. The captain is told to try again.
+- **Copying the message of whoever is already last in turn changes nothing,** so it adds no step to Undo.
 - **A refusal covers both teams in the match.** It counts as being asked, so it moves that person behind their equals elsewhere.
-- **Someone who drops out isn't offered again that day, and is released from that day's places,** even after a yes. They get those appearances back, and a notice names each team that has lost them. Unticking doesn't pick them again, but Undo does. An older saved week that has such a pick opens with the place vacant, and a warning.
-- **The rating cap only binds a team that has borrowed someone.**
+- **Someone who drops out isn't offered again that day.**
 - **A lower cap, or a returning player, is refused if it would put a pick over a cap.** The captain chooses whom to release first.
 - **If another tab changes a cap while League settings is being edited,** Save stops once to show the new value.
 - **A refusal, a dropout, a returning player, a lower cap or another team's pick can still leave a team stuck.** Its lists are then empty, and the page says why.
