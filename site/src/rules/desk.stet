@@ -120,13 +120,6 @@ fn Desk.borrow(edit self, place: Place, person: Person, is_confirmed: Bool) {
   proved require can_borrow(@plan, place, person)
   claim identical(@plan, with_status(old @plan, place, :borrowed(person, is_confirmed)))
 
-  spec period = @plan.sheets[place.sheet].fixture.period
-  prove every sheet in @plan.sheets {
-    if sheet.fixture.period.overlaps(period) or period.overlaps(sheet.fixture.period) {
-      every seat in sheet.seats { not seat.borrows(person) }
-    }
-  }
-
   set_status(edit @plan, place, :borrowed(person, is_confirmed))
   prove nobody_is_double_booked(@plan.sheets)
 }

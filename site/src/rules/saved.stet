@@ -146,7 +146,18 @@ fn restore_vacancies(edit desk: Desk, absences: [Absence]) {
   for done, absence in absences {
     invariant is_vacated(desk.plan, absences[..done])
 
-    desk.drop_out(place_of(desk.plan, absence) else continue)
+    place = place_of(desk.plan, absence) else continue
+    spec earlier = desk.plan
+    desk.drop_out(place)
+
+    // Nobody has been picked yet, so nobody is released.
+    prove every a, sheet in desk.plan.sheets {
+      every i, seat in sheet.seats {
+        other = Place { sheet: a, seat: i }
+        earlier.has(other)
+          and seat.status == if other == place { :vacant } else { seat_at(earlier, other).status }
+      }
+    }
   }
 }
 
