@@ -2,7 +2,6 @@
 .substitute b { font-size: 1.1rem }
 .rating { background: var(--borrowed); color: var(--navy); font-size: 1.5rem; font-weight: 800 }
 .badge { margin-top: 0.3rem }
-.alert { margin: 0 0 0.75rem }
 
 .invitation {
   background: var(--selected);
