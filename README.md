@@ -5,8 +5,9 @@ It's 11:30, the company volleyball match starts in an hour, and three of your pl
 1. **Tick who's missing** on the court. Each vacancy gets a list.
 2. **Pick someone,** and the other lists narrow. Point at a Pick button first to see who it would rule out, or press "Pick for me".
 3. **Copy the message** to send them, and record whether they said yes or no.
+4. **Finish today,** and say who played. The day goes into History, and the clock moves on to the next match day.
 
-Under the lists, everyone else is accounted for, with the reason that they aren't offered. You can captain any team in any of the week's eight matches, change both caps in League settings, and undo. There's no server, and your work is kept in the browser.
+Under the lists, everyone else is accounted for, with the reason that they aren't offered. You can captain any team in any of the next eight matches, change both caps or start a new season in League settings, and undo. There's no server, and your work is kept in the browser.
 
 It's written in Stet, whose pages are experimental. It has only been tried in Chromium.
 
@@ -22,6 +23,14 @@ The owner has settled these.
 - **Someone who drops out is released from every substitute's place that they hold that day,** even after a yes. They get those appearances back, and a notice names each team that has lost them. Unticking doesn't pick them again, but Undo does. An older saved week that has such a pick opens with the place vacant, and a warning.
 - **"Pick for me" keeps the team as level as it can be,** even if that passes over the top of a list. It fills the shortest list first, or the earlier card if they're equally long, with the highest name that still allows such a team.
 - **Pressing "Copy message" counts as asking,** even if the browser won't copy, and releasing that person doesn't take it back. "Copy lineup" doesn't count.
+- **"Copy message" copies nothing if another tab has only just changed the week,** since the ask can't be recorded. The captain is told to try again.
+- **Copying the message of whoever is already last in turn adds no step to Undo,** if they were asked today. If that was on an earlier day, they now show as "Asked today".
+- **"Finish today" covers all of today's matches, even those with a vacancy.** Whoever played keeps the appearance, and if they had no yes for that place it counts as one, in the dialog's order. Whoever didn't play gets the appearance back, which is no refusal and costs no turn. If another tab changes anything while the dialog is open, nothing is finished.
+- **Two match days are always open.** The clock moves to 11:30 on the next one, and the finished matches come round a week later, with nobody missing and no refusals.
+- **Appearances are those that someone began the season with, plus their places in History, plus the picks that they hold.** A finished match is never judged again, so after a lower cap someone may show "3 of 2".
+- **A new season empties History and clears all past appearances,** the sample's too, and it's Week 1 again. Everything else stays.
+- **Neither time passing nor a new season changes the order of turns.**
+- **A week that was saved before there were seasons opens as Week 1, Tuesday.**
 - **Teams pick first come, first served,** even if that leaves another team stuck.
 - **The rating cap only binds a team that has borrowed someone.** So under a cap of 30, Block Chain's own six play at 37.
 - **Captains share one browser.** Each browser has its own week, so two devices could pick the same person.
@@ -74,8 +83,6 @@ The proofs stop at the edge of site/src/rules, and are about calls that don't pa
 
 - **Suitable** means leaving the team closest to its usual rating. So after a strong pick, weaker people rise in the other lists. Someone who has never been asked goes before their equals.
 - **A pick holds the place and uses an appearance at once,** so that two captains who share a browser can't count on the same person. It doesn't count as asking them, so trying out picks costs nobody their turn.
-- **"Copy message" copies nothing if another tab has only just changed the week,** since the ask can't be recorded. The captain is told to try again.
-- **Copying the message of whoever is already last in turn changes nothing,** so it adds no step to Undo.
 - **A refusal covers both teams in the match.** It counts as being asked, so it moves that person behind their equals elsewhere.
 - **Someone who drops out isn't offered again that day.**
 - **A lower cap, or a returning player, is refused if it would put a pick over a cap.** The captain chooses whom to release first.
