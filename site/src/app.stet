@@ -7,6 +7,7 @@ import ./views/finder { Finder }
 import ./views/people { People }
 import ./views/schedule { Schedule }
 import ./views/settings { Settings }
+import ./views/today { Today }
 import ./week
 
 const config = site.Config { base: "./" }
@@ -28,6 +29,7 @@ view Page() {
         "Some of what was saved in this browser couldn't be brought back. Check each team's ticks, picks and answers, and both caps."
       </p>
     }
+    <Today/>
     <tabs.Panel id="screens">
       match @screen {
         :finder => <Finder/>
@@ -36,7 +38,7 @@ view Page() {
       }
     </tabs.Panel>
     <footer class="muted">
-      "The league is made up, and it's always 11:30 on a Tuesday there. What you do is kept in this browser."
+      "The league is made up, and it's 11:30 there until you finish the day. What you do is kept in this browser."
     </footer>
   </main>
   if @is_in_settings { <Settings on.close={@is_in_settings = false}/> }

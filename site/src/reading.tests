@@ -21,3 +21,5 @@ pub fn set_cap(tab: BrowserTab, field: Str, text: Str) {
   tab.type(field, text)
   tab.click("Save")
 }
+
+pub fn date(tab: BrowserTab) -> Text { tab.texts(css(".today p")).join("") }

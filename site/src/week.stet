@@ -34,18 +34,28 @@ live stored =
   storage.slot("week", @carried_over.value, area: :unsent, on.outside_change: @history.clear())
 
 live chosen = storage.slot("sheet", first_sheet, area: :session)
+live chosen_on = storage.slot("sheet_day", 0, area: :session)
 
 live desk = restore(lunch_league, @stored.value)
 pub live plan = @desk.plan
+pub live today = @plan.calendar.today
 
 pub live has_lost_work = @stored.is_unreadable
   or (@stored.found is none and @carried_over.is_unreadable)
   or not is_all_back(@stored.value, @desk)
 
-pub live sheet_index: Size = if 0 <= @chosen.value < @plan.sheets.size {
+live last_choice: Size = if 0 <= @chosen.value < @plan.sheets.size {
   @chosen.value
 } else {
   first_sheet
+}
+
+// Once the day has changed, in this tab or another, the page shows that team's match on the new
+// day.
+pub live sheet_index: Size = if @chosen_on.value == @plan.calendar.days_passed {
+  @last_choice
+} else {
+  @plan.same_team_today(@last_choice) else @last_choice
 }
 
 pub live sheet = @plan.sheets[@sheet_index]
@@ -81,7 +91,10 @@ pub fn start_over() {
   remember(before)
 }
 
-pub fn choose_sheet(index: Int) { @chosen.set(index) }
+pub fn choose_sheet(index: Int) {
+  @chosen.set(index)
+  @chosen_on.set(@plan.calendar.days_passed)
+}
 
 pub fn attempt(change: Change) -> Objection? {
   before = version()

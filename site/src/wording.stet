@@ -3,14 +3,20 @@ import ./rules/change { Change }
 import ./rules/desk { Objection }
 import ./rules/league { Fixture, Person }
 import ./rules/outlook { Outlook }
-import ./rules/period { clock_text }
+import ./rules/period { Day, clock_text }
 import ./rules/plan { LastAsked, Plan }
 import ./rules/sheet { Seat, Sheet }
 
 pub fn first_name(person: Person) -> Str { person.name.cut(' ').0 }
 
-pub fn start(fixture: Fixture) -> Text {
-  "{fixture.period.day.label} {clock_text(fixture.period.from)}"
+pub fn date(week: Int, day: Day) -> Text { "Week {week}, {day.label}" }
+
+pub fn day_name(day: Day, today: Day) -> Text {
+  if day == today { "Today" } else { day.label }
+}
+
+pub fn start(fixture: Fixture, today: Day) -> Text {
+  "{day_name(fixture.period.day, today)} {clock_text(fixture.period.from)}"
 }
 
 pub fn objection(reason: Objection) -> Text {
@@ -31,11 +37,11 @@ pub fn last_asked(asked: LastAsked) -> Text {
   }
 }
 
-pub fn invitation(sheet: Sheet, seat: Seat, person: Person) -> Text {
+pub fn invitation(sheet: Sheet, seat: Seat, person: Person, today: Day) -> Text {
   period = sheet.fixture.period
   question = "Hi {first_name(person)}, could you play {seat.position.name} for {sheet.team}?"
-  details =
-    "{period.day.in_a_sentence}, {period.hours()}, in the {sheet.fixture.building.label} gym"
+  day: Text = if period.day == today { "today" } else { "on {period.day.label}" }
+  details = "{day}, {period.hours()}, in the {sheet.fixture.building.label} gym"
   "{question} We play {sheet.opponent()} {details}."
 }
 
@@ -49,8 +55,8 @@ pub fn headline(state: Outlook) -> Text {
   }
 }
 
-pub fn lineup(sheet: Sheet) -> Text {
-  var text = "{sheet.team} v {sheet.opponent()}, {start(sheet.fixture)}\n"
+pub fn lineup(sheet: Sheet, today: Day) -> Text {
+  var text = "{sheet.team} v {sheet.opponent()}, {start(sheet.fixture, today)}\n"
   for seat in sheet.seats {
     player = seat.substitute() else seat.regular
     note: Text = if seat.status is :present { "" } else { ", for {seat.regular.name}" }

@@ -3,6 +3,7 @@ import ./brief {
   can_be_completed, is_out_on, is_within, keeps_rules, may_be_asked, may_hold,
   nobody_is_double_booked, should_be_offered,
 }
+import ./calendar { Calendar }
 import ./dead_ends { leaves_no_dead_end }
 import ./effects {
   goes_last, is_vacated_by_dropout, may_come_back, may_refuse, vacates_only, with_status,
@@ -26,7 +27,9 @@ pub type Desk { pub readonly plan: Plan }
   claim names_no_stranger(@plan)
   claim repeats_no_answer(@plan)
 
-pub fn Desk.new(league: League) -> Desk { Desk { plan: Plan(league) } }
+pub fn Desk.new(league: League, calendar: Calendar = Calendar {}) -> Desk {
+  Desk { plan: Plan { ..Plan(league), calendar } }
+}
 
 // Someone who can't play their own match is also released from any others that day.
 pub fn Desk.drop_out(edit self, place: Place) {

@@ -1,11 +1,14 @@
 // Times in the league's week.
+import json { Json }
 
 pub const minutes_a_day = 24 * 60
 
-pub table Day | label: Str | in_a_sentence: Str {
-  tuesday     | "Today"    | "today"
-  thursday    | "Thursday" | "on Thursday"
+pub table Day | label: Str {
+  tuesday     | "Tuesday"
+  thursday    | "Thursday"
 }
+
+pub Day is Json
 
 // A time of day, counted from midnight.
 pub type Minute = Int where 0 <= it <= minutes_a_day

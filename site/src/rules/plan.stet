@@ -1,6 +1,7 @@
 // The week as the captains have arranged it so far, and who that leaves available for a match.
 import json { Json }
 import ./brief { may_be_asked }
+import ./calendar { Calendar }
 import ./figures { appearances_of, is_lent_that_day, seat_at, was_asked_no_later }
 import ./league { Fixture, League, Person }
 import ./period { Day, Period }
@@ -18,6 +19,7 @@ pub data Refusal { person: Person, fixture_id: Int }
 pub data Plan {
   league: League,
   sheets: List<Sheet>,
+  calendar: Calendar = Calendar {},
   limits: Limits = Limits {},
   refusals: List<Refusal> = [],
   // Those who have been sent the message or have answered today, with the latest last.
@@ -37,6 +39,13 @@ pub fn Plan.new(league: League) -> Plan {
   }
 
   Plan { league, sheets }
+}
+
+pub fn Plan.is_today(self, sheet: Sheet) -> Bool { sheet.fixture.period.day == @calendar.today }
+
+// The index of the sheet that the same team has for today, if it has a match.
+pub fn Plan.same_team_today(self, sheet: Size) -> Size? {
+  @sheets.find_where(it => it.team == @sheets[sheet].team and @is_today(it))
 }
 
 // One seat on one of a plan's sheets.

@@ -49,7 +49,8 @@ pub spec fn records_turns(names: [Text], plan: Plan) -> Bool {
 }
 
 pub spec fn records(saved: Saved, plan: Plan) -> Bool {
-  saved.limits == plan.limits
+  saved.calendar == plan.calendar
+    and saved.limits == plan.limits
     and records_seats(saved.absences, plan)
     and records_refusals(saved.refusals, plan)
     and records_turns(saved.asked_today, plan)

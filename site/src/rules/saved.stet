@@ -1,5 +1,6 @@
 // What the browser keeps. It names people and matches, and leaves the league itself out.
 import json { Json }
+import ./calendar { Calendar }
 import ./desk { Desk, can_borrow }
 import ./figures { holds, seat_at }
 import ./league { League }
@@ -20,6 +21,7 @@ pub data Absence is Json {
 pub data SavedRefusal is Json { fixture_id: Int, name: Text }
 
 pub data Saved is Json {
+  calendar: Calendar = Calendar {},
   limits: Limits = Limits {},
   absences: List<Absence> = [],
   refusals: List<SavedRefusal> = [],
@@ -45,6 +47,7 @@ pub fn save(plan: Plan) -> Saved {
   }
 
   Saved {
+    calendar: plan.calendar,
     limits: plan.limits,
     absences,
     refusals: plan.refusals.map(it => SavedRefusal {
@@ -67,7 +70,7 @@ pub fn restore(league: League, saved: Saved) -> Desk {
     }
   }
 
-  var desk = Desk(league)
+  var desk = Desk(league, calendar: saved.calendar)
   desk.set_limits(saved.limits) catch _ { panic("a new desk has no picks to object") }
   restore_turns(edit desk, saved.asked_today)
   restore_refusals(edit desk, saved.refusals)

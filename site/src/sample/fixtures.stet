@@ -1,9 +1,8 @@
-// The teams and matches of the made-up league. Its clock always stands at 11:30 on a Tuesday.
+// The teams and matches of the made-up league. Its clock always stands at 11:30 on a match day.
 import ../rules/league { Building, Fixture, League, Person, Position, Regular, Team }
 import ../rules/period { Day, Minute, Period }
 import ./roster
 
-pub const today = Day.tuesday
 pub const now: Minute = 11 * 60 + 30
 
 const match_minutes = 40

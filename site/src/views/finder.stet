@@ -1,7 +1,7 @@
 // The main screen: one team's sheet for one match.
 import icons { Icon }
 import ../preview
-import ../sample/fixtures { now, today }
+import ../sample/fixtures { now }
 import ../week
 import ../wording
 import ./court { Court }
@@ -44,10 +44,13 @@ view Heading() {
     <div>
       <h1>{week.sheet.team} <span>" v {week.sheet.opponent()}"</span></h1>
       <ul class="facts">
-        if @fixture.period.day == today {
+        if @fixture.period.day == week.today {
           <li class="countdown">"Starts in {@fixture.period.from - now} minutes"</li>
         }
-        <li><Icon name={icons.clock}/>"{@fixture.period.day.label}, {@fixture.period.hours()}"</li>
+        <li>
+          <Icon name={icons.clock}/>
+          "{wording.day_name(@fixture.period.day, week.today)}, {@fixture.period.hours()}"
+        </li>
         <li><Icon name={icons.map_pin}/>"{@fixture.building.label} gym"</li>
         <li><Icon name={icons.flag}/>"Referee: {@fixture.referee.name}"</li>
       </ul>
@@ -55,8 +58,12 @@ view Heading() {
     <label>
       <span class="eyebrow">"Your team and match"</span>
       <select value={week.sheet_index} on.change={week.choose_sheet(value)}>
-        for index, sheet in week.plan.sheets key index {
-          <option value={index}>"{wording.start(sheet.fixture)} · {sheet.team}"</option>
+        for day in week.plan.calendar.open_days() {
+          for index, sheet in week.plan.sheets if sheet.fixture.period.day == day key index {
+            <option value={index}>
+              "{wording.start(sheet.fixture, week.today)} · {sheet.team}"
+            </option>
+          }
         }
       </select>
     </label>

@@ -25,7 +25,7 @@ pub view Progress() {
         <Icon name={icons.sparkles}/>"Pick for me"
       </button>
     } else if @state is :ready {
-      <button on.click={clipboard.copy_for_chat(lineup(week.sheet))}>
+      <button on.click={clipboard.copy_for_chat(lineup(week.sheet, week.today))}>
         <Icon name={icons.clipboard}/>"Copy lineup"
       </button>
     }

@@ -1,7 +1,7 @@
-// The week's matches as a calendar, which shows the ones that overlap.
+// The open days' matches as a calendar, which shows the ones that overlap.
 import ../rules/league { Building, Fixture }
 import ../rules/outlook { Outlook, outlook }
-import ../rules/period { Day, clock_text }
+import ../rules/period { clock_text }
 import ../week
 import ../wording
 
@@ -10,15 +10,16 @@ const closing = 14 * 60
 
 pub view Schedule(on.open: Int) {
   <hgroup class="page-title">
-    <h1>"This week's matches"</h1>
+    <h1>"The next two match days"</h1>
     <p>
       "Nobody can stand in at a match that overlaps their own. Choose a team to find it substitutes."
     </p>
   </hgroup>
   <div class="days">
-    for day in Day.all {
-      <section class="panel" aria-label={day.label}>
-        <h2>{day.label}</h2>
+    for day in week.plan.calendar.open_days() {
+      name = wording.day_name(day, week.today)
+      <section class="panel" aria-label={name}>
+        <h2>{name}</h2>
         <div class="calendar">
           <div class="hours" aria-hidden="true">
             for minute in opening..closing by 30 {

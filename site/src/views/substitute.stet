@@ -25,7 +25,7 @@ pub view Substitute(place: Place, person: Person, is_confirmed: Bool) {
     <Invitation
       place={place}
       person={person}
-      text={wording.invitation(@sheet, week.plan.seat(place), person)}
+      text={wording.invitation(@sheet, week.plan.seat(place), person, week.today)}
     />
   }
   <footer>

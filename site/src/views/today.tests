@@ -1,0 +1,62 @@
+import test_tabs { BrowserTab, css, open_tab }
+import ../reading { date }
+
+with test_tabs
+
+const saved_on_thursday = `{"calendar":{"week":3,"today":"thursday","days_passed":16}}`
+
+fn on_thursday() -> BrowserTab {
+  open_tab("/").store(:unsent, "week", saved_on_thursday)
+  open_tab("/")
+}
+
+test "a first visit is on the first Tuesday" { expect date(open_tab("/")) == "Week 1, Tuesday" }
+
+test "a new tab opens on today's match, and only today's has a countdown" {
+  tab = on_thursday()
+  expect date(tab) == "Week 3, Thursday" and tab.texts(css("h1")) == ["Net Profit v Block Chain"]
+  expect tab.texts(css(".facts li"))[..2] == ["Starts in 30 minutes", "Today, 12:00–12:40"]
+
+  tab.type("Your team and match", "Tuesday 12:30 · Net Profit")
+  tab.reload()
+  expect tab.texts(css(".facts li"))[..2] == ["Tuesday, 12:30–13:10", "Foundry gym"]
+}
+
+test "today's matches come first in the chooser and on Matches" {
+  tab = on_thursday()
+  options = tab.texts(css("option"))
+  expect options.size == 16 and options[0] == "Today 12:00 · Net Profit"
+  expect options[7..9] == ["Today 13:00 · Out of Office", "Tuesday 11:45 · Block Chain"]
+
+  tab.click("Matches")
+  expect tab.texts(css(".days h2")) == ["Today", "Tuesday"]
+  expect tab.texts(css("[aria-label='Today'] b"))[..2] == ["Net Profit", "Block Chain"]
+}
+
+test "a message and a lineup name the day as it stands" {
+  (sheet, when, start) = each(
+    ("Today 12:00 · Net Profit", "We play Block Chain today, 12:00", "Block Chain, Today 12:00"),
+    ("Tuesday 12:30 · Net Profit", "Spike Tickets on Tuesday, 12:30", "Tickets, Tuesday 12:30"),
+  )
+  tab = on_thursday()
+  tab.type("Your team and match", sheet)
+  for label in [
+    "Priya Nair is missing",
+    "Pick Amara Diallo for Priya",
+    "Copy message to Amara Diallo",
+  ] {
+    tab.click(label)
+  }
+
+  expect (tab.copied() else "").contains(when)
+  for label in ["Amara Diallo said yes", "Copy lineup"] { tab.click(label) }
+  expect (tab.copied() else "").contains(start)
+}
+
+test "a tab follows its team to the new day when another tab moves the clock" {
+  tab = open_tab("/")
+  tab.type("Your team and match", "Today 11:45 · Set Theory")
+  tab.store(:unsent, "week", saved_on_thursday)
+  expect tab.texts(css("h1")) == ["Set Theory v Spike Tickets"]
+  expect tab.texts(css("option:checked")) == ["Today 12:45 · Set Theory"]
+}
