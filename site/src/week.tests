@@ -1,8 +1,8 @@
 import json
 import test_tabs { BrowserTab, TabStorageArea, css, open_blank_tab, open_tab }
 import ./rules/plan { Place }
-import ./rules/saved { SavedRefusal }
-import ./reading { figures, offered, on_card, set_cap }
+import ./rules/saved { SavedAsk, SavedRefusal }
+import ./reading { date, figures, offered, on_card, set_cap }
 
 with test_tabs
 
@@ -162,6 +162,29 @@ test "a week that the first release saved is carried over, and doesn't come back
   expect tab.texts(css(".player.vacant b")) == ["Tomás", "Ingrid", "Priya"]
 }
 
+test "a week that was saved before there were seasons opens on the first Tuesday, with nothing lost" {
+  tab = open_tab("/")
+  tab.store(
+    each(TabStorageArea.unsent, :local),
+    "week",
+    """
+      \{"limits":\{"rating":40,"appearances":4},"absences":[
+      \{"fixture_id":3,"regular":"Tomás Ferreira","is_confirmed":false},
+      \{"fixture_id":3,"regular":"Priya Nair","substitute":"Amara Diallo","is_confirmed":true}],
+      "refusals":[\{"fixture_id":3,"name":"Keiko Sato"}],
+      "asked_today":["Maya Goldberg","Nadia Karim","Keiko Sato","Amara Diallo"]}
+      """,
+  )
+  tab.reload()
+  expect date(tab) == "Week 1, Tuesday" and not warns_of_a_loss(tab)
+  expect figures(tab) == ["30", "36", "40"]
+  expect on_card(tab, "Priya", ".substitute :is(small, .badge)")
+    == ["2 of 4 appearances, with this one", "Playing"]
+  expect offered(tab, "Tomás") == "Ravi Hana Maya Nadia Elena Jack"
+  expect on_card(tab, "Tomás", "small")[..4]
+    == ["Asked 26 days ago", "Asked 7 days ago", "Asked today", "Asked today"]
+}
+
 test "the page still opens if what it saved is damaged" {
   tab = open_tab("/")
   tab.store(:unsent, "week", each("not json", `{"limits":{"rating":-1}}`))
@@ -193,7 +216,7 @@ test "a saved pick of someone who has dropped out opens vacant, with a warning" 
 const whole_week = json.encode(Saved {
   absences: [Absence { fixture_id: 3, regular: "Priya Nair", substitute: "Amara Diallo" }],
   refusals: [SavedRefusal { fixture_id: 5, name: "Ravi Menon" }],
-  asked_today: ["Nadia Karim"],
+  asks: [SavedAsk { name: "Nadia Karim", day: 0 }],
 })
 
 test "whatever part of a saved week is lost, the page says so until the next change" {

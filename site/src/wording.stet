@@ -4,7 +4,7 @@ import ./rules/desk { Objection }
 import ./rules/league { Fixture, Person }
 import ./rules/outlook { Outlook }
 import ./rules/period { Day, clock_text }
-import ./rules/plan { LastAsked, Plan }
+import ./rules/plan { Plan }
 import ./rules/sheet { Seat, Sheet }
 
 pub fn first_name(person: Person) -> Str { person.name.cut(' ').0 }
@@ -29,12 +29,9 @@ pub fn objection(reason: Objection) -> Text {
 
 pub fn points(count: Int) -> Text { count.with_noun("point", "points") }
 
-pub fn last_asked(asked: LastAsked) -> Text {
-  match asked {
-    :not_yet => "Never asked"
-    :days_ago(days) => "Asked {days.with_noun("day", "days")} ago"
-    :today(_) => "Asked today"
-  }
+pub fn last_asked(plan: Plan, person: Person) -> Text {
+  days = plan.days_since_asked(person) else return "Never asked"
+  if days == 0 { "Asked today" } else { "Asked {days.with_noun("day", "days")} ago" }
 }
 
 pub fn invitation(sheet: Sheet, seat: Seat, person: Person, today: Day) -> Text {

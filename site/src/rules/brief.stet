@@ -97,7 +97,7 @@ pub spec fn may_come_before(plan: Plan, place: Place, a: Person, b: Person) -> B
 
   (sheet, seat) = (plan.sheets[place.sheet], seat_at(plan, place))
   (a_gap, b_gap) = (distance_from_usual(sheet, seat, a), distance_from_usual(sheet, seat, b))
-  a_gap < b_gap or (a_gap == b_gap and was_asked_no_later(plan.asked_today, a, b))
+  a_gap < b_gap or (a_gap == b_gap and was_asked_no_later(plan.asks, a, b))
 }
 
 pub spec fn may_hold(plan: Plan, person: Person, fixture: Fixture, position: Position) -> Bool {

@@ -6,12 +6,13 @@ import ./brief {
 import ./calendar { Calendar }
 import ./dead_ends { leaves_no_dead_end }
 import ./effects {
-  goes_last, is_vacated_by_dropout, may_come_back, may_refuse, vacates_only, with_status,
+  costs_a_turn, dates_only, goes_last, is_vacated_by_dropout, may_come_back, may_refuse,
+  vacates_only, with_status,
 }
 import ./figures { appearances_of, holds, is_lent_that_day, seat_at, stands_in, team_rating }
 import ./league { Fixture, League, Person }
-import ./plan { Limits, Place, Plan, Refusal }
-import ./shape { follows_the_fixtures, names_no_stranger, repeats_no_answer }
+import ./plan { Ask, Limits, Place, Plan, Refusal }
+import ./shape { dates_asks_in_order, follows_the_fixtures, names_no_stranger, repeats_no_answer }
 import ./sheet { Status }
 import ./shortlist { shortlist }
 
@@ -26,6 +27,7 @@ pub type Desk { pub readonly plan: Plan }
   claim follows_the_fixtures(@plan)
   claim names_no_stranger(@plan)
   claim repeats_no_answer(@plan)
+  claim dates_asks_in_order(@plan)
 
 pub fn Desk.new(league: League, calendar: Calendar = Calendar {}) -> Desk {
   Desk { plan: Plan { ..Plan(league), calendar } }
@@ -181,12 +183,8 @@ fn Desk.vacate(edit self, place: Place) {
 pub fn Desk.ask(edit self, place: Place, person: Person) {
   require @plan.has(place)
   claim succeeds == holds(person, seat_at(old @plan, place))
-  claim identical(@plan, Plan { ..old @plan, asked_today: @plan.asked_today })
-  claim if fails {
-    identical(self, old self)
-  } else {
-    goes_last((old @plan).asked_today, @plan.asked_today, person)
-  }
+  claim identical(@plan, Plan { ..old @plan, asks: @plan.asks })
+  claim if fails { identical(self, old self) } else { costs_a_turn(old @plan, @plan, person) }
 
   if not @plan.seat(place).borrows(person) { fail Objection.out_of_date }
   @note_asked(person)
@@ -199,12 +197,10 @@ pub fn Desk.confirm(edit self, place: Place, person: Person) {
   claim if fails {
     identical(self, old self)
   } else {
-    identical(@plan, Plan { ..confirmed, asked_today: @plan.asked_today })
+    identical(@plan, Plan { ..confirmed, asks: @plan.asks })
   }
 
-  claim if succeeds {
-    goes_last((old @plan).asked_today, @plan.asked_today, person)
-  }
+  claim if succeeds { costs_a_turn(old @plan, @plan, person) }
 
   if not @plan.seat(place).borrows(person) { fail Objection.out_of_date }
   set_status(edit @plan, place, :borrowed(person, true))
@@ -216,9 +212,7 @@ pub fn Desk.refuse(edit self, place: Place, person: Person) {
   require @plan.has(place) and @plan.league.people.has(person)
   spec refused = old @plan.sheets[place.sheet].fixture
   claim if succeeds { not may_be_asked(@plan, person, refused) }
-  claim if succeeds {
-    goes_last((old @plan).asked_today, @plan.asked_today, person)
-  }
+  claim if succeeds { costs_a_turn(old @plan, @plan, person) }
 
   claim succeeds == may_refuse(old @plan, place, person)
   claim if fails { identical(self, old self) }
@@ -227,11 +221,7 @@ pub fn Desk.refuse(edit self, place: Place, person: Person) {
   spec is_theirs = holds(person, seat_at(old @plan, place))
   spec vacated = if is_theirs { with_status(old @plan, place, :vacant) } else { old @plan }
 
-  claim identical(@plan, Plan {
-    ..vacated,
-    refusals: @plan.refusals,
-    asked_today: @plan.asked_today,
-  })
+  claim identical(@plan, Plan { ..vacated, refusals: @plan.refusals, asks: @plan.asks })
 
   claim if succeeds {
     every no: Refusal {
@@ -287,14 +277,31 @@ pub fn Desk.withdraw_refusal(edit self, refusal: Refusal) {
   @plan.refusals.retain(it => it != refusal)
 }
 
-pub fn Desk.note_asked(edit self, person: Person) {
+fn Desk.note_asked(edit self, person: Person) {
   proved require @plan.league.people.has(person)
-  claim identical(@plan, Plan { ..old @plan, asked_today: @plan.asked_today })
-  claim @plan.asked_today == (old @plan).asked_today.filter(it => it != person) + [person]
-  claim goes_last((old @plan).asked_today, @plan.asked_today, person)
+  claim identical(@plan, Plan { ..old @plan, asks: @plan.asks })
+  claim costs_a_turn(old @plan, @plan, person)
 
-  @plan.asked_today.retain(it => it != person)
-  @plan.asked_today.push(person)
+  @add_ask(Ask { person, day: @plan.calendar.days_passed })
+}
+
+// Puts someone last in turn. An ask from before the latest one, or from after today, is left out.
+pub fn Desk.add_ask(edit self, ask: Ask) {
+  proved require @plan.league.people.has(ask.person)
+  spec before = old @plan
+  claim identical(@plan, Plan { ..before, asks: @plan.asks })
+  claim if ask.day <= before.calendar.days_passed
+      and every earlier in before.asks { earlier.day <= ask.day } {
+    @plan.asks == before.asks.filter(it => it.person != ask.person) + [ask]
+      and goes_last(before.asks, @plan.asks, ask.person)
+      and dates_only(before.asks, @plan.asks, ask.person, ask.day)
+  } else {
+    identical(self, old self)
+  }
+
+  if ask.day > @plan.calendar.days_passed or @plan.asks.any(it => it.day > ask.day) { return }
+  @plan.asks.retain(it => it.person != ask.person)
+  @plan.asks.push(ask)
 }
 
 // A cap can't be lowered past a pick that has been made, so no captain loses a substitute unawares.

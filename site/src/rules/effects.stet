@@ -2,10 +2,11 @@
 import ./brief { can_be_completed, is_within, none_is_nearer, should_be_offered }
 import ./change { Change }
 import ./figures {
-  distance_with, holds, is_lent_that_day, seat_at, stands_in, team_rating, was_asked_no_later,
+  day_asked, distance_with, holds, is_lent_that_day, seat_at, stands_in, team_rating,
+  was_asked_no_later,
 }
 import ./league { Person }
-import ./plan { Place, Plan, Refusal }
+import ./plan { Ask, Place, Plan, Refusal }
 import ./sheet { Seat, Sheet, Status }
 
 // The same week, apart from who is in one seat.
@@ -29,7 +30,7 @@ pub spec fn vacates_only(before: Plan, after: Plan, places: [Place]) -> Bool {
 }
 
 // This person is now behind everyone else in turn, and the others are in the order that they were.
-pub spec fn goes_last(before: [Person], after: [Person], person: Person) -> Bool {
+pub spec fn goes_last(before: [Ask], after: [Ask], person: Person) -> Bool {
   opaque
   (every other: Person {
     other == person or not was_asked_no_later(after, person, other)
@@ -41,6 +42,20 @@ pub spec fn goes_last(before: [Person], after: [Person], person: Person) -> Bool
         }
       }
     }
+}
+
+// This person was last asked on this day, and everyone else when they were before.
+pub spec fn dates_only(before: [Ask], after: [Ask], person: Person, day: Size) -> Bool {
+  opaque
+  every anyone: Person {
+    day_asked(after, anyone) == if anyone == person { day } else { day_asked(before, anyone) }
+  }
+}
+
+// They go last in turn, and show as asked today.
+pub spec fn costs_a_turn(before: Plan, after: Plan, person: Person) -> Bool {
+  goes_last(before.asks, after.asks, person)
+    and dates_only(before.asks, after.asks, person, before.calendar.days_passed)
 }
 
 // They're the same week, apart from picks for one sheet's vacancies that nobody has answered yet.
@@ -152,8 +167,8 @@ pub spec fn refusals_follow(change: Change, before: Plan, after: Plan) -> Bool {
 pub spec fn turns_follow(change: Change, before: Plan, after: Plan) -> Bool {
   match change {
     :ask(_, person) | :confirm(_, person) | :refuse(_, person) =>
-      goes_last(before.asked_today, after.asked_today, person)
-    else => after.asked_today == before.asked_today
+      costs_a_turn(before, after, person)
+    else => after.asks == before.asks
   }
 }
 

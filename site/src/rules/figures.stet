@@ -2,7 +2,7 @@
 // None of this runs. The code has its own version of each, which claims to agree, so don't merge
 // them.
 import ./league { Person, Position }
-import ./plan { Place, Plan }
+import ./plan { Ask, Place, Plan }
 import ./sheet { Seat, Sheet }
 
 pub spec fn seat_at(plan: Plan, place: Place) -> Seat {
@@ -58,9 +58,23 @@ pub spec fn distance_with(sheet: Sheet, joining: [Person]) -> Int {
   (team_rating(sheet) + combined_rating(joining) - sheet.seats.sum(it => it.regular.rating)).abs()
 }
 
-// `asked` were asked today, with the latest last. Never having been asked counts as longest ago.
-pub spec fn was_asked_no_later(asked: [Person], a: Person, b: Person) -> Bool {
-  if asked.last_where(it => it == a or it == b) is some(latest) { return latest == b }
+pub spec fn day_asked(asks: [Ask], person: Person) -> Size? {
+  asks.last_where(it => it.person == person)?.day
+}
+
+// The roster's figure counts back from the first visit.
+pub spec fn age_of_ask(plan: Plan, person: Person) -> Int? {
+  if day_asked(plan.asks, person) is some(day) { return plan.calendar.days_passed - day }
+  if person.days_since_asked is some(days) { plan.calendar.days_passed + days } else { none }
+}
+
+// `asks` came after any that the roster knows of, and have the latest last. Never having been asked
+// counts as longest ago.
+pub spec fn was_asked_no_later(asks: [Ask], a: Person, b: Person) -> Bool {
+  if asks.last_where(it => it.person == a or it.person == b) is some(latest) {
+    return latest.person == b
+  }
+
   a_days = a.days_since_asked else return true
   b.days_since_asked is some(b_days) and a_days >= b_days
 }

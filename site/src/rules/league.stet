@@ -27,7 +27,7 @@ pub data Person {
   rating: Rating,
   positions: List<Position>,
   meetings: List<Meeting> = [],
-  // These two are as they stood this morning.
+  // These two are as they stood before the first visit.
   past_appearances: Size = 0,
   days_since_asked: Size? = none,
 }

@@ -2,7 +2,7 @@
 import json { Json }
 import ./brief { may_be_asked }
 import ./calendar { Calendar }
-import ./figures { appearances_of, is_lent_that_day, seat_at, was_asked_no_later }
+import ./figures { age_of_ask, appearances_of, is_lent_that_day, seat_at, was_asked_no_later }
 import ./league { Fixture, League, Person }
 import ./period { Day, Period }
 import ./shape { follows_the_fixtures }
@@ -16,14 +16,18 @@ pub data Limits is Json { rating: RatingCap = 38, appearances: AppearanceCap = 3
 
 pub data Refusal { person: Person, fixture_id: Int }
 
+// A message that was sent or an answer that came. `day` is the calendar's `days_passed` at the
+// time.
+pub data Ask { person: Person, day: Size }
+
 pub data Plan {
   league: League,
   sheets: List<Sheet>,
   calendar: Calendar = Calendar {},
   limits: Limits = Limits {},
   refusals: List<Refusal> = [],
-  // Those who have been sent the message or have answered today, with the latest last.
-  asked_today: List<Person> = [],
+  // Each person's last ask since the first visit, with the latest last.
+  asks: List<Ask> = [],
 }
 
 pub fn Plan.new(league: League) -> Plan {
@@ -157,24 +161,24 @@ pub fn Plan.available(self, fixture: Fixture) -> List<Person> {
   @league.people.filter(person => @obstacle(person, fixture) is none)
 }
 
-pub type LastAsked = not_yet | days_ago(Size) | today(turn: Size)
+// How long ago they were last asked, or none if they never have been.
+pub fn Plan.days_since_asked(self, person: Person) -> Int? {
+  claim result == age_of_ask(self, person)
 
-// Today's turns go by when they were recorded, so the device's clock doesn't matter.
-pub fn Plan.last_asked(self, person: Person) -> LastAsked {
-  if @asked_today.find_last_where(it => it == person) is some(turn) { return :today(turn) }
-  if person.days_since_asked is some(days) { :days_ago(days) } else { :not_yet }
+  if @asks.last_where(it => it.person == person) is some(ask) {
+    return @calendar.days_passed - ask.day
+  }
+
+  (try person.days_since_asked) + @calendar.days_passed
 }
 
-// Sorting by this puts whoever was asked longest ago first.
-pub fn LastAsked.order(self) -> (Int, Int) {
-  match self {
-    :not_yet => (0, 0)
-    :days_ago(days) => (1, -days)
-    :today(turn) => (2, turn)
-  }
+// Sorting by this puts whoever was asked longest ago first. Asks go by the order in which they were
+// recorded, so those of one day keep their order for good.
+pub fn Plan.turn(self, person: Person) -> (Int, Int) {
+  if @asks.find_last_where(it => it.person == person) is some(at) { return (2, at) }
+  if person.days_since_asked is some(days) { (1, -days) } else { (0, 0) }
 }
 
 pub proof fn sorts_by_turn(plan: Plan, a: Person, b: Person) {
-  claim (plan.last_asked(a).order() <= plan.last_asked(b).order())
-    == was_asked_no_later(plan.asked_today, a, b)
+  claim (plan.turn(a) <= plan.turn(b)) == was_asked_no_later(plan.asks, a, b)
 }

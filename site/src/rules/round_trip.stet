@@ -4,7 +4,7 @@ import ./desk { can_borrow }
 import ./figures { appearances_of, holds, seat_at, stands_in, team_rating }
 import ./league { Person }
 import ./plan { Place, Plan }
-import ./saved { Absence, Saved, SavedRefusal }
+import ./saved { Absence, Saved, SavedAsk, SavedRefusal }
 import ./sheet { Seat, Sheet }
 
 pub spec fn is_about(absence: Absence, sheet: Sheet, seat: Seat) -> Bool {
@@ -43,9 +43,9 @@ pub spec fn records_refusals(refusals: [SavedRefusal], plan: Plan) -> Bool {
   }
 }
 
-pub spec fn records_turns(names: [Text], plan: Plan) -> Bool {
-  names.size == plan.asked_today.size
-    and every i, person in plan.asked_today { names[i] == person.name }
+pub spec fn records_turns(asks: [SavedAsk], plan: Plan) -> Bool {
+  asks.size == plan.asks.size
+    and every i, ask in plan.asks { asks[i].name == ask.person.name and asks[i].day == ask.day }
 }
 
 pub spec fn records(saved: Saved, plan: Plan) -> Bool {
@@ -53,7 +53,7 @@ pub spec fn records(saved: Saved, plan: Plan) -> Bool {
     and saved.limits == plan.limits
     and records_seats(saved.absences, plan)
     and records_refusals(saved.refusals, plan)
-    and records_turns(saved.asked_today, plan)
+    and records_turns(saved.asks, plan)
 }
 
 // These absences' seats are vacant, and everyone else is present.

@@ -4,7 +4,7 @@ import ./calendar { Calendar }
 import ./desk { Desk, can_borrow }
 import ./figures { holds, seat_at }
 import ./league { League }
-import ./plan { Limits, Place, Plan, Refusal }
+import ./plan { Ask, Limits, Place, Plan, Refusal }
 import ./round_trip {
   a_pick_still_fits, is_about, is_true_of, is_vacated, lacks_only_picks, records, records_turns,
   records_refusals, records_seats,
@@ -20,13 +20,34 @@ pub data Absence is Json {
 
 pub data SavedRefusal is Json { fixture_id: Int, name: Text }
 
-pub data Saved is Json {
+pub data SavedAsk is Json { name: Text, day: Size }
+
+pub data Saved {
   calendar: Calendar = Calendar {},
+  limits: Limits = Limits {},
+  absences: List<Absence> = [],
+  refusals: List<SavedRefusal> = [],
+  asks: List<SavedAsk> = [],
+}
+
+pub Saved is Json {
+  is_saved = true
+  version = 2
+  fn upgrade(take week: SavedV1) -> Saved {
+    asks = week.asked_today.map(name => SavedAsk { name, day: 0 })
+    Saved { limits: week.limits, absences: week.absences, refusals: week.refusals, asks }
+  }
+}
+
+// What was saved while it was always the first Tuesday.
+data SavedV1 {
   limits: Limits = Limits {},
   absences: List<Absence> = [],
   refusals: List<SavedRefusal> = [],
   asked_today: List<Text> = [],
 }
+
+pub SavedV1 is Json
 
 pub fn save(plan: Plan) -> Saved {
   proved require follows_the_fixtures(plan)
@@ -54,7 +75,7 @@ pub fn save(plan: Plan) -> Saved {
       fixture_id: it.fixture_id,
       name: it.person.name,
     }),
-    asked_today: plan.asked_today.map(it => it.name),
+    asks: plan.asks.map(it => SavedAsk { name: it.person.name, day: it.day }),
   }
 }
 
@@ -72,7 +93,7 @@ pub fn restore(league: League, saved: Saved) -> Desk {
 
   var desk = Desk(league, calendar: saved.calendar)
   desk.set_limits(saved.limits) catch _ { panic("a new desk has no picks to object") }
-  restore_turns(edit desk, saved.asked_today)
+  restore_turns(edit desk, saved.asks)
   restore_refusals(edit desk, saved.refusals)
 
   // Everyone drops out first, since a pick may only fit the cap without the other missing players.
@@ -86,7 +107,7 @@ pub fn is_all_back(saved: Saved, desk: Desk) -> Bool {
   kept = save(desk.plan)
   saved.absences.all(it => kept.absences.has(it))
     and saved.refusals.all(it => kept.refusals.has(it))
-    and saved.asked_today.all(it => kept.asked_today.has(it))
+    and saved.asks.all(it => kept.asks.has(it))
 }
 
 pub proof fn comes_back_the_same(desk: Desk) {
@@ -94,25 +115,29 @@ pub proof fn comes_back_the_same(desk: Desk) {
 }
 
 // In each pass's claims, `original` is a desk that the entries could have been saved from.
-fn restore_turns(edit desk: Desk, names: [Text]) {
+fn restore_turns(edit desk: Desk, asks: [SavedAsk]) {
   spec before = old desk.plan
-  proved require before.asked_today.is_empty()
-  claim identical(desk.plan, Plan { ..before, asked_today: desk.plan.asked_today })
+  proved require before.asks.is_empty()
+  claim identical(desk.plan, Plan { ..before, asks: desk.plan.asks })
   claim every original: Desk {
-    if original.plan.league == before.league and records_turns(names, original.plan) {
-      desk.plan.asked_today == original.plan.asked_today
+    if original.plan.league == before.league
+        and original.plan.calendar == before.calendar
+        and records_turns(asks, original.plan) {
+      desk.plan.asks == original.plan.asks
     }
   }
 
-  for done, name in names {
+  for done, ask in asks {
     invariant every original: Desk {
-      if original.plan.league == before.league and records_turns(names, original.plan) {
-        desk.plan.asked_today == original.plan.asked_today[..done]
+      if original.plan.league == before.league
+          and original.plan.calendar == before.calendar
+          and records_turns(asks, original.plan) {
+        desk.plan.asks == original.plan.asks[..done]
       }
     }
 
-    person = desk.plan.league.person_named(name) else continue
-    desk.note_asked(person)
+    person = desk.plan.league.person_named(ask.name) else continue
+    desk.add_ask(Ask { person, day: ask.day })
   }
 }
 

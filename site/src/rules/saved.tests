@@ -29,6 +29,8 @@ test "a pick comes back that only fits because a later seat is vacant" {
   expect save(restore(lunch_league, saved).plan) == saved
 }
 
+fn asked(names: [Text]) -> List<SavedAsk> { names.map(name => SavedAsk { name, day: 0 }) }
+
 test "a hand-edited week that repeats itself counts each person once" {
   (first, second) = (
     Absence { fixture_id: 3, regular: "Priya Nair", substitute: "Amara Diallo" },
@@ -38,11 +40,23 @@ test "a hand-edited week that repeats itself counts each person once" {
   desk = restore(lunch_league, Saved {
     absences: [first, second],
     refusals: [no, SavedRefusal { ..no, name: "A Stranger" }, no],
-    asked_today: ["Ravi Menon", "A Stranger", "Nadia Karim", "Ravi Menon"],
+    asks: asked(["Ravi Menon", "A Stranger", "Nadia Karim", "Ravi Menon"]),
   })
 
   expect save(desk.plan)
-    == Saved { absences: [first], refusals: [no], asked_today: ["Nadia Karim", "Ravi Menon"] }
+    == Saved { absences: [first], refusals: [no], asks: asked(["Nadia Karim", "Ravi Menon"]) }
+}
+
+test "an ask that's dated out of order, or after today, is left out" {
+  asks = [("Ravi Menon", 2), ("Nadia Karim", 0), ("Sam Whitlock", 7), ("Maya Goldberg", 2)]
+  saved = Saved {
+    calendar: Calendar {}.next_match_day(),
+    asks: asks.map(((name, day)) => SavedAsk { name, day }),
+  }
+
+  desk = restore(lunch_league, saved)
+  expect first_names(desk.plan.asks.map(it => it.person)) == "Ravi Maya"
+  expect not is_all_back(saved, desk)
 }
 
 type Move =

@@ -22,7 +22,7 @@ pub spec fn follows_the_fixtures(plan: Plan) -> Bool {
 
 pub spec fn names_no_stranger(plan: Plan) -> Bool {
   roster = plan.league.people
-  (every person in plan.asked_today { roster.has(person) })
+  (every ask in plan.asks { roster.has(ask.person) })
     and (every no in plan.refusals { roster.has(no.person) })
     and every sheet in plan.sheets {
       every seat in sheet.seats {
@@ -32,7 +32,15 @@ pub spec fn names_no_stranger(plan: Plan) -> Bool {
 }
 
 pub spec fn repeats_no_answer(plan: Plan) -> Bool {
-  plan.asked_today.all_distinct(it => it) and plan.refusals.all_distinct(it => it)
+  plan.asks.all_distinct(it => it.person) and plan.refusals.all_distinct(it => it)
+}
+
+// No ask is dated after a later one, or after today.
+pub spec fn dates_asks_in_order(plan: Plan) -> Bool {
+  every i, ask in plan.asks {
+    ask.day <= plan.calendar.days_passed
+      and every earlier in 0..i { plan.asks[earlier].day <= ask.day }
+  }
 }
 
 // A match's id and a regular's name pick out just one seat.

@@ -44,7 +44,7 @@ fn most_suitable_first(plan: Plan, place: Place, people: [Person]) -> List<Perso
   claim every i in 1..result.size { may_come_before(plan, place, result[i - 1], result[i]) }
 
   ideal = plan.sheets[place.sheet].ideal_rating(place.seat)
-  people.sorted_by(it => (it.gap_to(ideal), plan.last_asked(it).order()))
+  people.sorted_by(it => (it.gap_to(ideal), plan.turn(it)))
 }
 
 // Everyone who could take a place, with the most suitable first. It's empty unless that's vacant.

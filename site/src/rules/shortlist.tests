@@ -1,6 +1,7 @@
 // With these three missing, Net Profit's other players add up to 19, which leaves 19 under the cap.
 // The answers were worked out by hand from roster.stet.
 import ./helpers { first_names, lend, middle, outside, setter, who, with_vacancies }
+import ./plan { Ask }
 
 fn names(week: Plan, place: Place) -> Text { first_names(shortlist(week, place)) }
 
@@ -15,7 +16,7 @@ test "the nearest rating comes first, and then whoever was asked longest ago" {
 
 test "those who were asked today go behind their equals, in the order they were asked" {
   var week = with_vacancies([outside])
-  week.asked_today = [who("Ravi"), who("Nadia")]
+  week.asks = ["Ravi", "Nadia"].map(name => Ask { person: who(name), day: 0 })
   expect names(week, outside) == "Maya Ravi Nadia Keiko Elena"
 }
 

@@ -30,13 +30,13 @@ fn entry(plan: Plan, person: Person, turn: Int) -> Entry {
     positions: person.positions.map(it => it.label).join(", "),
     rating: person.rating,
     appearances: plan.appearances(person),
-    last_asked: wording.last_asked(plan.last_asked(person)),
+    last_asked: wording.last_asked(plan, person),
     turn,
   }
 }
 
 fn entries(plan: Plan) -> List<Entry> {
-  in_turn = plan.league.people.sorted_by(person => plan.last_asked(person).order())
+  in_turn = plan.league.people.sorted_by(person => plan.turn(person))
   List.filled_by(in_turn.size, turn => entry(plan, in_turn[turn], turn))
 }
 

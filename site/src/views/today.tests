@@ -1,9 +1,15 @@
+import json
 import test_tabs { BrowserTab, css, open_tab }
-import ../reading { date }
+import ../rules/calendar { Calendar }
+import ../rules/saved { Saved, SavedAsk }
+import ../reading { date, offered, on_card }
 
 with test_tabs
 
-const saved_on_thursday = `{"calendar":{"week":3,"today":"thursday","days_passed":16}}`
+const saved_on_thursday = json.encode(Saved {
+  calendar: Calendar { week: 3, today: :thursday, days_passed: 16 },
+  asks: [SavedAsk { name: "Nadia Karim", day: 14 }],
+})
 
 fn on_thursday() -> BrowserTab {
   open_tab("/").store(:unsent, "week", saved_on_thursday)
@@ -59,4 +65,23 @@ test "a tab follows its team to the new day when another tab moves the clock" {
   tab.store(:unsent, "week", saved_on_thursday)
   expect tab.texts(css("h1")) == ["Set Theory v Spike Tickets"]
   expect tab.texts(css("option:checked")) == ["Today 12:45 · Set Theory"]
+}
+
+test "every ask is as old as the calendar makes it, until that person is asked again" {
+  tab = on_thursday()
+  tab.click("Tomás Ferreira is missing")
+  expect offered(tab, "Tomás") == "Nadia Callum Daniel Keiko Elena"
+  expect on_card(tab, "Tomás", "small")[..3]
+    == ["Asked 2 days ago", "Never asked", "Asked 72 days ago"]
+
+  // She's already last in turn.
+  for label in [
+    "Pick Nadia Karim for Tomás",
+    "Copy message to Nadia Karim",
+    "Release Nadia Karim",
+  ] {
+    tab.click(label)
+  }
+
+  expect on_card(tab, "Tomás", "small")[0] == "Asked today"
 }

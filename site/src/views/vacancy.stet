@@ -64,7 +64,7 @@ view Candidate(place: Place, person: Person, would_go: Bool) {
     <span class="rating"><span class="sr-only">"Rated "</span>"{person.rating}"</span>
     <div>
       <b>{person.name}</b>
-      <small class="muted">{wording.last_asked(week.plan.last_asked(person))}</small>
+      <small class="muted">{wording.last_asked(week.plan, person)}</small>
     </div>
     <button
       class="small ghost"
