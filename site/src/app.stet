@@ -4,6 +4,7 @@ import widgets/dialog
 import widgets/tabs
 import widgets/toasts
 import ./views/finder { Finder }
+import ./views/history { History }
 import ./views/people { People }
 import ./views/schedule { Schedule }
 import ./views/settings { Settings }
@@ -16,6 +17,7 @@ table Screen | label: Str {
   finder     | "Substitutes"
   schedule   | "Matches"
   people     | "Roster"
+  history    | "History"
 }
 
 var screen = Screen.finder
@@ -35,6 +37,7 @@ view Page() {
         :finder => <Finder/>
         :schedule => <Schedule on.open={open_sheet(value)}/>
         :people => <People/>
+        :history => <History/>
       }
     </tabs.Panel>
     <footer class="muted">

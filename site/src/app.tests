@@ -119,7 +119,7 @@ test "every screen fits a small phone" {
   set_time_limit(120s)
   tab = open_tab("/")
   tab.resize(340, 700)
-  for name in ["Matches", "Roster", "Substitutes"] {
+  for name in ["Matches", "Roster", "History", "Substitutes"] {
     tab.click(name)
     expect not tab.overflows_horizontally(css("html"))
   }

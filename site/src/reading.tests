@@ -1,5 +1,5 @@
 // Ways to read the page back and to fill it in, which the page tests share.
-import test_tabs { BrowserTab, css }
+import test_tabs { BrowserTab, css, wait }
 
 // The team's rating, its usual rating and the cap.
 pub fn figures(tab: BrowserTab) -> List<Text> { tab.texts(css("[aria-label='Team sheet'] dd")) }
@@ -23,3 +23,17 @@ pub fn set_cap(tab: BrowserTab, field: Str, text: Str) {
 }
 
 pub fn date(tab: BrowserTab) -> Text { tab.texts(css(".today p")).join("") }
+
+// All that History says, a line at a time.
+pub fn read_history(tab: BrowserTab) -> List<Text> {
+  tab.click("History")
+  tab.texts(css(".finished :is(h2, h3, li, p)"))
+}
+
+// Someone's appearances and when they were last asked, as the roster gives them.
+pub fn on_roster(tab: BrowserTab, name: Str) -> Text {
+  tab.click("Roster")
+  tab.type(css("input[type=search]"), name)
+  wait(1s)
+  tab.texts(css("tbody td:nth-last-child(-n + 2)")).join(", ")
+}

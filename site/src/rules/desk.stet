@@ -12,6 +12,7 @@ import ./effects {
 import ./figures { appearances_of, holds, is_lent_that_day, seat_at, stands_in, team_rating }
 import ./league { Fixture, League, Person }
 import ./plan { Ask, Limits, Place, Plan, Refusal }
+import ./season { Season }
 import ./shape { dates_asks_in_order, follows_the_fixtures, names_no_stranger, repeats_no_answer }
 import ./sheet { Status }
 import ./shortlist { shortlist }
@@ -29,8 +30,8 @@ pub type Desk { pub readonly plan: Plan }
   claim repeats_no_answer(@plan)
   claim dates_asks_in_order(@plan)
 
-pub fn Desk.new(league: League, calendar: Calendar = Calendar {}) -> Desk {
-  Desk { plan: Plan { ..Plan(league), calendar } }
+pub fn Desk.new(league: League, calendar: Calendar = Calendar {}, season: Season = Season {}) -> Desk {
+  Desk { plan: Plan { ..Plan(league), calendar, season } }
 }
 
 // Someone who can't play their own match is also released from any others that day.

@@ -5,6 +5,7 @@ import ./calendar { Calendar }
 import ./figures { age_of_ask, appearances_of, is_lent_that_day, seat_at, was_asked_no_later }
 import ./league { Fixture, League, Person }
 import ./period { Day, Period }
+import ./season { Season }
 import ./shape { follows_the_fixtures }
 import ./sheet { Seat, Sheet }
 
@@ -24,6 +25,7 @@ pub data Plan {
   league: League,
   sheets: List<Sheet>,
   calendar: Calendar = Calendar {},
+  season: Season = Season {},
   limits: Limits = Limits {},
   refusals: List<Refusal> = [],
   // Each person's last ask since the first visit, with the latest last.
@@ -93,7 +95,7 @@ pub fn Plan.vacancies(self, sheet: Size) -> List<Place> {
 pub fn Plan.appearances(self, person: Person) -> Int {
   claim result == appearances_of(self, person)
 
-  person.past_appearances + @sheets.count(sheet => sheet.borrows(person))
+  @season.appearances(person) + @sheets.count(sheet => sheet.borrows(person))
 }
 
 pub fn Plan.has_refused(self, person: Person, fixture: Fixture) -> Bool {

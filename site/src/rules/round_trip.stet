@@ -50,6 +50,7 @@ pub spec fn records_turns(asks: [SavedAsk], plan: Plan) -> Bool {
 
 pub spec fn records(saved: Saved, plan: Plan) -> Bool {
   saved.calendar == plan.calendar
+    and saved.season == plan.season
     and saved.limits == plan.limits
     and records_seats(saved.absences, plan)
     and records_refusals(saved.refusals, plan)

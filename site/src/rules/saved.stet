@@ -9,6 +9,7 @@ import ./round_trip {
   a_pick_still_fits, is_about, is_true_of, is_vacated, lacks_only_picks, records, records_turns,
   records_refusals, records_seats,
 }
+import ./season { Season }
 import ./shape { follows_the_fixtures, seats_are_told_apart }
 
 pub data Absence is Json {
@@ -24,6 +25,7 @@ pub data SavedAsk is Json { name: Text, day: Size }
 
 pub data Saved {
   calendar: Calendar = Calendar {},
+  season: Season = Season {},
   limits: Limits = Limits {},
   absences: List<Absence> = [],
   refusals: List<SavedRefusal> = [],
@@ -69,6 +71,7 @@ pub fn save(plan: Plan) -> Saved {
 
   Saved {
     calendar: plan.calendar,
+    season: plan.season,
     limits: plan.limits,
     absences,
     refusals: plan.refusals.map(it => SavedRefusal {
@@ -91,7 +94,7 @@ pub fn restore(league: League, saved: Saved) -> Desk {
     }
   }
 
-  var desk = Desk(league, calendar: saved.calendar)
+  var desk = Desk(league, calendar: saved.calendar, season: saved.season)
   desk.set_limits(saved.limits) catch _ { panic("a new desk has no picks to object") }
   restore_turns(edit desk, saved.asks)
   restore_refusals(edit desk, saved.refusals)

@@ -55,7 +55,7 @@ pub view People() {
 
   <hgroup class="page-title">
     <h1>"The roster"</h1>
-    <p>"Appearances are as a substitute, and include this week's picks."</p>
+    <p>"Appearances are as a substitute this season, and include the picks that are held."</p>
   </hgroup>
   <div class="panel">
     <DataTable table={@table} label="People">

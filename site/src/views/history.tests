@@ -1,0 +1,76 @@
+import json
+import test_tabs { BrowserTab, css, open_tab }
+import ../rules/saved { Saved }
+import ../rules/season { Gap, Season }
+import ../reading { offered, on_card, on_roster, read_history }
+
+with test_tabs
+
+fn short_team(name: Str, opponent: Str, gaps: [Gap]) -> ShortTeam {
+  ShortTeam { name, opponent, gaps, rating: 31, usual_rating: 36 }
+}
+
+const nadia_for_lucy = Gap { regular: "Lucy Tran", substitute: "Nadia Karim" }
+
+const three_days: List<FinishedDay> = [
+  FinishedDay {
+    week: 1,
+    day: :tuesday,
+    teams: [
+      short_team("Set Theory", "Block Chain", [Gap { regular: "Theo Marsh" }]),
+      short_team("Net Profit", "Spike Tickets", [
+        Gap { regular: "Ingrid Solberg", substitute: "Sam Whitlock" },
+        nadia_for_lucy,
+      ]),
+    ],
+  },
+  FinishedDay { week: 1, day: :thursday, teams: [] },
+  FinishedDay {
+    week: 2,
+    day: :tuesday,
+    teams: [short_team("Net Profit", "Spike Tickets", [nadia_for_lucy])],
+  },
+]
+
+fn after_three_days() -> BrowserTab {
+  tab = open_tab("/")
+  tab.store(:unsent, "week", json.encode(Saved { season: Season { history: three_days } }))
+  tab
+}
+
+test "History says so while no day has been finished" {
+  tab = open_tab("/")
+  expect read_history(tab).is_empty()
+    and tab.is_visible("No day has been finished yet this season.")
+}
+
+test "History lists the finished days, newest first, and has nothing to edit" {
+  tab = after_three_days()
+  expect read_history(tab) == [
+    "Week 2, Tuesday",
+    "Net Profit v Spike Tickets",
+    "Nadia Karim for Lucy Tran",
+    "Rating on court 31, usually 36",
+    "Week 1, Thursday",
+    "Nobody was missing.",
+    "Week 1, Tuesday",
+    "Set Theory v Block Chain",
+    "Theo Marsh's place stayed empty",
+    "Rating on court 31, usually 36",
+    "Net Profit v Spike Tickets",
+    "Sam Whitlock for Ingrid Solberg",
+    "Nadia Karim for Lucy Tran",
+    "Rating on court 31, usually 36",
+  ]
+  expect tab.count(css("[role=tabpanel] :is(button, input, select, .empty)")) == 0
+}
+
+test "places in History count on the lists, the cards and the roster" {
+  tab = after_three_days()
+  tab.click("Ingrid Solberg is missing")
+  expect offered(tab, "Ingrid") == "Aisha Nadia Luis"
+  tab.click("Pick Nadia Karim for Ingrid")
+  expect on_card(tab, "Ingrid", "small") == ["3 of 3 appearances, with this one"]
+  expect on_roster(tab, "Sam Whitlock") == "3 of 3, Asked 5 days ago"
+  expect on_roster(tab, "Lucy Tran") == "1 of 3, Asked 26 days ago"
+}
