@@ -22,6 +22,7 @@ pub type Change =
   | withdraw_refusal(Refusal)
   | pick_the_rest(sheet: Size)
   | set_limits(Limits)
+  | finish_day(played: List<Place>)
 
 pub fn apply(edit desk: Desk, change: Change) {
   spec before = old desk.plan
@@ -45,6 +46,7 @@ pub fn apply(edit desk: Desk, change: Change) {
     :withdraw_refusal(refusal) => desk.withdraw_refusal(refusal)
     :pick_the_rest(sheet) => pick_the_rest(edit desk, sheet)
     :set_limits(limits) => desk.set_limits(limits)
+    :finish_day(played) => desk.finish_day(played)
   }
 }
 

@@ -4,6 +4,7 @@ import ./brief {
   nobody_is_double_booked, should_be_offered,
 }
 import ./calendar { Calendar }
+import ./day_end { record_of_today, reopen_todays_matches, todays_picks }
 import ./dead_ends { leaves_no_dead_end }
 import ./effects {
   costs_a_turn, dates_only, goes_last, is_vacated_by_dropout, may_come_back, may_refuse,
@@ -30,7 +31,11 @@ pub type Desk { pub readonly plan: Plan }
   claim repeats_no_answer(@plan)
   claim dates_asks_in_order(@plan)
 
-pub fn Desk.new(league: League, calendar: Calendar = Calendar {}, season: Season = Season {}) -> Desk {
+pub fn Desk.new(
+  league: League,
+  calendar: Calendar = Calendar {},
+  season: Season = Season {},
+) -> Desk {
   Desk { plan: Plan { ..Plan(league), calendar, season } }
 }
 
@@ -53,18 +58,20 @@ pub fn Desk.drop_out(edit self, place: Place) {
   }
 
   if @plan.seat(place).status is not :present { return }
-  @release_for_the_day(place)
+  @release_all(@plan.places_given_up(place))
   @vacate(place)
 }
 
-fn Desk.release_for_the_day(edit self, own: Place) {
-  require @plan.has(own)
+fn Desk.release_all(edit self, places: [Place]) {
   spec before = old @plan
-  claim vacates_only(before, @plan, before.places_given_up(own))
+  proved require every place in places {
+    before.has(place) and seat_at(before, place).status is :borrowed(_, _)
+  }
 
-  given_up = @plan.places_given_up(own)
-  for done, place in given_up {
-    invariant vacates_only(before, @plan, given_up[..done])
+  claim vacates_only(before, @plan, places)
+
+  for done, place in places {
+    invariant vacates_only(before, @plan, places[..done])
 
     @vacate(place)
   }
@@ -331,6 +338,27 @@ fn objection_to(plan: Plan, limits: Limits) -> Objection? {
   }
 
   none
+}
+
+// Today's picks that aren't among `played` didn't play.
+pub fn Desk.finish_day(edit self, played: [Place]) {
+  picks = todays_picks(@plan)
+  @note_late_yeses(picks.filter(it => played.has(it)))
+  @release_all(picks.filter(it => not played.has(it)))
+  @close_day()
+}
+
+// Someone who played without having said yes has as good as said it now.
+fn Desk.note_late_yeses(edit self, places: [Place]) {
+  for place in places {
+    if @plan.seat(place).status is :borrowed(person, false) { @note_asked(copy person) }
+  }
+}
+
+fn Desk.close_day(edit self) {
+  @plan.season.history.push(record_of_today(@plan))
+  reopen_todays_matches(edit @plan)
+  @plan.calendar = @plan.calendar.next_match_day()
 }
 
 fn set_status(edit plan: Plan, place: Place, take status: Status) {
