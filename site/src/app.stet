@@ -31,7 +31,7 @@ view Page() {
         "Some of what was saved in this browser couldn't be brought back. Check each team's ticks, picks and answers, and both caps."
       </p>
     }
-    <Today/>
+    <Today on.finish={show_finder()}/>
     <tabs.Panel id="screens">
       match @screen {
         :finder => <Finder/>
@@ -51,6 +51,10 @@ view Page() {
 
 fn open_sheet(index: Int) {
   week.choose_sheet(index)
+  show_finder()
+}
+
+fn show_finder() {
   @screen = :finder
   Window.scroll_into_view("masthead")
 }

@@ -1,5 +1,5 @@
 // Ways to read the page back and to fill it in, which the page tests share.
-import test_tabs { BrowserTab, css, wait }
+import test_tabs { BrowserTab, css, open_tab, wait }
 
 // The team's rating, its usual rating and the cap.
 pub fn figures(tab: BrowserTab) -> List<Text> { tab.texts(css("[aria-label='Team sheet'] dd")) }
@@ -36,4 +36,18 @@ pub fn on_roster(tab: BrowserTab, name: Str) -> Text {
   tab.type(css("input[type=search]"), name)
   wait(1s)
   tab.texts(css("tbody td:nth-last-child(-n + 2)")).join(", ")
+}
+
+pub fn finish_days(tab: BrowserTab, count: Int) {
+  for _ in 0..count {
+    for label in ["Finish today", "Finish the day"] { tab.click(label) }
+  }
+}
+
+// Sam has then used his third appearance, and it's the second Tuesday.
+pub fn after_sam_plays() -> BrowserTab {
+  tab = open_tab("/")
+  for label in ["Pick Sam Whitlock for Ingrid", "Sam Whitlock said yes"] { tab.click(label) }
+  finish_days(tab, 2)
+  tab
 }

@@ -5,6 +5,7 @@ import widgets/toasts
 import ./rules/change { Change }
 import ./rules/click { saved_after }
 import ./rules/desk { Objection }
+import ./rules/plan { Place, Plan }
 import ./rules/saved { Absence, Saved, is_all_back, restore }
 import ./sample/fixtures { lunch_league }
 import ./wording
@@ -24,14 +25,14 @@ const first_visit = Saved {
 data Version { saved: Saved, sheet_index: Size }
 
 var history = History<Version>.new()
+var outside_changes = 0
 
 // The page's first release kept the week here. It stands in until the next change is saved.
 live carried_over = storage.slot("week", first_visit)
 
-// Only `:unsent` outlasts a browser that's killed. The history is dropped when another tab saves,
-// or Undo would erase that captain's work.
+// Only `:unsent` outlasts a browser that's killed.
 live stored =
-  storage.slot("week", @carried_over.value, area: :unsent, on.outside_change: @history.clear())
+  storage.slot("week", @carried_over.value, area: :unsent, on.outside_change: hear_of_change())
 
 live chosen = storage.slot("sheet", first_sheet, area: :session)
 live chosen_on = storage.slot("sheet_day", 0, area: :session)
@@ -60,6 +61,12 @@ pub live sheet_index: Size = if @chosen_on.value == @plan.calendar.days_passed {
 
 pub live sheet = @plan.sheets[@sheet_index]
 pub live can_undo = @history.can_undo()
+
+// Undo's steps are dropped when another tab saves, or Undo would erase that captain's work.
+fn hear_of_change() {
+  @history.clear()
+  @outside_changes += 1
+}
 
 fn version() -> Version { Version { saved: @stored.value, sheet_index: @sheet_index } }
 
@@ -113,6 +120,18 @@ pub fn make(change: Change) -> ignorable Bool {
 
   if notice is some(text) { toasts.show(text) }
   true
+}
+
+// The week as it was seen at some moment. The count shows up a change that has since been undone.
+pub data Glimpse { plan: Plan, outside_changes: Int }
+
+pub fn glimpse() -> Glimpse { Glimpse { plan: @plan, outside_changes: @outside_changes } }
+
+// Finishes the day that the captain saw, unless anything has changed since.
+pub fn finish_day(seen: Glimpse, played: [Place]) -> Bool {
+  if seen == glimpse() { return make(:finish_day(played)) }
+  warn(:out_of_date)
+  false
 }
 
 fn warn(objection: Objection) {

@@ -2,7 +2,7 @@ import json
 import test_tabs { BrowserTab, TabStorageArea, css, open_blank_tab, open_tab }
 import ./rules/plan { Place }
 import ./rules/saved { SavedAsk, SavedRefusal }
-import ./reading { date, figures, offered, on_card, set_cap }
+import ./reading { date, figures, finish_days, offered, on_card, set_cap }
 
 with test_tabs
 
@@ -79,12 +79,13 @@ test "saving one cap keeps the other, which another tab has only just saved" {
 }
 
 // Every control that saves.
-type Control = click(Text) | cap(field: Text, text: Text) | start_over
+type Control = click(Text) | cap(field: Text, text: Text) | start_over | finish_day
 
 fn use(tab: BrowserTab, control: Control) {
   match control {
     :click(label) => tab.click(label)
     :cap(field, text) => set_cap(tab, field, text)
+    :finish_day => finish_days(tab, 1)
     :start_over => {
       tab.click(css("button[aria-label='League settings']"))
       for label in ["Start over…", "Start over"] { tab.click(label) }
@@ -107,6 +108,7 @@ const controls: List<Control> = [
   :cap("Rating cap", "35"),
   :cap("Appearance cap", "4"),
   :start_over,
+  :finish_day,
 ]
 
 test "no control saves over a week that its tab hasn't shown yet" {

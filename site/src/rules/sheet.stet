@@ -52,6 +52,8 @@ pub fn Sheet.drift(self) -> Int {
 
 pub fn Sheet.is_short(self) -> Bool { @seats.any(seat => seat.status is not :present) }
 
+pub fn Sheet.has_vacancy(self) -> Bool { @seats.any(seat => seat.status is :vacant) }
+
 pub fn Sheet.has_substitutes(self) -> Bool { @seats.any(seat => seat.status is :borrowed(_, _)) }
 
 pub fn Sheet.borrows(self, person: Person) -> Bool {

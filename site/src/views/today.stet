@@ -2,10 +2,15 @@
 import icons { Icon }
 import ../week
 import ../wording
+import ./finish { Finish }
 
-pub view Today() {
+pub view Today(on.finish) {
+  var is_finishing = false
+
   <div class="today">
     <Icon name={icons.calendar}/>
     <p role="status">{wording.date(week.plan.calendar.week, week.today)}</p>
+    <button on.click={@is_finishing = true}>"Finish today"</button>
   </div>
+  if @is_finishing { <Finish on.close={@is_finishing = false} on.finish={on.finish()}/> }
 }
