@@ -22,6 +22,12 @@ pub fn set_cap(tab: BrowserTab, field: Str, text: Str) {
   tab.click("Save")
 }
 
+// Presses these in League settings.
+pub fn in_settings(tab: BrowserTab, labels: [Str]) {
+  tab.click(css("button[aria-label='League settings']"))
+  for label in labels { tab.click(label) }
+}
+
 pub fn date(tab: BrowserTab) -> Text { tab.texts(css(".today p")).join("") }
 
 // All that History says, a line at a time.

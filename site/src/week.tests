@@ -2,7 +2,7 @@ import json
 import test_tabs { BrowserTab, TabStorageArea, css, open_blank_tab, open_tab }
 import ./rules/plan { Place }
 import ./rules/saved { SavedAsk, SavedRefusal }
-import ./reading { date, figures, finish_days, offered, on_card, set_cap }
+import ./reading { date, figures, finish_days, in_settings, offered, on_card, set_cap }
 
 with test_tabs
 
@@ -79,17 +79,15 @@ test "saving one cap keeps the other, which another tab has only just saved" {
 }
 
 // Every control that saves.
-type Control = click(Text) | cap(field: Text, text: Text) | start_over | finish_day
+type Control = click(Text) | cap(field: Text, text: Text) | start_over | finish_day | start_season
 
 fn use(tab: BrowserTab, control: Control) {
   match control {
     :click(label) => tab.click(label)
     :cap(field, text) => set_cap(tab, field, text)
     :finish_day => finish_days(tab, 1)
-    :start_over => {
-      tab.click(css("button[aria-label='League settings']"))
-      for label in ["Start over…", "Start over"] { tab.click(label) }
-    }
+    :start_season => in_settings(tab, ["New season…", "Start new season"])
+    :start_over => in_settings(tab, ["Start over…", "Start over"])
   }
 }
 
@@ -109,6 +107,7 @@ const controls: List<Control> = [
   :cap("Appearance cap", "4"),
   :start_over,
   :finish_day,
+  :start_season,
 ]
 
 test "no control saves over a week that its tab hasn't shown yet" {

@@ -23,6 +23,7 @@ pub type Change =
   | pick_the_rest(sheet: Size)
   | set_limits(Limits)
   | finish_day(played: List<Place>)
+  | start_season
 
 pub fn apply(edit desk: Desk, change: Change) {
   spec before = old desk.plan
@@ -47,6 +48,7 @@ pub fn apply(edit desk: Desk, change: Change) {
     :pick_the_rest(sheet) => pick_the_rest(edit desk, sheet)
     :set_limits(limits) => desk.set_limits(limits)
     :finish_day(played) => desk.finish_day(played)
+    :start_season => desk.start_season()
   }
 }
 

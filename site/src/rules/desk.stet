@@ -361,6 +361,11 @@ fn Desk.close_day(edit self) {
   @plan.calendar = @plan.calendar.next_match_day()
 }
 
+pub fn Desk.start_season(edit self) {
+  @plan.season = Season { is_first: false }
+  @plan.calendar.week = 1
+}
+
 fn set_status(edit plan: Plan, place: Place, take status: Status) {
   require plan.has(place)
 

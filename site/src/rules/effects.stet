@@ -78,7 +78,7 @@ pub spec fn is_allowed(change: Change, plan: Plan) -> Bool {
     :refuse(place, person) => plan.has(place) and may_refuse(plan, place, person)
     :come_back(place) => plan.has(place) and may_come_back(plan, place)
     :set_limits(limits) => is_within(plan, limits)
-    :drop_out(_) | :withdraw_refusal(_) | :pick_the_rest(_) | :finish_day(_) => true
+    :drop_out(_) | :withdraw_refusal(_) | :pick_the_rest(_) | :finish_day(_) | :start_season => true
   }
 }
 

@@ -71,6 +71,7 @@ type Move =
   | withdraw_refusal
   | set_limits
   | finish_day
+  | start_season
 
 // Each group draws on one building's people, so its changes get in each other's way. The first two
 // are in the Foundry and the others in the Boathouse, and between them they have all sixteen
@@ -99,6 +100,7 @@ fn change_for(plan: Plan, sheets: [Size], move: Move, choice: Size) -> Change? {
     :withdraw_refusal => :withdraw_refusal(try one_of(plan.refusals, choice))
     :set_limits => :set_limits(Limits { rating: 32 + choice % 10, appearances: choice % 5 })
     :finish_day => :finish_day(picks.map(it => it.0).filter(it => (it.seat + choice) % 3 != 0))
+    :start_season => :start_season
   }
 }
 
@@ -126,7 +128,7 @@ test "whatever has been done comes back the same" (moves: [(Move, u8); 30]) {
 test "each kind of move takes effect and comes back, in both buildings" {
   moves: List<Move> = [
     :drop_out, :pick, :ask, :confirm, :release, :pick_the_rest, :refuse, :withdraw_refusal,
-    :come_back, :set_limits, :finish_day,
+    :come_back, :set_limits, :finish_day, :start_season,
   ]
   expect Move.all.all(it => moves.has(it))
 

@@ -1,4 +1,4 @@
-// The league's two caps, and a way back to the first visit.
+// The league's two caps, a new season, and a way back to the first visit.
 import calls { Edit }
 import editing { Draft }
 import widgets/dialog
@@ -17,13 +17,27 @@ pub view Settings(on.close) {
     if @problem is none { on.close() }
   }
 
+  action start_season() {
+    skip if running
+
+    detail = "History is emptied, everyone's past appearances are cleared, and it's Week 1 again. Both caps, the order of turns, and all ticks, picks and answers stay."
+    if await dialog.confirm(
+      "Start a new season?",
+      detail: detail,
+      accept: "Start new season",
+      is_destructive: true,
+    ) {
+      week.make(:start_season)
+      await on.close()
+    }
+  }
+
   action start_over() {
     skip if running
 
-    detail =
-      "Every team's ticks, picks and answers, and both caps, go back to how you first found them."
+    detail = "Every team's ticks, picks and answers, and both caps, go back to how you first found them. History goes too, and it's Week 1, Tuesday again."
     if await dialog.confirm(
-      "Start the week over?",
+      "Start over from the first visit?",
       detail: detail,
       accept: "Start over",
       is_destructive: true,
@@ -54,10 +68,11 @@ pub view Settings(on.close) {
         <small>"How many times one person may play as a substitute this season."</small>
       </label>
       if @problem is some(problem) { <p class="alert danger" role="alert">{problem}</p> }
+      <div class="row">
+        <button type="button" on.click={start_season()}>"New season…"</button>
+        <button type="button" on.click={start_over()}>"Start over…"</button>
+      </div>
       <footer>
-        <button type="button" class="ghost" style.margin-right="auto" on.click={start_over()}>
-          "Start over…"
-        </button>
         <button type="button" on.click={on.close()}>"Cancel"</button>
         <button class="primary">"Save"</button>
       </footer>

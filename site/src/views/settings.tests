@@ -1,5 +1,8 @@
 import test_tabs { css, open_tab }
-import ../reading { figures, offered, set_cap }
+import ../reading {
+  after_sam_plays, date, figures, finish_days, in_settings, offered, on_card, on_roster,
+  read_history, set_cap,
+}
 
 with test_tabs
 
@@ -82,4 +85,58 @@ test "starting over asks first, and can be undone" {
   expect figures(tab) == ["19", "36", "38"]
   tab.click("Undo")
   expect figures(tab) == ["36", "36", "40"]
+}
+
+test "starting over warns that History goes too, and puts the clock back" {
+  tab = after_sam_plays()
+  in_settings(tab, ["Start over…"])
+  expect tab.has_text(css("dialog.confirm"), "History goes too")
+  tab.click("Start over")
+  expect date(tab) == "Week 1, Tuesday" and figures(tab) == ["19", "36", "38"]
+  expect read_history(tab).is_empty()
+    and on_roster(tab, "Sam Whitlock") == "2 of 3, Asked 5 days ago"
+}
+
+test "a new season clears past appearances, keeps picks and turns, and can be undone" {
+  tab = after_sam_plays()
+  tab.click("Ingrid Solberg is missing")
+  set_cap(tab, "Appearance cap", "2")
+  tab.type("Your team and match", "Thursday 12:45 · Spike Tickets")
+  for label in ["Hugo Lambert is missing", "Pick Ravi Menon for Hugo"] { tab.click(label) }
+  last_season = read_history(tab)
+
+  in_settings(tab, ["New season…", "Start new season"])
+  expect date(tab) == "Week 1, Tuesday" and read_history(tab).is_empty()
+  expect on_roster(tab, "Sam Whitlock") == "0 of 2, Asked 7 days ago"
+  expect on_roster(tab, "Hana Kobayashi") == "0 of 2, Asked 14 days ago"
+  tab.click("Substitutes")
+  expect on_card(tab, "Hugo", ".substitute :is(b, small)")
+    == ["Ravi Menon", "1 of 2 appearances, with this one"]
+  tab.type("Your team and match", "Today 12:30 · Net Profit")
+  expect offered(tab, "Ingrid") == "Aisha Sam Nadia Luis"
+  expect on_card(tab, "Ingrid", "small")[1] == "Asked 7 days ago"
+
+  tab.click("Undo")
+  expect date(tab) == "Week 2, Tuesday" and read_history(tab) == last_season
+  expect on_roster(tab, "Sam Whitlock") == "3 of 2, Asked 7 days ago"
+}
+
+test "a new season keeps the weekday, and lasts through a reload" {
+  tab = open_tab("/")
+  finish_days(tab, 3)
+  in_settings(tab, ["New season…", "Start new season"])
+  tab.reload()
+  expect date(tab) == "Week 1, Thursday" and tab.texts(css("h1")) == ["Net Profit v Block Chain"]
+  finish_days(tab, 1)
+  expect date(tab) == "Week 2, Tuesday"
+  expect read_history(tab) == ["Week 1, Thursday", "Nobody was missing."]
+  expect on_roster(tab, "Hana Kobayashi") == "0 of 3, Asked 21 days ago"
+}
+
+test "a new season isn't started unless the captain agrees" {
+  tab = after_sam_plays()
+  before = tab.stored(:unsent, "week")
+  in_settings(tab, ["New season…"])
+  tab.click(css("dialog.confirm button", text: "Cancel"))
+  expect tab.stored(:unsent, "week") == before and tab.is_visible("New season…")
 }
