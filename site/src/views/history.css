@@ -1,4 +1,5 @@
-.finished { margin-bottom: 1rem }
+/* In a long season, laying out the days that are off the screen would take most of a second. */
+.finished { contain-intrinsic-height: auto 14rem; content-visibility: auto; margin-bottom: 1rem }
 .finished > p { margin: 0.25rem 0 0 }
 h2 { font-size: 1.15rem; font-weight: 700; margin: 0 }
 

@@ -6,7 +6,7 @@ import ../wording
 pub view History() {
   <hgroup class="page-title">
     <h1>"History"</h1>
-    <p>"Who stood in this season. Each of these places counts as an appearance."</p>
+    <p>"Who stood in this season. Each time counts as an appearance."</p>
   </hgroup>
   if week.plan.season.history.is_empty() {
     <p class="panel empty">"No day has been finished yet this season."</p>

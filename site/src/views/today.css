@@ -8,3 +8,4 @@
 }
 
 p { flex: 1; font-weight: 700; margin: 0 }
+button { background: var(--selected); color: var(--primary-text); font-weight: 700 }
