@@ -170,6 +170,24 @@ test "another tab that only looks doesn't stop the dialog" {
   expect date(ours) == "Week 1, Thursday"
 }
 
+test "a long dialog, and the History that it makes, fit a small phone" {
+  set_time_limit(120s)
+  tab = open_tab("/")
+  tab.resize(340, 500)
+  for name in ["Kwame Boateng", "Lucy Tran", "Omar Haddad"] { tab.click("{name} is missing") }
+  click_all(tab, ["Pick for me", "Finish today"])
+  box = tab.bounding_box(css("dialog"))
+  expect box.x >= 0.0
+    and box.x + box.width <= 340.0
+    and box.y >= 0.0
+    and box.y + box.height <= 500.0
+  expect not tab.overflows_horizontally(css("dialog"))
+  tab.click(css("dialog li:last-child input"))
+  click_all(tab, ["Finish the day", "History"])
+  expect tab.count(css(".finished li b")) == 1
+  for part in ["html", ".finished"] { expect not tab.overflows_horizontally(css(part)) }
+}
+
 test "Cancel changes nothing, and forgets the boxes" {
   tab = with_two_yeses()
   before = tab.stored(:unsent, "week")
