@@ -58,20 +58,20 @@ CLICKS = [
 def long_season(names):
     """The places are shared out evenly, so that everyone has appearances left."""
 
-    def team(first_place):
-        places = range(first_place, first_place + 6)
-        gaps = [{"regular": names[at % 48], "substitute": names[at % 64]} for at in places]
-        figures = {"rating": 36, "usual_rating": 36}
-        return {"name": "Net Profit", "opponent": "Spike Tickets", "gaps": gaps, **figures}
-
-    history = [
-        {
+    def sheet(day, team):
+        first = day * 48 + team * 6
+        places = range(first, first + 6)
+        return {
             "week": day // 2 + 1,
             "day": "thursday" if day % 2 else "tuesday",
-            "teams": [team(day * 48 + at * 6) for at in range(8)],
+            "team": "Net Profit",
+            "opponent": "Spike Tickets",
+            "gaps": [{"regular": names[at % 48], "substitute": names[at % 64]} for at in places],
+            "rating": 36,
+            "usual_rating": 36,
         }
-        for day in range(DAYS)
-    ]
+
+    history = [sheet(day, team) for day in range(DAYS) for team in range(8)]
     return {
         "stet_version": 2,
         "calendar": {"week": DAYS // 2 + 1, "today": "tuesday", "days_passed": DAYS // 2 * 7},

@@ -1,6 +1,7 @@
 // What finishing a day goes by: today's picks, and the record that goes into History.
+import ./calendar { Week }
 import ./plan { Place, Plan }
-import ./season { FinishedDay, Gap, ShortTeam }
+import ./season { FinishedSheet, Gap }
 import ./sheet { Sheet }
 
 // They go by start time, home team first, and then in the order of the cards.
@@ -14,18 +15,19 @@ pub fn todays_picks(plan: Plan) -> List<Place> {
   picks.sorted_by(it => (plan.sheets[it.sheet].fixture.period.from, it.sheet, it.seat))
 }
 
-pub fn record_of_today(plan: Plan) -> FinishedDay {
-  short = plan.sheets.filter(sheet => plan.is_today(sheet) and sheet.is_short())
-  FinishedDay { week: plan.calendar.week, day: plan.calendar.today, teams: short.map(short_team) }
+pub fn record_of_today(plan: Plan) -> List<FinishedSheet> {
+  plan.sheets.filter(it => plan.is_today(it)).map(it => record_of(it, plan.calendar.week))
 }
 
-fn short_team(sheet: Sheet) -> ShortTeam {
+fn record_of(sheet: Sheet, week: Week) -> FinishedSheet {
   gaps = sheet.seats
     .filter(seat => seat.status is not :present)
     .map(seat => Gap { regular: seat.regular.name, substitute: seat.substitute()?.name })
 
-  ShortTeam {
-    name: sheet.team,
+  FinishedSheet {
+    week,
+    day: sheet.fixture.period.day,
+    team: sheet.team,
     opponent: sheet.opponent(),
     gaps,
     rating: sheet.rating(),

@@ -59,22 +59,18 @@ test "only today's picks can have played, and only once" {
   desk.finish_day([setter, setter, thursday_setter, middle, outside, Place { sheet: 99, seat: 0 }])
   expect in_turn(desk) == "Amara" and desk.plan.appearances(who("Amara")) == 2
   expect desk.plan.seat(thursday_setter).status == :borrowed(who("Greta"), false)
-  expect desk.plan.season.history == [
-    FinishedDay {
+  expect desk.plan.season.history.filter(it => not it.gaps.is_empty()) == [
+    FinishedSheet {
       week: 1,
       day: :tuesday,
-      teams: [
-        ShortTeam {
-          name: "Net Profit",
-          opponent: "Spike Tickets",
-          gaps: [
-            Gap { regular: "Ingrid Solberg" },
-            Gap { regular: "Priya Nair", substitute: "Amara Diallo" },
-          ],
-          rating: 31,
-          usual_rating: 36,
-        },
+      team: "Net Profit",
+      opponent: "Spike Tickets",
+      gaps: [
+        Gap { regular: "Ingrid Solberg" },
+        Gap { regular: "Priya Nair", substitute: "Amara Diallo" },
       ],
+      rating: 31,
+      usual_rating: 36,
     },
   ]
 }
@@ -88,7 +84,7 @@ test "today's matches come round with nobody missing and no refusals, and the ot
 
   desk.finish_day([])
   expect desk.plan.refusals == [Refusal { person: who("Amara"), fixture_id: 5 }]
-  expect desk.plan.sheets.filter(it => it.is_short()).map(it => it.fixture.id) == [5]
+  expect desk.plan.sheets.filter(it => it.has_vacancy()).map(it => it.fixture.id) == [5]
   desk.finish_day([])
   expect desk.plan.refusals.is_empty() and desk.plan.sheets == Plan(lunch_league).sheets
 }

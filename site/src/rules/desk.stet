@@ -356,7 +356,7 @@ fn Desk.note_late_yeses(edit self, places: [Place]) {
 }
 
 fn Desk.close_day(edit self) {
-  @plan.season.history.push(record_of_today(@plan))
+  @plan.season.history += record_of_today(@plan)
   reopen_todays_matches(edit @plan)
   @plan.calendar = @plan.calendar.next_match_day()
 }

@@ -3,7 +3,7 @@
 // them.
 import ./league { Person, Position }
 import ./plan { Ask, Place, Plan }
-import ./season { FinishedDay, ShortTeam }
+import ./season { FinishedSheet }
 import ./sheet { Seat, Sheet }
 
 pub spec fn seat_at(plan: Plan, place: Place) -> Seat {
@@ -29,19 +29,15 @@ pub spec fn is_lent_that_day(plan: Plan, own: Place, other: Place) -> Bool {
     and person.name == seat_at(plan, own).regular.name
 }
 
-pub spec fn places_for(team: ShortTeam, person: Person) -> Int {
-  team.gaps.count(gap => gap.substitute == person.name)
-}
-
-pub spec fn places_on(day: FinishedDay, person: Person) -> Int {
-  day.teams.sum(team => places_for(team, person))
+pub spec fn stood_in(person: Person, sheet: FinishedSheet) -> Bool {
+  any gap in sheet.gaps { gap.substitute == person.name }
 }
 
 // Those that they began the season with, their places in History, and the picks that they hold.
 pub spec fn appearances_of(plan: Plan, person: Person) -> Int {
   began_with = if plan.season.is_first { person.past_appearances } else { 0 }
   began_with
-    + plan.season.history.sum(day => places_on(day, person))
+    + plan.season.history.count(sheet => stood_in(person, sheet))
     + plan.sheets.count(sheet => stands_in(person, sheet))
 }
 

@@ -50,8 +50,6 @@ pub fn Sheet.drift(self) -> Int {
   @seats.sum(seat => if seat.status is :vacant { 0 } else { seat.rating() - seat.regular.rating })
 }
 
-pub fn Sheet.is_short(self) -> Bool { @seats.any(seat => seat.status is not :present) }
-
 pub fn Sheet.has_vacancy(self) -> Bool { @seats.any(seat => seat.status is :vacant) }
 
 pub fn Sheet.has_substitutes(self) -> Bool { @seats.any(seat => seat.status is :borrowed(_, _)) }

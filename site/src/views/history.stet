@@ -1,17 +1,19 @@
 // The season's finished days, newest first.
-import ../rules/season { FinishedDay, ShortTeam }
+import ../rules/season { FinishedDay, FinishedSheet }
 import ../week
 import ../wording
 
 pub view History() {
+  live days = week.plan.season.finished_days()
+
   <hgroup class="page-title">
     <h1>"History"</h1>
     <p>"Who stood in this season. Each time counts as an appearance."</p>
   </hgroup>
-  if week.plan.season.history.is_empty() {
+  if @days.is_empty() {
     <p class="panel empty">"No day has been finished yet this season."</p>
   }
-  for at, day in reverse week.plan.season.history key at { <Day day={day}/> }
+  for at, day in reverse @days key at { <Day day={day}/> }
 }
 
 view Day(day: FinishedDay) {
@@ -19,18 +21,18 @@ view Day(day: FinishedDay) {
 
   <section class="panel finished" aria-label={@date}>
     <h2>{@date}</h2>
-    if day.teams.is_empty() { <p class="muted">"Nobody was missing."</p> }
+    if day.sheets.is_empty() { <p class="muted">"Nobody was missing."</p> }
     <div class="teams">
-      for at, team in day.teams key at { <Team team={team}/> }
+      for at, sheet in day.sheets key at { <Team sheet={sheet}/> }
     </div>
   </section>
 }
 
-view Team(team: ShortTeam) {
+view Team(sheet: FinishedSheet) {
   <article>
-    <h3>{team.name} <span class="muted">" v {team.opponent}"</span></h3>
+    <h3>{sheet.team} <span class="muted">" v {sheet.opponent}"</span></h3>
     <ul>
-      for at, gap in team.gaps key at {
+      for at, gap in sheet.gaps key at {
         if gap.substitute is some(name) {
           <li><b>{name}</b>" for {gap.regular}"</li>
         } else {
@@ -38,6 +40,6 @@ view Team(team: ShortTeam) {
         }
       }
     </ul>
-    <p>"Rating on court " <b>"{team.rating}"</b> ", usually {team.usual_rating}"</p>
+    <p>"Rating on court " <b>"{sheet.rating}"</b> ", usually {sheet.usual_rating}"</p>
   </article>
 }

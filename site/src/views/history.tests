@@ -1,35 +1,27 @@
 import json
 import test_tabs { BrowserTab, css, open_tab }
+import ../rules/period { Day }
 import ../rules/saved { Saved }
 import ../rules/season { Gap, Season }
 import ../reading { offered, on_card, on_roster, read_history }
 
 with test_tabs
 
-fn short_team(name: Str, opponent: Str, gaps: [Gap]) -> ShortTeam {
-  ShortTeam { name, opponent, gaps, rating: 31, usual_rating: 36 }
+fn played(week: Int, day: Day, team: Str, opponent: Str, gaps: [Gap]) -> FinishedSheet {
+  FinishedSheet { week, day, team, opponent, gaps, rating: 31, usual_rating: 36 }
 }
 
 const nadia_for_lucy = Gap { regular: "Lucy Tran", substitute: "Nadia Karim" }
 
-const three_days: List<FinishedDay> = [
-  FinishedDay {
-    week: 1,
-    day: :tuesday,
-    teams: [
-      short_team("Set Theory", "Block Chain", [Gap { regular: "Theo Marsh" }]),
-      short_team("Net Profit", "Spike Tickets", [
-        Gap { regular: "Ingrid Solberg", substitute: "Sam Whitlock" },
-        nadia_for_lucy,
-      ]),
-    ],
-  },
-  FinishedDay { week: 1, day: :thursday, teams: [] },
-  FinishedDay {
-    week: 2,
-    day: :tuesday,
-    teams: [short_team("Net Profit", "Spike Tickets", [nadia_for_lucy])],
-  },
+const three_days: List<FinishedSheet> = [
+  played(1, :tuesday, "Block Chain", "Set Theory", []),
+  played(1, :tuesday, "Set Theory", "Block Chain", [Gap { regular: "Theo Marsh" }]),
+  played(1, :tuesday, "Net Profit", "Spike Tickets", [
+    Gap { regular: "Ingrid Solberg", substitute: "Sam Whitlock" },
+    nadia_for_lucy,
+  ]),
+  played(1, :thursday, "Net Profit", "Block Chain", []),
+  played(2, :tuesday, "Net Profit", "Spike Tickets", [nadia_for_lucy]),
 ]
 
 fn after_three_days() -> BrowserTab {
