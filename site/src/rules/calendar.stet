@@ -2,7 +2,7 @@
 import json { Json }
 import ./period { Day }
 
-pub type Week = Size where it >= 1
+pub type Week = Int where it >= 1
 
 pub data Calendar is Json {
   week: Week = 1,

@@ -3,8 +3,8 @@ import ./brief { can_be_completed, none_is_nearer }
 import ./dead_ends { an_offer_completes_the_team, leaves_no_dead_end, someone_is_offered }
 import ./desk { Desk }
 import ./effects {
-  is_allowed, limits_follow, only_adds_picks, picks_follow, refusals_follow, seats_follow,
-  turns_follow,
+  is_allowed, limits_follow, only_adds_picks, picks_follow, refusals_follow, season_follows,
+  seats_follow, turns_follow,
 }
 import ./figures { distance_with }
 import ./league { Person }
@@ -33,6 +33,7 @@ pub fn apply(edit desk: Desk, change: Change) {
   claim if succeeds { refusals_follow(change, before, desk.plan) }
   claim if succeeds { turns_follow(change, before, desk.plan) }
   claim if succeeds { limits_follow(change, before, desk.plan) }
+  claim if succeeds { season_follows(change, before, desk.plan) }
   claim if fails { identical(desk, old desk) }
   claim desk.plan.league == before.league
 

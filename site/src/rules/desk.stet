@@ -17,6 +17,11 @@ import ./season { Season }
 import ./shape { dates_asks_in_order, follows_the_fixtures, names_no_stranger, repeats_no_answer }
 import ./sheet { Status }
 import ./shortlist { shortlist }
+import ./time_passing {
+  adds_the_day, begins_a_season, clears_todays_refusals, clears_todays_seats, costs_turns,
+  counts_late_yeses, files_today, keeps_appearances, moves_the_clock, picks_become_places,
+  places_held, yet_to_say_yes,
+}
 
 pub type Objection =
   | out_of_date
@@ -69,9 +74,21 @@ fn Desk.release_all(edit self, places: [Place]) {
   }
 
   claim vacates_only(before, @plan, places)
+  claim if places.all_distinct(it => it) {
+    every person: Person {
+      appearances_of(@plan, person)
+        == appearances_of(before, person) - places_held(before, places, person)
+    }
+  }
 
   for done, place in places {
     invariant vacates_only(before, @plan, places[..done])
+    invariant if places.all_distinct(it => it) {
+      every person: Person {
+        appearances_of(@plan, person)
+          == appearances_of(before, person) - places_held(before, places[..done], person)
+      }
+    }
 
     @vacate(place)
   }
@@ -342,26 +359,70 @@ fn objection_to(plan: Plan, limits: Limits) -> Objection? {
 
 // Today's picks that aren't among `played` didn't play.
 pub fn Desk.finish_day(edit self, played: [Place]) {
+  spec before = old @plan
+  claim @plan.league == before.league and @plan.limits == before.limits
+  claim moves_the_clock(before, @plan)
+  claim clears_todays_seats(before, @plan) and clears_todays_refusals(before, @plan)
+  claim counts_late_yeses(before, @plan, played)
+  claim adds_the_day(before, @plan, played)
+  claim keeps_appearances(before, @plan, played)
+
   picks = todays_picks(@plan)
   @note_late_yeses(picks.filter(it => played.has(it)))
-  @release_all(picks.filter(it => not played.has(it)))
+  not_played = picks.filter(it => not played.has(it))
+  prove not_played.all_distinct(it => it)
+  spec asked = @plan
+  prove every person: Person {
+    appearances_of(asked, person) == appearances_of(before, person)
+  }
+
+  prove every person: Person {
+    places_held(asked, not_played, person) == places_held(before, not_played, person)
+  }
+
+  @release_all(not_played)
   @close_day()
 }
 
 // Someone who played without having said yes has as good as said it now.
 fn Desk.note_late_yeses(edit self, places: [Place]) {
-  for place in places {
+  spec before = old @plan
+  claim identical(@plan, Plan { ..before, asks: @plan.asks })
+  claim costs_turns(before, @plan, yet_to_say_yes(before, places))
+
+  for done, place in places {
+    invariant costs_turns(before, @plan, yet_to_say_yes(before, places[..done]))
+
     if @plan.seat(place).status is :borrowed(person, false) { @note_asked(copy person) }
   }
 }
 
 fn Desk.close_day(edit self) {
+  spec before = old @plan
+  claim @plan.league == before.league
+    and @plan.limits == before.limits
+    and @plan.asks == before.asks
+  claim moves_the_clock(before, @plan)
+  claim clears_todays_seats(before, @plan) and clears_todays_refusals(before, @plan)
+  claim files_today(before, before.season, @plan.season)
+  claim every person in before.league.people {
+    appearances_of(@plan, person) == appearances_of(before, person)
+  }
+
   @plan.season.history += record_of_today(@plan)
   reopen_todays_matches(edit @plan)
   @plan.calendar = @plan.calendar.next_match_day()
+  prove every person in before.league.people {
+    appearances_of(@plan, person) == appearances_of(before, person)
+  } by {
+    picks_become_places(before, @plan, person)
+  }
 }
 
 pub fn Desk.start_season(edit self) {
+  claim identical(@plan, Plan { ..old @plan, calendar: @plan.calendar, season: @plan.season })
+  claim begins_a_season(old @plan, @plan)
+
   @plan.season = Season { is_first: false }
   @plan.calendar.week = 1
 }

@@ -8,6 +8,10 @@ import ./figures {
 import ./league { Person }
 import ./plan { Ask, Place, Plan, Refusal }
 import ./sheet { Seat, Sheet, Status }
+import ./time_passing {
+  adds_the_day, begins_a_season, counts_late_yeses, is_for_today, keeps_appearances,
+  moves_the_clock, plays_today,
+}
 
 // The same week, apart from who is in one seat.
 pub spec fn with_status(plan: Plan, place: Place, status: Status) -> Plan {
@@ -136,6 +140,7 @@ spec fn seat_follows(change: Change, before: Plan, place: Place, now: Status) ->
     :refuse(at, person) if at == place and holds(person, was) => now is :vacant
     :pick_the_rest(sheet) if sheet == place.sheet and was.status is :vacant =>
       now is :vacant | :borrowed(_, false)
+    :finish_day(_) if plays_today(before, before.sheets[place.sheet]) => now is :present
     else => now == was.status
   }
 }
@@ -150,7 +155,7 @@ pub spec fn seats_follow(change: Change, before: Plan, after: Plan) -> Bool {
   }
 }
 
-// A refusal only comes by being recorded, and only goes by being withdrawn.
+// A refusal only comes by being recorded, and only goes by being withdrawn or with its match.
 pub spec fn refusals_follow(change: Change, before: Plan, after: Plan) -> Bool {
   every no: Refusal {
     after.refusals.has(no) == match change {
@@ -158,20 +163,34 @@ pub spec fn refusals_follow(change: Change, before: Plan, after: Plan) -> Bool {
         if no.person == person and before.sheets.get(place.sheet)?.fixture.id == no.fixture_id =>
           true
       :withdraw_refusal(withdrawn) if withdrawn == no => false
+      :finish_day(_) if is_for_today(before, no) => false
       else => before.refusals.has(no)
     }
   }
 }
 
-// A copied message, a yes or a no costs a turn, and nothing else does.
+// A copied message, a yes or a no costs a turn, and so does playing without a yes. Nothing else
+// does.
 pub spec fn turns_follow(change: Change, before: Plan, after: Plan) -> Bool {
   match change {
     :ask(_, person) | :confirm(_, person) | :refuse(_, person) =>
       costs_a_turn(before, after, person)
+    :finish_day(played) => counts_late_yeses(before, after, played)
     else => after.asks == before.asks
   }
 }
 
 pub spec fn limits_follow(change: Change, before: Plan, after: Plan) -> Bool {
   after.limits == if change is :set_limits(limits) { limits } else { before.limits }
+}
+
+// Only finishing a day or starting a season moves the clock or touches History.
+pub spec fn season_follows(change: Change, before: Plan, after: Plan) -> Bool {
+  match change {
+    :finish_day(played) => moves_the_clock(before, after)
+      and adds_the_day(before, after, played)
+      and keeps_appearances(before, after, played)
+    :start_season => begins_a_season(before, after)
+    else => after.calendar == before.calendar and after.season == before.season
+  }
 }

@@ -6,7 +6,7 @@ import ./figures { age_of_ask, appearances_of, is_lent_that_day, seat_at, was_as
 import ./league { Fixture, League, Person }
 import ./period { Day, Period }
 import ./season { Season }
-import ./shape { follows_the_fixtures }
+import ./shape { dates_asks_in_order, follows_the_fixtures }
 import ./sheet { Seat, Sheet }
 
 // Six players who are rated from 1 to 10 add up to something in this range.
@@ -183,4 +183,12 @@ pub fn Plan.turn(self, person: Person) -> (Int, Int) {
 
 pub proof fn sorts_by_turn(plan: Plan, a: Person, b: Person) {
   claim (plan.turn(a) <= plan.turn(b)) == was_asked_no_later(plan.asks, a, b)
+}
+
+// The order never contradicts the days that are shown beside the names.
+pub proof fn turns_go_by_age(plan: Plan, a: Person, b: Person) {
+  require dates_asks_in_order(plan) and was_asked_no_later(plan.asks, a, b)
+  claim if age_of_ask(plan, a) is some(a_days) {
+    age_of_ask(plan, b) is some(b_days) and a_days >= b_days >= 0
+  }
 }

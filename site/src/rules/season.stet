@@ -36,8 +36,16 @@ pub data FinishedDay { week: Week, day: Day, sheets: List<FinishedSheet> = [] }
 
 // The newest is last.
 pub fn Season.finished_days(self) -> List<FinishedDay> {
+  claim result.flat_map(day => day.sheets) == @history.filter(sheet => not sheet.gaps.is_empty())
+  claim every day in result {
+    every sheet in day.sheets { sheet.week == day.week and sheet.day == day.day }
+  }
+
   var days = List<FinishedDay>()
-  for sheet in @history {
+  for done, sheet in @history {
+    invariant days.flat_map(day => day.sheets)
+      == @history[..done].filter(it => not it.gaps.is_empty())
+
     is_same_day = days.last() is some(last) and last.week == sheet.week and last.day == sheet.day
     if not is_same_day { days.push(FinishedDay { week: sheet.week, day: sheet.day }) }
     if not sheet.gaps.is_empty() { days[days.size - 1].sheets.push(sheet) }

@@ -12,5 +12,7 @@ pub view Today(on.finish) {
     <p role="status">{wording.date(week.plan.calendar.week, week.today)}</p>
     <button on.click={@is_finishing = true}>"Finish today"</button>
   </div>
-  if @is_finishing { <Finish on.close={@is_finishing = false} on.finish={on.finish()}/> }
+  if @is_finishing {
+    <Finish on.close={@is_finishing = false} on.finish={on.finish()}/>
+  }
 }
