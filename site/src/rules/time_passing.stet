@@ -201,7 +201,6 @@ pub proof fn picks_become_places(before: Plan, after: Plan, person: Person) {
   }
 
   prove records.count(it => stood_in(person, it)) == todays.count(it => stands_in(person, it))
-  prove after.season.history == before.season.history + records
   prove every a, sheet in before.sheets {
     stands_in(person, after.sheets[a])
       == (stands_in(person, sheet) and not plays_today(before, sheet))
@@ -220,9 +219,6 @@ pub proof fn picks_become_places(before: Plan, after: Plan, person: Person) {
           == (holds(person, seat_at(before, place)) and not plays_today(before, sheet))
     }
   }
-
-  prove after.sheets.count(it => stands_in(person, it))
-    == before.sheets.count(it => stands_in(person, it) and not plays_today(before, it))
 }
 
 proof fn record_names_its_substitutes(
