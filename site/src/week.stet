@@ -24,7 +24,7 @@ const first_visit = Saved {
 // Undo goes back to the sheet that a change was made on, so that it can be seen to work.
 data Version { saved: Saved, sheet_index: Size }
 
-var history = History<Version>.new()
+var undo_steps = History<Version>.new()
 var outside_changes = 0
 
 // The page's first release kept the week here. It stands in until the next change is saved.
@@ -60,11 +60,11 @@ pub live sheet_index: Size = if @chosen_on.value == @plan.calendar.days_passed {
 }
 
 pub live sheet = @plan.sheets[@sheet_index]
-pub live can_undo = @history.can_undo()
+pub live can_undo = @undo_steps.can_undo()
 
 // Undo's steps are dropped when another tab saves, or Undo would erase that captain's work.
 fn hear_of_change() {
-  @history.clear()
+  @undo_steps.clear()
   @outside_changes += 1
 }
 
@@ -81,12 +81,12 @@ fn save(wanted: Saved) {
 }
 
 fn remember(take before: Version) {
-  if before != version() { @history.record(before) }
+  if before != version() { @undo_steps.record(before) }
 }
 
 pub fn undo_last() {
   var wanted = version()
-  if not @history.undo(edit wanted) { return }
+  if not @undo_steps.undo(edit wanted) { return }
   save(wanted.saved) catch objection { return warn(objection) }
   choose_sheet(wanted.sheet_index)
 }

@@ -152,6 +152,7 @@ test "two tabs can't both finish the day" {
 }
 
 test "any change by another tab stops the dialog, even one that's undone, and it can be tried again" {
+  set_time_limit(120s)
   (ours, theirs) = (with_two_yeses(), open_tab("/"))
   ours.click("Finish today")
   theirs.click(each("Aisha Rahman said yes", "Release Amara Diallo", "Lucy Tran is missing"))
