@@ -38,7 +38,7 @@ The owner has settled these.
 
 ## What's proved
 
-These hold for any league, and not just the sample. [brief.stet](site/src/rules/brief.stet) and [effects.stet](site/src/rules/effects.stet) spell them out for the prover. They work out ratings, appearances, vacancies and turns in [figures.stet](site/src/rules/figures.stet), and the code's own figures are proved to agree.
+These hold on every day of every week, and for any league, not just the sample. [brief.stet](site/src/rules/brief.stet), [effects.stet](site/src/rules/effects.stet) and [time_passing.stet](site/src/rules/time_passing.stet) spell them out for the prover. They work out ratings, appearances, vacancies and turns in [figures.stet](site/src/rules/figures.stet), and the code's own figures are proved to agree.
 
 **The lists**
 
@@ -55,10 +55,19 @@ These hold for any league, and not just the sample. [brief.stet](site/src/rules/
 - **A refusal removes that person from that match alone.** It doesn't make them unavailable for any other match, or make anyone else unavailable.
 - **A change does its own work, and leaves every other seat, yes, refusal and cap as it was.** One that's turned down changes nothing.
 - **The rules accept a pick exactly when that person is on the list.** [effects.stet](site/src/rules/effects.stet) says just as exactly when they accept each other change.
-- **A copied message, a yes or a no puts that person last in turn, and keeps everyone else's order.** No other change costs a turn, not even a pick.
-- **No later change puts a pick over a cap, or makes it clash.** A team with a substitute is never over the rating cap. A substitute is never over the appearance cap, in two places at once, or in a match that they've refused. That holds for a week that's loaded from storage too, even if it was edited by hand.
+- **A copied message, a yes or a no puts that person last in turn, dated today, and keeps everyone else's order and date.** So does playing without a yes. No other change costs a turn, not even a pick.
+- **No later change puts a pick over a cap, or makes it clash.** A team with a substitute is never over the rating cap. Someone who holds a pick is never over the appearance cap, in two places at once, or in a match that they've refused. That holds for a week that's loaded from storage too, even if it was edited by hand.
 - **Nobody who has dropped out on a day holds a substitute's place that day,** in a loaded week either. Ticking someone as missing vacates their own seat and those places, and no others. It isn't a refusal.
-- **A saved week comes back exactly the same,** through its JSON too, with every pick, yes and refusal, both caps and the order of turns. That's for a league that hasn't changed in between.
+- **A saved week comes back exactly the same,** through its JSON too, with every pick, yes and refusal, both caps, the order and dates of turns, the clock and History. That's for a league that hasn't changed in between.
+
+**Days and seasons**
+
+- **A person's appearances are those that they began the season with, plus the teams that History has them standing in for, plus the picks that they hold.** Finishing a day takes off just their picks that didn't play, so none is lost or counted twice.
+- **Today's picks are listed once each, by start time, home team first, and then in card order.** Those who played without a yes take their turns in that order.
+- **Neither time passing nor a new season changes the order of turns.** An ask grows older by just the days that pass, and nobody is ahead in turn of someone who was asked longer ago.
+- **Finishing a day moves the clock on two days to Thursday, or five to Tuesday and a new week.** Today's matches are left with nobody missing and no refusals, and the other day's seats and refusals stay.
+- **History gains each of today's teams as it played,** with who stood in for whom, the empty places, the rating on court and the usual one. No change alters an earlier day, except that a new season empties it.
+- **After a new season it's Week 1 on the same day, and only the picks that are held count as appearances.** Every seat, refusal, cap and turn stays.
 
 The proofs stop at the edge of site/src/rules, and are about calls that don't panic. They don't cover the views, the browser's storage or the JavaScript that the compiler writes.
 
@@ -73,7 +82,11 @@ The proofs stop at the edge of site/src/rules, and are about calls that don't pa
 
 - That each control makes the change that it names, "Copy message" included, that the week reaches the browser's storage, and that it outlasts a browser that's killed.
 - That a pick never adds a name to the team's other lists.
-- Undo, starting over and a second tab.
+- Undo, starting over and a second tab, including that its changes stop "Finish today".
+- Which boxes the dialog ticks at first, the teams that it names, and which match the page shows on the new day.
+- That the History screen has each day once, newest first, with the right opponents.
+- That a week from before there were seasons opens with nothing lost.
+- That a click answers within a second after 100 finished days, each with all 48 places borrowed. The slowest took about 150 ms.
 - Which of the equally level teams "Pick for me" takes, and that it fills six vacancies in the sample league within a second.
 - Which entries survive in a saved week that's damaged or was edited by hand, and that the page warns of any loss until the week is next changed.
 - The notices, the preview, and the explanations of who is left out and why a team is stuck.
@@ -83,6 +96,9 @@ The proofs stop at the edge of site/src/rules, and are about calls that don't pa
 
 - **Suitable** means leaving the team closest to its usual rating. So after a strong pick, weaker people rise in the other lists. Someone who has never been asked goes before their equals.
 - **A pick holds the place and uses an appearance at once,** so that two captains who share a browser can't count on the same person. It doesn't count as asking them, so trying out picks costs nobody their turn.
+- **Every tab follows its team to the new day,** whichever tab finished the last one. The tab that did so also goes back to the Substitutes screen.
+- **A "Finish today" that another tab has stopped closes,** and its boxes start afresh. That holds even if the other tab has since undone its change.
+- **Matches that start together are listed in the dialog one after the other,** in the league's order.
 - **A refusal covers both teams in the match.** It counts as being asked, so it moves that person behind their equals elsewhere.
 - **Someone who drops out isn't offered again that day.**
 - **A lower cap, or a returning player, is refused if it would put a pick over a cap.** The captain chooses whom to release first.
@@ -93,4 +109,4 @@ The proofs stop at the edge of site/src/rules, and are about calls that don't pa
 
 In site/src, rules/ has the rules and their proofs, sample/ has the made-up league, week.stet has the state, and views/ draws it.
 
-The page uses Stet's look, icons, avatars, tabs, dialogs, toasts, data table and undo. It leaves out the combobox, since a plain select suits sixteen team sheets, and tooltips, since the reasons that they'd hold have to be readable on a phone too.
+The page uses Stet's look, icons, avatars, tabs, dialogs, toasts, data table and undo. It leaves out the combobox, since a plain select suits sixteen team sheets, and tooltips, since the reasons that they'd hold have to be readable on a phone too. History and the list of who played don't use the data table, since each has one fixed order and nothing to sort or filter, and a day with nobody missing would have no row.
