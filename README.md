@@ -66,7 +66,7 @@ These hold on every day of every week, and for any league, not just the sample. 
 - **Today's picks are listed once each, by start time, home team first, and then in card order.** Those who played without a yes take their turns in that order.
 - **Neither time passing nor a new season changes the order of turns.** An ask grows older by just the days that pass, and nobody is ahead in turn of someone who was asked longer ago.
 - **Finishing a day moves the clock on two days to Thursday, or five to Tuesday and a new week.** Today's matches are left with nobody missing and no refusals, and the other day's seats and refusals stay.
-- **History gains each of today's teams as it played,** with who stood in for whom, the empty places, the rating on court and the usual one. No change alters an earlier day, except that a new season empties it.
+- **History gains each of today's teams as it played,** with who stood in for whom, the empty places, the rating on court and the usual one. Apart from Undo and starting over, only a new season touches the earlier days, by emptying it.
 - **After a new season it's Week 1 on the same day, and only the picks that are held count as appearances.** Every seat, refusal, cap and turn stays.
 
 The proofs stop at the edge of site/src/rules, and are about calls that don't panic. They don't cover the views, the browser's storage or the JavaScript that the compiler writes.
