@@ -7,7 +7,7 @@ It's 11:30, the company volleyball match starts in an hour, and three of your pl
 3. **Copy the message** to send them, and record whether they said yes or no.
 4. **Finish today,** and say who played. The day goes into History, and the clock moves on to the next match day.
 
-Under the lists, everyone else is accounted for, with the reason that they aren't offered. You can captain any team in any of the next eight matches, change both caps or start a new season in League settings, and undo. There's no server, and your work is kept in the browser.
+Under the lists, everyone else is accounted for, with the reason that they aren't offered. You can captain any team in any of the next eight matches, change a match's referee, change both caps or start a new season in League settings, and undo. There's no server, and your work is kept in the browser.
 
 It's written in Stet, whose pages are experimental. It has only been tried in Chromium.
 
@@ -31,6 +31,10 @@ The owner has settled these.
 - **A new season empties History and clears all past appearances,** the sample's too, and it's Week 1 again. Everything else stays.
 - **Neither time passing nor a new season changes the order of turns.**
 - **A week that was saved before there were seasons opens as Week 1, Tuesday.**
+- **Every match has exactly one referee, and "Change" replaces them for that one match on that one day.** Whoever was replaced is free at that time. Refereeing costs nobody an appearance or a turn.
+- **A referee is chosen from those who work in the match's building, haven't dropped out that day, and have no meeting, match of their own team or other refereeing at that time.** The usual referee may work in either building, and comes first. The rest go by name. Position, rating, appearances and refusals don't matter.
+- **A referee who is ticked as missing that day stays until they're replaced,** marked "dropped out".
+- **A finished match comes round again with its usual referee,** and History doesn't record referees. A new season keeps every change, and starting over puts back all the usual referees. A week that was saved before referees could be changed opens with the usual ones.
 - **Teams pick first come, first served,** even if that leaves another team stuck.
 - **The rating cap only binds a team that has borrowed someone.** So under a cap of 30, Block Chain's own six play at 37.
 - **Captains share one browser.** Each browser has its own week, so two devices could pick the same person.
@@ -102,8 +106,11 @@ The proofs stop at the edge of site/src/rules, and are about calls that don't pa
 - **A refusal covers both teams in the match.** It counts as being asked, so it moves that person behind their equals elsewhere.
 - **Someone who drops out isn't offered again that day.**
 - **A lower cap, or a returning player, is refused if it would put a pick over a cap.** The captain chooses whom to release first.
+- **Someone who is picked as a substitute can't be made a referee at the same time,** even the usual one, since nobody who holds a pick may be in two places at once. They're still in the dialog, and choosing them says which team has to release them first.
+- **Choosing the referee that a match already has adds no step to Undo.**
+- **The referee dialog follows another tab's changes, but stays with the match that it opened on.** If that match is finished meanwhile, a choice changes nothing, and the captain is told to try again.
 - **If another tab changes a cap while League settings is being edited,** Save stops once to show the new value.
-- **A refusal, a dropout, a returning player, a lower cap or another team's pick can still leave a team stuck.** Its lists are then empty, and the page says why.
+- **A refusal, a dropout, a returning player, a lower cap, a new referee or another team's pick can still leave a team stuck.** Its lists are then empty, and the page says why.
 
 ## The code
 
