@@ -4,26 +4,27 @@
 import ./cover { is_cover }
 import ./figures {
   appearances_of, combined_rating, distance_from_usual, distance_with, holds, open_positions,
-  seat_at, team_rating, was_asked_no_later,
+  referee_of, seat_at, team_rating, was_asked_no_later,
 }
 import ./league { Fixture, League, Person, Position }
 import ./period { Day }
-import ./plan { Limits, Place, Plan }
+import ./plan { Appointment, Limits, Place, Plan }
 import ./sheet { Sheet }
 
 // A fixture has its own record of each person, so it's the name that says who they are.
-pub spec fn has_a_part_in(person: Person, fixture: Fixture) -> Bool {
-  fixture.referee.name == person.name
-    or (any regular in fixture.home.regulars { regular.person.name == person.name })
+pub spec fn is_due_to_play(person: Person, fixture: Fixture) -> Bool {
+  (any regular in fixture.home.regulars { regular.person.name == person.name })
     or (any regular in fixture.away.regulars { regular.person.name == person.name })
 }
 
 // They work in the building, and have no meeting, match or refereeing at that time.
-pub spec fn can_attend(league: League, person: Person, fixture: Fixture) -> Bool {
+pub spec fn can_attend(league: League, appointments: [Appointment], person: Person, fixture: Fixture) -> Bool {
   person.building == fixture.building
     and (every meeting in person.meetings { not meeting.period.overlaps(fixture.period) })
     and every other in league.fixtures {
-      not (other.period.overlaps(fixture.period) and has_a_part_in(person, other))
+      if other.period.overlaps(fixture.period) {
+        not is_due_to_play(person, other) and referee_of(appointments, other).name != person.name
+      }
     }
 }
 
@@ -41,7 +42,7 @@ pub spec fn leaves_free(sheet: Sheet, person: Person, fixture: Fixture) -> Bool 
 pub spec fn may_be_asked(plan: Plan, person: Person, fixture: Fixture) -> Bool {
   opaque
   plan.league.people.has(person)
-    and can_attend(plan.league, person, fixture)
+    and can_attend(plan.league, plan.appointments, person, fixture)
     and (every sheet in plan.sheets { leaves_free(sheet, person, fixture) })
     and (every no in plan.refusals { no.person != person or no.fixture_id != fixture.id })
     and appearances_of(plan, person) < plan.limits.appearances
@@ -101,7 +102,7 @@ pub spec fn may_come_before(plan: Plan, place: Place, a: Person, b: Person) -> B
 }
 
 pub spec fn may_hold(plan: Plan, person: Person, fixture: Fixture, position: Position) -> Bool {
-  can_attend(plan.league, person, fixture)
+  can_attend(plan.league, plan.appointments, person, fixture)
     and person.positions.has(position)
     and (every no in plan.refusals { no.person != person or no.fixture_id != fixture.id })
 }

@@ -1,8 +1,8 @@
 // The figures that the rules are about, worked out for the prover from the plan's fields alone.
 // None of this runs. The code has its own version of each, which claims to agree, so don't merge
 // them.
-import ./league { Person, Position }
-import ./plan { Ask, Place, Plan }
+import ./league { Fixture, Person, Position }
+import ./plan { Appointment, Ask, Place, Plan }
 import ./season { FinishedSheet }
 import ./sheet { Seat, Sheet }
 
@@ -27,6 +27,10 @@ pub spec fn is_lent_that_day(plan: Plan, own: Place, other: Place) -> Bool {
   plan.sheets[other.sheet].fixture.period.day == plan.sheets[own.sheet].fixture.period.day
     and seat_at(plan, other).status is :borrowed(person, _)
     and person.name == seat_at(plan, own).regular.name
+}
+
+pub spec fn referee_of(appointments: [Appointment], fixture: Fixture) -> Person {
+  appointments.first_where(it => it.fixture.id == fixture.id)?.person else fixture.usual_referee
 }
 
 pub spec fn stood_in(person: Person, sheet: FinishedSheet) -> Bool {

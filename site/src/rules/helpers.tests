@@ -1,7 +1,7 @@
 // Names for the parts of the made-up league that the tests use.
 import ../sample/fixtures { lunch_league }
-import ./league { Person }
-import ./plan { Place, Plan }
+import ./league { Fixture, Person }
+import ./plan { Appointment, Place, Plan }
 
 // Net Profit's two sheets.
 pub const tuesday = 4
@@ -14,6 +14,14 @@ pub const thursday_setter = Place { sheet: thursday, seat: 5 }
 
 pub fn who(first_name: Str) -> Person {
   lunch_league.people.first_where(it => it.name.starts_with("{first_name} ")) else panic("nobody")
+}
+
+pub fn fixture(id: Int) -> Fixture {
+  lunch_league.fixtures.first_where(it => it.id == id) else panic("no such match")
+}
+
+pub fn appointment(id: Int, first_name: Str) -> Appointment {
+  Appointment { fixture: fixture(id), person: who(first_name) }
 }
 
 pub fn first_names(people: [Person]) -> Text { people.map(it => it.name.cut(' ').0).join(" ") }

@@ -58,7 +58,7 @@ pub data Fixture {
   building: Building,
   home: Team,
   away: Team,
-  referee: Person,
+  usual_referee: Person,
 }
   where every ours in home.regulars {
     every theirs in away.regulars { ours.person.name != theirs.person.name }
@@ -86,8 +86,4 @@ pub fn League.person_named(self, name: Str) -> Person? {
 
 pub fn League.is_playing(self, person: Person, period: Period) -> Bool {
   @fixtures.any(fixture => fixture.period.overlaps(period) and fixture.has_player(person))
-}
-
-pub fn League.is_refereeing(self, person: Person, period: Period) -> Bool {
-  @fixtures.any(fixture => fixture.period.overlaps(period) and fixture.referee.is_same_as(person))
 }

@@ -2,7 +2,9 @@
 import json { Json }
 import ./brief { may_be_asked }
 import ./calendar { Calendar }
-import ./figures { age_of_ask, appearances_of, is_lent_that_day, seat_at, was_asked_no_later }
+import ./figures {
+  age_of_ask, appearances_of, is_lent_that_day, referee_of, seat_at, was_asked_no_later,
+}
 import ./league { Fixture, League, Person }
 import ./period { Day, Period }
 import ./season { Season }
@@ -21,6 +23,9 @@ pub data Refusal { person: Person, fixture_id: Int }
 // time.
 pub data Ask { person: Person, day: Size }
 
+// Someone whom a captain has made a match's referee, in place of its usual one.
+pub data Appointment { fixture: Fixture, person: Person }
+
 pub data Plan {
   league: League,
   sheets: List<Sheet>,
@@ -30,6 +35,7 @@ pub data Plan {
   refusals: List<Refusal> = [],
   // Each person's last ask since the first visit, with the latest last.
   asks: List<Ask> = [],
+  appointments: List<Appointment> = [],
 }
 
 pub fn Plan.new(league: League) -> Plan {
@@ -132,6 +138,24 @@ pub fn Plan.is_borrowed(self, person: Person, period: Period) -> Bool {
   @sheets.any(sheet => sheet.fixture.period.overlaps(period) and sheet.borrows(person))
 }
 
+pub fn Plan.referee(self, fixture: Fixture) -> Person {
+  claim result == referee_of(@appointments, fixture)
+
+  for appointment in @appointments {
+    if appointment.fixture.id == fixture.id { return appointment.person }
+  }
+
+  fixture.usual_referee
+}
+
+pub fn Plan.referees(self, person: Person, fixture: Fixture) -> Bool {
+  @referee(fixture).is_same_as(person)
+}
+
+pub fn Plan.is_refereeing(self, person: Person, period: Period) -> Bool {
+  @league.fixtures.any(fixture => fixture.period.overlaps(period) and @referees(person, fixture))
+}
+
 pub type Obstacle =
   | playing
   | refereeing
@@ -146,7 +170,7 @@ pub type Obstacle =
 pub fn Plan.obstacle(self, person: Person, fixture: Fixture) -> Obstacle? {
   period = fixture.period
   if @league.is_playing(person, period) { return :playing }
-  if @league.is_refereeing(person, period) { return :refereeing }
+  if @is_refereeing(person, period) { return :refereeing }
   if @is_borrowed(person, period) { return :borrowed }
   if @has_refused(person, fixture) { return :refused }
   if person.building != fixture.building { return :other_building }

@@ -1,5 +1,6 @@
 import ./helpers {
-  first_names, lend, setter, thursday, thursday_setter, tuesday, who, with_vacancies,
+  appointment, first_names, fixture, lend, setter, thursday, thursday_setter, tuesday, who,
+  with_vacancies,
 }
 
 fn obstacle_for(week: Plan, first_name: Str, sheet: Size = tuesday) -> Obstacle? {
@@ -45,4 +46,13 @@ test "someone who drops out of their own match is out for that day" {
   week = with_vacancies([Place { sheet: 1, seat: 0 }])
   expect obstacle_for(week, "Elena") == :dropped_out
   expect obstacle_for(week, "Elena", sheet: thursday) is none
+}
+
+test "an appointed referee is busy for that match alone, and the usual one is free" {
+  var week = with_vacancies([])
+  week.appointments = [appointment(3, "Amara")]
+  expect first_names(week.league.fixtures.map(it => week.referee(it)))
+    == "Hugo Daniel Amara Bea Jonas Emil Lucy Mei"
+  expect obstacle_for(week, "Amara") == :refereeing and obstacle_for(week, "Greta") is none
+  for id in [1, 5] { expect week.obstacle(who("Amara"), fixture(id)) is none }
 }

@@ -52,7 +52,7 @@ fn fixture(
   referee_name: Str,
 ) -> Fixture {
   referee = people.first_where(it => it.name == referee_name) else panic("no such referee")
-  Fixture { id, period, building, home, away, referee }
+  Fixture { id, period, building, home, away, usual_referee: referee }
 }
 
 pub const lunch_league = League {

@@ -17,7 +17,7 @@ test "nobody is due in two places at once" {
     for game in lunch_league.fixtures {
       if game.home.has(person) { periods.push(game.period) }
       if game.away.has(person) { periods.push(game.period) }
-      if game.referee.is_same_as(person) { periods.push(game.period) }
+      if game.usual_referee.is_same_as(person) { periods.push(game.period) }
     }
 
     for due in periods { expect periods.count(it => it.overlaps(due)) == 1 }

@@ -52,7 +52,7 @@ view Heading() {
           "{wording.day_name(@fixture.period.day, week.today)}, {@fixture.period.hours()}"
         </li>
         <li><Icon name={icons.map_pin}/>"{@fixture.building.label} gym"</li>
-        <li><Icon name={icons.flag}/>"Referee: {@fixture.referee.name}"</li>
+        <li><Icon name={icons.flag}/>"Referee: {week.plan.referee(@fixture).name}"</li>
       </ul>
     </div>
     <label>

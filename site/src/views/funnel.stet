@@ -94,7 +94,7 @@ fn details(plan: Plan, sheet: Sheet, found: Finding) -> List<Text> {
   match found.verdict {
     :unavailable(:playing) => sheets.filter(it => it.has_regular(person)).map(team_and_hours)
     :unavailable(:refereeing) =>
-      matches.filter(it => it.referee.is_same_as(person)).map(it => it.title())
+      matches.filter(it => plan.referees(person, it)).map(it => it.title())
     :unavailable(:borrowed) => sheets.filter(it => it.borrows(person)).map(team_and_hours)
     :unavailable(:in_meeting) => person.meetings
       .filter(it => it.period.overlaps(period))

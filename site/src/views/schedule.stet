@@ -64,6 +64,6 @@ view Booking(fixture: Fixture, on.open: Int) {
         <small class={tone(state)}>{wording.headline(state)}</small>
       </button>
     }
-    <small class="muted">"Ref: {fixture.referee.name}"</small>
+    <small class="muted">"Ref: {week.plan.referee(fixture).name}"</small>
   </article>
 }
