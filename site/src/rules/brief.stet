@@ -167,3 +167,28 @@ pub spec fn keeps_rules(plan: Plan) -> Bool {
     and nobody_is_double_booked(plan.sheets)
     and counts_on_no_dropout(plan)
 }
+
+// They work in the building or are its usual referee, and have no meeting, match of their own team
+// or other refereeing at that time.
+pub spec fn is_free_to_referee(league: League, appointments: [Appointment], person: Person, fixture: Fixture) -> Bool {
+  (person.building == fixture.building or person.name == fixture.usual_referee.name)
+    and (every meeting in person.meetings { not meeting.period.overlaps(fixture.period) })
+    and every other in league.fixtures {
+      if other.period.overlaps(fixture.period) {
+        not is_due_to_play(person, other)
+          and (other.id == fixture.id or referee_of(appointments, other).name != person.name)
+      }
+    }
+}
+
+pub spec fn should_be_offered_as_referee(plan: Plan, person: Person, fixture: Fixture) -> Bool {
+  plan.league.people.has(person)
+    and is_free_to_referee(plan.league, plan.appointments, person, fixture)
+    and not is_out_on(plan, person, fixture.period.day)
+}
+
+// The usual referee comes first, and the rest go by name.
+pub spec fn is_offered_before(fixture: Fixture, a: Person, b: Person) -> Bool {
+  usual = fixture.usual_referee.name
+  a.name == usual or (b.name != usual and a.name <= b.name)
+}

@@ -1,0 +1,33 @@
+// Who can referee a match, and the order in which they're offered.
+import ./brief { is_free_to_referee, is_offered_before, should_be_offered_as_referee }
+import ./league { Fixture, Person }
+import ./plan { Plan }
+
+// This leaves out whether they've dropped out, since a referee who does so stays until replaced.
+pub fn can_referee(plan: Plan, person: Person, fixture: Fixture) -> Bool {
+  claim result == is_free_to_referee(plan.league, plan.appointments, person, fixture)
+
+  period = fixture.period
+  (person.building == fixture.building or person.is_same_as(fixture.usual_referee))
+    and not person.is_in_meeting(period)
+    and not plan.league.is_playing(person, period)
+    and not plan.league.fixtures.any(other => {
+      other.id != fixture.id and other.period.overlaps(period) and plan.referees(person, other)
+    })
+}
+
+// The usual referee comes first, and the rest go by name.
+pub fn referee_choices(plan: Plan, fixture: Fixture) -> List<Person> {
+  claim every person: Person {
+    result.has(person) == should_be_offered_as_referee(plan, person, fixture)
+  }
+
+  claim result.all_distinct(it => it.name)
+  claim every i in 1..result.size { is_offered_before(fixture, result[i - 1], result[i]) }
+
+  plan.league.people
+    .filter(
+      it => can_referee(plan, it, fixture) and not plan.has_dropped_out(it, fixture.period.day)
+    )
+    .sorted_by(it => (not it.is_same_as(fixture.usual_referee), it.name[..]))
+}
