@@ -4,7 +4,7 @@
 import ./cover { is_cover }
 import ./figures {
   appearances_of, combined_rating, distance_from_usual, distance_with, holds, open_positions,
-  referee_of, seat_at, team_rating, was_asked_no_later,
+  referee_of, seat_at, stands_in, team_rating, was_asked_no_later,
 }
 import ./league { Fixture, League, Person, Position }
 import ./period { Day }
@@ -191,4 +191,19 @@ pub spec fn should_be_offered_as_referee(plan: Plan, person: Person, fixture: Fi
 pub spec fn is_offered_before(fixture: Fixture, a: Person, b: Person) -> Bool {
   usual = fixture.usual_referee.name
   a.name == usual or (b.name != usual and a.name <= b.name)
+}
+
+pub spec fn is_standing_in_during(plan: Plan, person: Person, fixture: Fixture) -> Bool {
+  any sheet in plan.sheets {
+    sheet.fixture.period.overlaps(fixture.period) and stands_in(person, sheet)
+  }
+}
+
+// What has to stay true of every referee whom a captain has chosen.
+pub spec fn appointments_hold(league: League, appointments: [Appointment]) -> Bool {
+  appointments.all_distinct(it => it.fixture.id) and every it in appointments {
+    league.fixtures.has(it.fixture)
+      and league.people.has(it.person)
+      and is_free_to_referee(league, appointments, it.person, it.fixture)
+  }
 }

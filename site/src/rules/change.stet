@@ -3,11 +3,11 @@ import ./brief { can_be_completed, none_is_nearer }
 import ./dead_ends { an_offer_completes_the_team, leaves_no_dead_end, someone_is_offered }
 import ./desk { Desk }
 import ./effects {
-  is_allowed, limits_follow, only_adds_picks, picks_follow, refusals_follow, season_follows,
-  seats_follow, turns_follow,
+  is_allowed, limits_follow, only_adds_picks, picks_follow, referees_follow, refusals_follow,
+  season_follows, seats_follow, turns_follow,
 }
 import ./figures { distance_with }
-import ./league { Person }
+import ./league { Fixture, Person }
 import ./plan { Limits, Place, Refusal }
 import ./shortlist { most_level, shortlist }
 
@@ -22,6 +22,7 @@ pub type Change =
   | withdraw_refusal(Refusal)
   | pick_the_rest(sheet: Size)
   | set_limits(Limits)
+  | set_referee(Fixture, Person)
   | finish_day(played: List<Place>)
   | start_season
 
@@ -33,6 +34,7 @@ pub fn apply(edit desk: Desk, change: Change) {
   claim if succeeds { refusals_follow(change, before, desk.plan) }
   claim if succeeds { turns_follow(change, before, desk.plan) }
   claim if succeeds { limits_follow(change, before, desk.plan) }
+  claim if succeeds { referees_follow(change, before, desk.plan) }
   claim if succeeds { season_follows(change, before, desk.plan) }
   claim if fails { identical(desk, old desk) }
   claim desk.plan.league == before.league
@@ -48,6 +50,7 @@ pub fn apply(edit desk: Desk, change: Change) {
     :withdraw_refusal(refusal) => desk.withdraw_refusal(refusal)
     :pick_the_rest(sheet) => pick_the_rest(edit desk, sheet)
     :set_limits(limits) => desk.set_limits(limits)
+    :set_referee(fixture, person) => desk.set_referee(fixture, person)
     :finish_day(played) => desk.finish_day(played)
     :start_season => desk.start_season()
   }

@@ -1,7 +1,7 @@
 // One click, from the saved week that it finds to the one that it leaves.
 import ./change { Change, apply }
 import ./effects {
-  is_allowed, limits_follow, picks_follow, refusals_follow, season_follows, seats_follow,
+  is_allowed, limits_follow, picks_follow, referees_follow, refusals_follow, season_follows, seats_follow,
   turns_follow,
 }
 import ./league { League }
@@ -18,6 +18,7 @@ pub fn saved_after(league: League, saved: Saved, change: Change) -> Saved {
       and refusals_follow(change, before, after)
       and turns_follow(change, before, after)
       and limits_follow(change, before, after)
+      and referees_follow(change, before, after)
       and season_follows(change, before, after)
   }
 

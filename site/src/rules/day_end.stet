@@ -5,7 +5,7 @@ import ./season { FinishedSheet, Gap }
 import ./sheet { Seat, Sheet }
 import ./time_passing {
   clears_todays_refusals, clears_todays_seats, is_listed_no_later, is_record_of, is_todays_pick,
-  records_today,
+  puts_back_todays_referees, records_today,
 }
 
 // They go by start time, home team first, and then in the order of the cards.
@@ -53,13 +53,21 @@ fn record_of(sheet: Sheet, week: Week) -> FinishedSheet {
   }
 }
 
-// Today's matches come round again, with nobody missing and no refusals.
+// Today's matches come round again, with nobody missing, no refusals and their usual referees.
 pub fn reopen_todays_matches(edit plan: Plan) {
-  claim identical(plan, Plan { ..old plan, sheets: plan.sheets, refusals: plan.refusals })
+  claim identical(plan, Plan {
+    ..old plan,
+    sheets: plan.sheets,
+    refusals: plan.refusals,
+    appointments: plan.appointments,
+  })
+
   claim clears_todays_seats(old plan, plan) and clears_todays_refusals(old plan, plan)
+  claim puts_back_todays_referees(old plan, plan)
 
   finished = plan.league.fixtures.filter(it => it.period.day == plan.calendar.today)
   plan.refusals.retain(no => not finished.any(fixture => fixture.id == no.fixture_id))
+  plan.appointments.retain(it => it.fixture.period.day != plan.calendar.today)
   plan.sheets = plan.sheets.map(it => if plan.is_today(it) { with_all_present(it) } else { it })
 }
 

@@ -1,18 +1,19 @@
 // The league's desk holds the plan, and every change goes through it.
 import ./brief {
-  can_be_completed, is_out_on, is_within, keeps_rules, may_be_asked, may_hold,
+  appointments_hold, can_be_completed, is_out_on, is_within, keeps_rules, may_be_asked, may_hold,
   nobody_is_double_booked, should_be_offered,
 }
 import ./calendar { Calendar }
 import ./day_end { record_of_today, reopen_todays_matches, todays_picks }
 import ./dead_ends { leaves_no_dead_end }
 import ./effects {
-  costs_a_turn, dates_only, goes_last, is_vacated_by_dropout, may_come_back, may_refuse,
-  vacates_only, with_status,
+  appoints_only, costs_a_turn, dates_only, goes_last, is_vacated_by_dropout, may_come_back,
+  may_referee, may_refuse, vacates_only, with_status,
 }
 import ./figures { appearances_of, holds, is_lent_that_day, seat_at, stands_in, team_rating }
 import ./league { Fixture, League, Person }
-import ./plan { Ask, Limits, Place, Plan, Refusal }
+import ./plan { Appointment, Ask, Limits, Place, Plan, Refusal }
+import ./referees { can_referee, referee_choices }
 import ./season { Season }
 import ./shape { dates_asks_in_order, follows_the_fixtures, names_no_stranger, repeats_no_answer }
 import ./sheet { Status }
@@ -20,16 +21,18 @@ import ./shortlist { shortlist }
 import ./time_passing {
   adds_the_day, begins_a_season, clears_todays_refusals, clears_todays_seats, costs_turns,
   counts_late_yeses, files_today, keeps_appearances, moves_the_clock, picks_become_places,
-  places_held, yet_to_say_yes,
+  places_held, puts_back_todays_referees, yet_to_say_yes,
 }
 
 pub type Objection =
   | out_of_date
   | over_rating_cap(team: Text, rating: Int)
   | over_appearance_cap(name: Text, appearances: Int)
+  | standing_in(name: Text, team: Text)
 
 pub type Desk { pub readonly plan: Plan }
   claim keeps_rules(@plan)
+  claim appointments_hold(@plan.league, @plan.appointments)
   // Saving relies on these.
   claim follows_the_fixtures(@plan)
   claim names_no_stranger(@plan)
@@ -357,12 +360,64 @@ fn objection_to(plan: Plan, limits: Limits) -> Objection? {
   none
 }
 
+// Someone who is picked as a substitute at that time is refused, so no captain loses one unawares.
+pub fn Desk.set_referee(edit self, fixture: Fixture, person: Person) {
+  require @plan.league.fixtures.has(fixture)
+  claim succeeds == may_referee(old @plan, person, fixture)
+  claim identical(@plan, Plan { ..old @plan, appointments: @plan.appointments })
+  claim if fails {
+    identical(self, old self)
+  } else {
+    appoints_only(old @plan, @plan, fixture, person)
+  }
+
+  if not referee_choices(@plan, fixture).has(person) { fail Objection.out_of_date }
+  for sheet in @plan.sheets {
+    if sheet.fixture.period.overlaps(fixture.period) and sheet.borrows(person) {
+      fail Objection.standing_in(person.name, sheet.team)
+    }
+  }
+
+  if @plan.referees(person, fixture) { return }
+  @plan.appointments.retain(it => it.fixture.id != fixture.id)
+  if not person.is_same_as(fixture.usual_referee) {
+    @plan.appointments.push(Appointment { fixture, person })
+  }
+}
+
+// Brings back saved referees all at once, since one may only be free because another replaced them.
+// Any who break a rule are then left out, the latest first.
+pub fn Desk.restore_referees(edit self, appointments: [Appointment]) {
+  spec before = old @plan
+  proved require every sheet in before.sheets {
+    every seat in sheet.seats { seat.status is :present }
+  }
+
+  proved require appointments.all_distinct(it => it.fixture.id)
+  proved require every it in appointments {
+    before.league.fixtures.has(it.fixture) and before.league.people.has(it.person)
+  }
+
+  claim identical(@plan, Plan { ..before, appointments: @plan.appointments })
+  claim if appointments_hold(before.league, appointments) { @plan.appointments == appointments }
+
+  @plan.appointments = appointments
+  loop {
+    decreases @plan.appointments.size
+
+    at = @plan.appointments.find_last_where(it => not can_referee(@plan, it.person, it.fixture))
+      else return
+    _ = @plan.appointments.remove(at)
+  }
+}
+
 // Today's picks that aren't among `played` didn't play.
 pub fn Desk.finish_day(edit self, played: [Place]) {
   spec before = old @plan
   claim @plan.league == before.league and @plan.limits == before.limits
   claim moves_the_clock(before, @plan)
   claim clears_todays_seats(before, @plan) and clears_todays_refusals(before, @plan)
+  claim puts_back_todays_referees(before, @plan)
   claim counts_late_yeses(before, @plan, played)
   claim adds_the_day(before, @plan, played)
   claim keeps_appearances(before, @plan, played)
@@ -404,6 +459,7 @@ fn Desk.close_day(edit self) {
     and @plan.asks == before.asks
   claim moves_the_clock(before, @plan)
   claim clears_todays_seats(before, @plan) and clears_todays_refusals(before, @plan)
+  claim puts_back_todays_referees(before, @plan)
   claim files_today(before, before.season, @plan.season)
   claim every person in before.league.people {
     appearances_of(@plan, person) == appearances_of(before, person)

@@ -1,5 +1,5 @@
 import ../sample/fixtures { lunch_league }
-import ./helpers { first_names, middle, outside, setter, thursday_setter, tuesday, who }
+import ./helpers { first_names, fixture, middle, outside, setter, thursday_setter, tuesday, who }
 
 fn three_missing() -> Desk {
   var desk = Desk(lunch_league)
@@ -94,4 +94,35 @@ test "a cap can come down as far as the picks that are made, and no further" {
     3,
   )
   desk.set_limits(Limits { rating: 28, appearances: 3 })
+}
+
+test "a substitute can't referee at the same time, but can earlier that day" {
+  var desk = three_missing()
+  desk.pick(setter, who("Amara"))
+  expect desk.set_referee(fixture(3), who("Amara")) fails Objection.standing_in(
+    "Amara Diallo",
+    "Net Profit",
+  )
+  desk.set_referee(fixture(1), who("Amara"))
+  expect desk.plan.referee(fixture(1)) == who("Amara")
+    and desk.plan.seat(setter).borrows(who("Amara"))
+}
+
+test "a usual referee who is standing in at an overlapping match can't be put back" {
+  var desk = three_missing()
+  desk.set_referee(fixture(2), who("Will"))
+  desk.pick(middle, who("Daniel"))
+  expect desk.set_referee(fixture(2), who("Daniel")) fails Objection.standing_in(
+    "Daniel Mensah",
+    "Net Profit",
+  )
+  desk.release(middle, who("Daniel"))
+  desk.set_referee(fixture(2), who("Daniel"))
+  expect desk == three_missing()
+}
+
+test "only someone who is offered can be made a referee" {
+  var desk = three_missing()
+  person = who(each("Jonas", "Felix", "Daniel", "Will", "Priya"))
+  expect desk.set_referee(fixture(3), person) fails Objection.out_of_date
 }

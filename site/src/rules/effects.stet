@@ -1,16 +1,16 @@
 // What each change does to the week, and what it leaves alone, written out for the prover.
-import ./brief { can_be_completed, is_within, none_is_nearer, should_be_offered }
+import ./brief { can_be_completed, is_standing_in_during, is_within, none_is_nearer, should_be_offered, should_be_offered_as_referee }
 import ./change { Change }
 import ./figures {
-  day_asked, distance_with, holds, is_lent_that_day, seat_at, stands_in, team_rating,
+  day_asked, distance_with, holds, is_lent_that_day, referee_of, seat_at, stands_in, team_rating,
   was_asked_no_later,
 }
-import ./league { Person }
+import ./league { Fixture, Person }
 import ./plan { Ask, Place, Plan, Refusal }
 import ./sheet { Seat, Sheet, Status }
 import ./time_passing {
   adds_the_day, begins_a_season, counts_late_yeses, is_for_today, keeps_appearances,
-  moves_the_clock, plays_today,
+  moves_the_clock, plays_today, puts_back_todays_referees,
 }
 
 // The same week, apart from who is in one seat.
@@ -82,6 +82,7 @@ pub spec fn is_allowed(change: Change, plan: Plan) -> Bool {
     :refuse(place, person) => plan.has(place) and may_refuse(plan, place, person)
     :come_back(place) => plan.has(place) and may_come_back(plan, place)
     :set_limits(limits) => is_within(plan, limits)
+    :set_referee(fixture, person) => may_referee(plan, person, fixture)
     :drop_out(_) | :withdraw_refusal(_) | :pick_the_rest(_) | :finish_day(_) | :start_season => true
   }
 }
@@ -93,6 +94,12 @@ pub spec fn may_refuse(plan: Plan, place: Place, person: Person) -> Bool {
   holds(person, seat_at(plan, place)) or every sheet in plan.sheets {
     not (sheet.fixture.id == plan.sheets[place.sheet].fixture.id and stands_in(person, sheet))
   }
+}
+
+// Someone who is picked as a substitute at that time has to be released first.
+pub spec fn may_referee(plan: Plan, person: Person, fixture: Fixture) -> Bool {
+  should_be_offered_as_referee(plan, person, fixture)
+    and not is_standing_in_during(plan, person, fixture)
 }
 
 pub spec fn may_come_back(plan: Plan, place: Place) -> Bool {
@@ -182,6 +189,24 @@ pub spec fn turns_follow(change: Change, before: Plan, after: Plan) -> Bool {
 
 pub spec fn limits_follow(change: Change, before: Plan, after: Plan) -> Bool {
   after.limits == if change is :set_limits(limits) { limits } else { before.limits }
+}
+
+// This person is now the match's referee, and every other match has the one that it had.
+pub spec fn appoints_only(before: Plan, after: Plan, fixture: Fixture, person: Person) -> Bool {
+  referee_of(after.appointments, fixture).name == person.name
+    and every other in before.league.fixtures {
+      other.id == fixture.id
+        or referee_of(after.appointments, other) == referee_of(before.appointments, other)
+    }
+}
+
+// A referee stays until they're replaced or their match is finished, even if they drop out.
+pub spec fn referees_follow(change: Change, before: Plan, after: Plan) -> Bool {
+  match change {
+    :set_referee(fixture, person) => appoints_only(before, after, fixture, person)
+    :finish_day(_) => puts_back_todays_referees(before, after)
+    else => after.appointments == before.appointments
+  }
 }
 
 // Only finishing a day or starting a season moves the clock or touches History.

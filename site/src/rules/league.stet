@@ -84,6 +84,14 @@ pub fn League.person_named(self, name: Str) -> Person? {
   @people.first_where(person => person.name == name)
 }
 
+pub fn League.fixture_with_id(self, id: Int) -> Fixture? {
+  claim every fixture: Fixture {
+    (result == fixture) == (@fixtures.has(fixture) and fixture.id == id)
+  }
+
+  @fixtures.first_where(fixture => fixture.id == id)
+}
+
 pub fn League.is_playing(self, person: Person, period: Period) -> Bool {
   @fixtures.any(fixture => fixture.period.overlaps(period) and fixture.has_player(person))
 }

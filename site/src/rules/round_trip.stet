@@ -4,7 +4,7 @@ import ./desk { can_borrow }
 import ./figures { appearances_of, holds, seat_at, stands_in, team_rating }
 import ./league { Person }
 import ./plan { Place, Plan }
-import ./saved { Absence, Saved, SavedAsk, SavedRefusal }
+import ./saved { Absence, Saved, SavedAsk, SavedReferee, SavedRefusal }
 import ./sheet { Seat, Sheet }
 
 pub spec fn is_about(absence: Absence, sheet: Sheet, seat: Seat) -> Bool {
@@ -48,6 +48,12 @@ pub spec fn records_turns(asks: [SavedAsk], plan: Plan) -> Bool {
     and every i, ask in plan.asks { asks[i].name == ask.person.name and asks[i].day == ask.day }
 }
 
+pub spec fn records_referees(referees: [SavedReferee], plan: Plan) -> Bool {
+  referees.size == plan.appointments.size and every i, it in plan.appointments {
+    referees[i].fixture_id == it.fixture.id and referees[i].name == it.person.name
+  }
+}
+
 pub spec fn records(saved: Saved, plan: Plan) -> Bool {
   saved.calendar == plan.calendar
     and saved.season == plan.season
@@ -55,6 +61,7 @@ pub spec fn records(saved: Saved, plan: Plan) -> Bool {
     and records_seats(saved.absences, plan)
     and records_refusals(saved.refusals, plan)
     and records_turns(saved.asks, plan)
+    and records_referees(saved.referees, plan)
 }
 
 // These absences' seats are vacant, and everyone else is present.

@@ -4,10 +4,10 @@ import ./calendar { Calendar }
 import ./desk { Desk, can_borrow }
 import ./figures { holds, seat_at }
 import ./league { League }
-import ./plan { Ask, Limits, Place, Plan, Refusal }
+import ./plan { Appointment, Ask, Limits, Place, Plan, Refusal }
 import ./round_trip {
   a_pick_still_fits, is_about, is_true_of, is_vacated, lacks_only_picks, records, records_turns,
-  records_refusals, records_seats,
+  records_referees, records_refusals, records_seats,
 }
 import ./season { Season }
 import ./shape { follows_the_fixtures, seats_are_told_apart }
@@ -23,6 +23,8 @@ pub data SavedRefusal is Json { fixture_id: Int, name: Text }
 
 pub data SavedAsk is Json { name: Text, day: Size }
 
+pub data SavedReferee is Json { fixture_id: Int, name: Text }
+
 pub data Saved {
   calendar: Calendar = Calendar {},
   season: Season = Season {},
@@ -30,6 +32,8 @@ pub data Saved {
   absences: List<Absence> = [],
   refusals: List<SavedRefusal> = [],
   asks: List<SavedAsk> = [],
+  // A match that isn't here has its usual referee.
+  referees: List<SavedReferee> = [],
 }
 
 pub Saved is Json {
@@ -79,6 +83,10 @@ pub fn save(plan: Plan) -> Saved {
       name: it.person.name,
     }),
     asks: plan.asks.map(it => SavedAsk { name: it.person.name, day: it.day }),
+    referees: plan.appointments.map(it => SavedReferee {
+      fixture_id: it.fixture.id,
+      name: it.person.name,
+    }),
   }
 }
 
@@ -99,6 +107,9 @@ pub fn restore(league: League, saved: Saved) -> Desk {
   restore_turns(edit desk, saved.asks)
   restore_refusals(edit desk, saved.refusals)
 
+  // Referees come before picks, since a usual referee who was replaced may have been picked.
+  desk.restore_referees(appointments_in(league, saved.referees))
+
   // Everyone drops out first, since a pick may only fit the cap without the other missing players.
   restore_vacancies(edit desk, saved.absences)
   restore_picks(edit desk, saved.absences)
@@ -111,6 +122,7 @@ pub fn is_all_back(saved: Saved, desk: Desk) -> Bool {
   saved.absences.all(it => kept.absences.has(it))
     and saved.refusals.all(it => kept.refusals.has(it))
     and saved.asks.all(it => kept.asks.has(it))
+    and saved.referees.all(it => kept.referees.has(it))
 }
 
 pub proof fn comes_back_the_same(desk: Desk) {
@@ -166,6 +178,34 @@ fn restore_refusals(edit desk: Desk, refusals: [SavedRefusal]) {
       panic("a new desk has no picks to object")
     }
   }
+}
+
+fn appointments_in(league: League, referees: [SavedReferee]) -> List<Appointment> {
+  claim result.all_distinct(it => it.fixture.id)
+  claim every it in result {
+    league.fixtures.has(it.fixture) and league.people.has(it.person)
+  }
+
+  claim every original: Desk {
+    if original.plan.league == league and records_referees(referees, original.plan) {
+      result == original.plan.appointments
+    }
+  }
+
+  var found = List<Appointment>()
+  for done, referee in referees {
+    invariant every original: Desk {
+      if original.plan.league == league and records_referees(referees, original.plan) {
+        found == original.plan.appointments[..done]
+      }
+    }
+
+    fixture = league.fixture_with_id(referee.fixture_id) else continue
+    person = league.person_named(referee.name) else continue
+    if found.all(it => it.fixture.id != fixture.id) { found.push(Appointment { fixture, person }) }
+  }
+
+  found
 }
 
 fn restore_vacancies(edit desk: Desk, absences: [Absence]) {

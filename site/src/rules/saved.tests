@@ -1,6 +1,7 @@
 import ./change { Change, apply }
 import ../sample/fixtures { lunch_league }
 import ./helpers { first_names, tuesday }
+import ./referees { referee_choices }
 import ./shortlist { shortlist }
 
 test "a saved pick that breaks a rule or names a stranger leaves its seat vacant" {
@@ -59,6 +60,36 @@ test "an ask that's dated out of order, or after today, is left out" {
   expect not is_all_back(saved, desk)
 }
 
+fn refereeing(entries: [(Int, Text)]) -> List<SavedReferee> {
+  entries.map(((fixture_id, name)) => SavedReferee { fixture_id, name })
+}
+
+test "a referee and a pick come back that are only free because someone replaced them" {
+  saved = Saved {
+    absences: [Absence { fixture_id: 3, regular: "Priya Nair", substitute: "Greta Hoffmann" }],
+    referees: refereeing([(3, "Daniel Mensah"), (2, "Will Baptiste")]),
+  }
+
+  expect save(restore(lunch_league, saved).plan) == saved
+}
+
+test "a saved referee who breaks a rule is left out, and so is one who was only free thanks to them" {
+  saved = Saved {
+    referees: refereeing([
+      (5, "Callum Reid"),
+      (5, "Theo Marsh"),
+      (2, "Marek Novak"),
+      (3, "Daniel Mensah"),
+      (4, "A Stranger"),
+      (99, "Theo Marsh"),
+    ]),
+  }
+
+  desk = restore(lunch_league, saved)
+  expect save(desk.plan).referees == refereeing([(5, "Callum Reid")])
+  expect not is_all_back(saved, desk)
+}
+
 type Move =
   | drop_out
   | come_back
@@ -70,6 +101,7 @@ type Move =
   | refuse
   | withdraw_refusal
   | set_limits
+  | set_referee
   | finish_day
   | start_season
 
@@ -99,6 +131,10 @@ fn change_for(plan: Plan, sheets: [Size], move: Move, choice: Size) -> Change? {
     :refuse => one_of(picks + offers, choice).map(it => Change.refuse(it.0, it.1))
     :withdraw_refusal => :withdraw_refusal(try one_of(plan.refusals, choice))
     :set_limits => :set_limits(Limits { rating: 32 + choice % 10, appearances: choice % 5 })
+    :set_referee => {
+      fixture = plan.sheets[try one_of(sheets, choice)].fixture
+      :set_referee(fixture, try one_of(referee_choices(plan, fixture), choice / sheets.size))
+    }
     :finish_day => :finish_day(picks.map(it => it.0).filter(it => (it.seat + choice) % 3 != 0))
     :start_season => :start_season
   }
@@ -128,7 +164,7 @@ test "whatever has been done comes back the same" (moves: [(Move, u8); 30]) {
 test "each kind of move takes effect and comes back, in both buildings" {
   moves: List<Move> = [
     :drop_out, :pick, :ask, :confirm, :release, :pick_the_rest, :refuse, :withdraw_refusal,
-    :come_back, :set_limits, :finish_day, :start_season,
+    :come_back, :set_limits, :set_referee, :finish_day, :start_season,
   ]
   expect Move.all.all(it => moves.has(it))
 

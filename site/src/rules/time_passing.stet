@@ -1,7 +1,7 @@
 // What finishing a day and starting a season do, written out for the prover.
 import ./day_end { todays_picks }
 import ./figures {
-  appearances_of, day_asked, holds, seat_at, stands_in, stood_in, team_rating, was_asked_no_later,
+  appearances_of, day_asked, holds, referee_of, seat_at, stands_in, stood_in, team_rating, was_asked_no_later,
 }
 import ./league { Person }
 import ./plan { Place, Plan, Refusal }
@@ -104,6 +104,17 @@ pub spec fn is_for_today(plan: Plan, no: Refusal) -> Bool {
 pub spec fn clears_todays_refusals(before: Plan, after: Plan) -> Bool {
   every no: Refusal {
     after.refusals.has(no) == (before.refusals.has(no) and not is_for_today(before, no))
+  }
+}
+
+pub spec fn puts_back_todays_referees(before: Plan, after: Plan) -> Bool {
+  every fixture in before.league.fixtures {
+    referee_of(after.appointments, fixture)
+      == if fixture.period.day == before.calendar.today {
+        fixture.usual_referee
+      } else {
+        referee_of(before.appointments, fixture)
+      }
   }
 }
 
