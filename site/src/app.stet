@@ -28,7 +28,7 @@ view Page() {
   <main>
     if week.has_lost_work {
       <p class="alert warning" role="alert">
-        "Some of what was saved in this browser couldn't be brought back. Check each team's ticks, picks and answers, and both caps."
+        "Some of what was saved in this browser couldn't be brought back. Check each team's ticks, picks and answers, the referees and both caps."
       </p>
     }
     <Today on.finish={show_finder()}/>

@@ -6,8 +6,12 @@ with test_tabs
 test "a first visit shows a team that has lost three players, an hour before its match" {
   tab = open_tab("/")
   expect tab.texts(css("h1")) == ["Net Profit v Spike Tickets"]
-  expect tab.texts(css(".facts li"))
-    == ["Starts in 60 minutes", "Today, 12:30–13:10", "Foundry gym", "Referee: Greta Hoffmann"]
+  expect tab.texts(css(".facts li")) == [
+    "Starts in 60 minutes",
+    "Today, 12:30–13:10",
+    "Foundry gym",
+    "Referee: Greta Hoffmann Change",
+  ]
   expect tab.texts(css(".player .shirt")) == ["6", "5", "7", "7", "5", "6"]
   expect tab.texts(css(".player.vacant b")) == ["Tomás", "Ingrid", "Priya"]
   expect figures(tab) == ["19", "36", "38"]

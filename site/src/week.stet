@@ -5,6 +5,7 @@ import widgets/toasts
 import ./rules/change { Change }
 import ./rules/click { saved_after }
 import ./rules/desk { Objection }
+import ./rules/league { Fixture }
 import ./rules/plan { Place, Plan }
 import ./rules/saved { Absence, Saved, is_all_back, restore }
 import ./sample/fixtures { lunch_league }
@@ -130,6 +131,13 @@ pub fn glimpse() -> Glimpse { Glimpse { plan: @plan, outside_changes: @outside_c
 // Finishes the day that the captain saw, unless anything has changed since.
 pub fn finish_day(seen: Glimpse, played: [Place]) -> Bool {
   if seen == glimpse() { return make(:finish_day(played)) }
+  warn(:out_of_date)
+  false
+}
+
+// Returns false, and says so, if another tab has finished the match that was due on that day.
+pub fn is_still_open(fixture: Fixture, match_day: Size) -> Bool {
+  if @plan.calendar.days_passed_on(fixture.period.day) == match_day { return true }
   warn(:out_of_date)
   false
 }

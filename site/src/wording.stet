@@ -24,7 +24,8 @@ pub fn objection(reason: Objection) -> Text {
     :out_of_date => "That wasn't done, because the week had just changed. Check it, and try again."
     :over_rating_cap(team, rating) => "{team} would be over the cap, with a rating of {rating}. Release one of their substitutes first."
     :over_appearance_cap(name, count) => "{name} would be over the cap, with {count.with_noun("appearance", "appearances")}. Release them from a match first."
-    :standing_in(name, team) => "{name} is standing in for {team} at that time. Release them from that match first."
+    :standing_in(name, team) =>
+      "{name} is standing in for {team} at that time. Release them from that match first."
   }
 }
 

@@ -18,7 +18,12 @@ pub spec fn is_due_to_play(person: Person, fixture: Fixture) -> Bool {
 }
 
 // They work in the building, and have no meeting, match or refereeing at that time.
-pub spec fn can_attend(league: League, appointments: [Appointment], person: Person, fixture: Fixture) -> Bool {
+pub spec fn can_attend(
+  league: League,
+  appointments: [Appointment],
+  person: Person,
+  fixture: Fixture,
+) -> Bool {
   person.building == fixture.building
     and (every meeting in person.meetings { not meeting.period.overlaps(fixture.period) })
     and every other in league.fixtures {
@@ -170,7 +175,12 @@ pub spec fn keeps_rules(plan: Plan) -> Bool {
 
 // They work in the building or are its usual referee, and have no meeting, match of their own team
 // or other refereeing at that time.
-pub spec fn is_free_to_referee(league: League, appointments: [Appointment], person: Person, fixture: Fixture) -> Bool {
+pub spec fn is_free_to_referee(
+  league: League,
+  appointments: [Appointment],
+  person: Person,
+  fixture: Fixture,
+) -> Bool {
   (person.building == fixture.building or person.name == fixture.usual_referee.name)
     and (every meeting in person.meetings { not meeting.period.overlaps(fixture.period) })
     and every other in league.fixtures {

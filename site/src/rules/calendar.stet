@@ -18,5 +18,10 @@ pub fn Calendar.next_match_day(self) -> Calendar {
   }
 }
 
+// What `days_passed` is when that day's open matches are played, which tells them from next week's.
+pub fn Calendar.days_passed_on(self, day: Day) -> Size {
+  if day == @today { @days_passed } else { @next_match_day().days_passed }
+}
+
 // Today and the next match day, which captains can already plan for.
 pub fn Calendar.open_days(self) -> List<Day> { Day.all.sorted_by(day => day != @today) }

@@ -50,6 +50,7 @@ pub fn apply(edit desk: Desk, change: Change) {
     :withdraw_refusal(refusal) => desk.withdraw_refusal(refusal)
     :pick_the_rest(sheet) => pick_the_rest(edit desk, sheet)
     :set_limits(limits) => desk.set_limits(limits)
+    // allow(slow-guard): It looks through just two days' matches, once for each click.
     :set_referee(fixture, person) => desk.set_referee(fixture, person)
     :finish_day(played) => desk.finish_day(played)
     :start_season => desk.start_season()

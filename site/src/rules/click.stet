@@ -1,8 +1,8 @@
 // One click, from the saved week that it finds to the one that it leaves.
 import ./change { Change, apply }
 import ./effects {
-  is_allowed, limits_follow, picks_follow, referees_follow, refusals_follow, season_follows, seats_follow,
-  turns_follow,
+  is_allowed, limits_follow, picks_follow, referees_follow, refusals_follow, season_follows,
+  seats_follow, turns_follow,
 }
 import ./league { League }
 import ./saved { Saved, restore, save }

@@ -1,5 +1,8 @@
 // What each change does to the week, and what it leaves alone, written out for the prover.
-import ./brief { can_be_completed, is_standing_in_during, is_within, none_is_nearer, should_be_offered, should_be_offered_as_referee }
+import ./brief {
+  can_be_completed, is_standing_in_during, is_within, none_is_nearer, should_be_offered,
+  should_be_offered_as_referee,
+}
 import ./change { Change }
 import ./figures {
   day_asked, distance_with, holds, is_lent_that_day, referee_of, seat_at, stands_in, team_rating,

@@ -20,6 +20,7 @@ h1 span { color: var(--muted-foreground); font-weight: 400 }
 }
 
 .facts li { align-items: center; display: flex; gap: 0.35rem; margin: 0 }
+.facts button { box-shadow: inset 0 0 0 1px var(--border); flex: none }
 
 .countdown {
   background: var(--regular);

@@ -7,6 +7,7 @@ import ../wording
 import ./court { Court }
 import ./funnel { Funnel }
 import ./progress { Progress }
+import ./referee { ChangeReferee, Referee }
 import ./strength { Strength }
 import ./vacancy { Vacancy }
 
@@ -38,6 +39,7 @@ pub view Finder() {
 }
 
 view Heading() {
+  var is_changing_referee = false
   live fixture = week.sheet.fixture
 
   <header>
@@ -52,7 +54,14 @@ view Heading() {
           "{wording.day_name(@fixture.period.day, week.today)}, {@fixture.period.hours()}"
         </li>
         <li><Icon name={icons.map_pin}/>"{@fixture.building.label} gym"</li>
-        <li><Icon name={icons.flag}/>"Referee: {week.plan.referee(@fixture).name}"</li>
+        <li>
+          <Icon name={icons.flag}/>
+          <Referee label="Referee" fixture={@fixture}/>
+          " "
+          <button class="small" aria-haspopup="dialog" on.click={@is_changing_referee = true}>
+            "Change"
+          </button>
+        </li>
       </ul>
     </div>
     <label>
@@ -68,4 +77,5 @@ view Heading() {
       </select>
     </label>
   </header>
+  if @is_changing_referee { <ChangeReferee on.close={@is_changing_referee = false}/> }
 }

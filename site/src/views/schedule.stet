@@ -4,6 +4,7 @@ import ../rules/outlook { Outlook, outlook }
 import ../rules/period { clock_text }
 import ../week
 import ../wording
+import ./referee { Referee }
 
 const opening = 11 * 60 + 30
 const closing = 14 * 60
@@ -64,6 +65,6 @@ view Booking(fixture: Fixture, on.open: Int) {
         <small class={tone(state)}>{wording.headline(state)}</small>
       </button>
     }
-    <small class="muted">"Ref: {week.plan.referee(fixture).name}"</small>
+    <small class="muted"><Referee label="Ref" fixture={fixture}/></small>
   </article>
 }

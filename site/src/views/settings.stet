@@ -20,7 +20,7 @@ pub view Settings(on.close) {
   action start_season() {
     skip if running
 
-    detail = "History is emptied, everyone's past appearances are cleared, and it's Week 1 again. Both caps, the order of turns, and all ticks, picks and answers stay."
+    detail = "History is emptied, everyone's past appearances are cleared, and it's Week 1 again. Both caps, the referees, the order of turns, and all ticks, picks and answers stay."
     if await dialog.confirm(
       "Start a new season?",
       detail: detail,
@@ -35,7 +35,7 @@ pub view Settings(on.close) {
   action start_over() {
     skip if running
 
-    detail = "Every team's ticks, picks and answers, and both caps, go back to how you first found them. History goes too, and it's Week 1, Tuesday again."
+    detail = "Every team's ticks, picks and answers, the referees and both caps go back to how you first found them. History goes too, and it's Week 1, Tuesday again."
     if await dialog.confirm(
       "Start over from the first visit?",
       detail: detail,
