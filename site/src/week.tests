@@ -1,7 +1,7 @@
 import json
 import test_tabs { BrowserTab, TabStorageArea, css, open_blank_tab, open_tab }
 import ./rules/plan { Place }
-import ./rules/saved { SavedAsk, SavedRefusal }
+import ./rules/saved { SavedAsk, SavedReferee, SavedRefusal }
 import ./reading { date, figures, finish_days, in_settings, offered, on_card, set_cap }
 
 with test_tabs
@@ -79,12 +79,19 @@ test "saving one cap keeps the other, which another tab has only just saved" {
 }
 
 // Every control that saves.
-type Control = click(Text) | cap(field: Text, text: Text) | start_over | finish_day | start_season
+type Control =
+  | click(Text)
+  | cap(field: Text, text: Text)
+  | referee(Text)
+  | start_over
+  | finish_day
+  | start_season
 
 fn use(tab: BrowserTab, control: Control) {
   match control {
     :click(label) => tab.click(label)
     :cap(field, text) => set_cap(tab, field, text)
+    :referee(name) => for label in ["Change", name] { tab.click(label) }
     :finish_day => finish_days(tab, 1)
     :start_season => in_settings(tab, ["New season…", "Start new season"])
     :start_over => in_settings(tab, ["Start over…", "Start over"])
@@ -105,6 +112,7 @@ const controls: List<Control> = [
   :click("Undo"),
   :cap("Rating cap", "35"),
   :cap("Appearance cap", "4"),
+  :referee("Theo Marsh"),
   :start_over,
   :finish_day,
   :start_season,
@@ -186,6 +194,23 @@ test "a week that was saved before there were seasons opens on the first Tuesday
     == ["Asked 26 days ago", "Asked 7 days ago", "Asked today", "Asked today"]
 }
 
+test "a week that was saved before referees could be changed opens with the usual ones" {
+  tab = open_tab("/")
+  tab.store(
+    :unsent,
+    "week",
+    """
+      \{"stet_version":2,"calendar":\{"week":1,"today":"thursday","days_passed":2},
+      "season":\{"is_first":true,"history":[]},"limits":\{"rating":38,"appearances":3},
+      "absences":[\{"fixture_id":5,"regular":"Priya Nair","is_confirmed":false}],
+      "refusals":[],"asks":[]}
+      """,
+  )
+  tab.reload()
+  expect date(tab) == "Week 1, Thursday" and not warns_of_a_loss(tab)
+  expect tab.texts(css(".referee, .player.vacant b")) == ["Referee: Jonas Weber", "Priya"]
+}
+
 test "the page still opens if what it saved is damaged" {
   tab = open_tab("/")
   tab.store(:unsent, "week", each("not json", `{"limits":{"rating":-1}}`))
@@ -218,6 +243,7 @@ const whole_week = json.encode(Saved {
   absences: [Absence { fixture_id: 3, regular: "Priya Nair", substitute: "Amara Diallo" }],
   refusals: [SavedRefusal { fixture_id: 5, name: "Ravi Menon" }],
   asks: [SavedAsk { name: "Nadia Karim", day: 0 }],
+  referees: [SavedReferee { fixture_id: 1, name: "Wen Zhao" }],
 })
 
 test "whatever part of a saved week is lost, the page says so until the next change" {
@@ -232,6 +258,8 @@ test "whatever part of a saved week is lost, the page says so until the next cha
     ("Amara Diallo", "Greta Hoffmann"),
     ("Ravi Menon", "A Stranger"),
     ("Nadia Karim", "A Stranger"),
+    ("Wen Zhao", "A Stranger"),
+    ("Wen Zhao", "Theo Marsh"),
   )
   area = each(TabStorageArea.unsent, :local)
   tab = open_tab("/")

@@ -4,13 +4,20 @@ import ../sample/fixtures { lunch_league }
 import ./change { Change }
 import ./click { saved_after }
 import ./plan { Place, Plan }
+import ./referees { referee_choices }
 import ./saved { Saved, restore }
 
 // What's known of one person. `played` leaves out the picks that they hold.
 data Line { name: Text, played: Int, days_since_asked: Int? }
 
 // The lines are in turn, so whoever was asked longest ago is first.
-type Ledger { saved: Saved = Saved {}, lines: List<Line>, week: Int = 1, day: Day = :tuesday }
+type Ledger {
+  saved: Saved = Saved {},
+  lines: List<Line>,
+  week: Int = 1,
+  day: Day = :tuesday,
+  referees: List<Text> = lunch_league.fixtures.map(it => it.usual_referee.name),
+}
 
 fn first_ledger() -> Ledger {
   lines = lunch_league.people.map(it => {
@@ -49,6 +56,10 @@ fn Ledger.finish_day(edit self, played: [Place]) {
     }
   }
 
+  for at, fixture in lunch_league.fixtures {
+    if fixture.period.day == @day { @referees[at] = fixture.usual_referee.name }
+  }
+
   (days, weeks, next) = if @day is :tuesday { (2, 0, Day.thursday) } else { (5, 1, Day.tuesday) }
   for edit line in @lines {
     line.days_since_asked = line.days_since_asked.map(it => it + days)
@@ -62,6 +73,7 @@ fn Ledger.finish_day(edit self, played: [Place]) {
 fn Ledger.make(edit self, change: Change) {
   match change {
     :ask(_, person) | :confirm(_, person) | :refuse(_, person) => @ask(person.name)
+    :set_referee(fixture, person) => @referees[fixture.id - 1] = person.name
     :finish_day(played) => @finish_day(played)
     :start_season => {
       for edit line in @lines { line.played = 0 }
@@ -74,6 +86,7 @@ fn Ledger.make(edit self, change: Change) {
   plan = @plan()
   held = picks(plan)
   expect (plan.calendar.week, plan.calendar.today) == (@week, @day)
+  expect lunch_league.fixtures.map(it => plan.referee(it).name) == @referees
   expect @lines == lunch_league.people.sorted_by(it => plan.turn(it)).map(person => Line {
     name: person.name,
     played: plan.appearances(person) - held.count(it => it.1 == person),
@@ -81,11 +94,19 @@ fn Ledger.make(edit self, change: Change) {
   })
 }
 
-test "appearances, turns and the clock agree with a plain ledger, week after week" {
+// Chooses anyone who is offered and isn't picked at that time.
+fn Ledger.change_referee(edit self, match_index: Int, choice: Int) {
+  (plan, fixture) = (@plan(), lunch_league.fixtures[match_index])
+  free = referee_choices(plan, fixture).filter(it => not plan.is_borrowed(it, fixture.period))
+  if not free.is_empty() { @make(:set_referee(fixture, free[choice % free.size])) }
+}
+
+test "appearances, turns, referees and the clock agree with a plain ledger, week after week" {
   set_time_limit(120s)
   var dice = random.new(each(1..=4)), ledger = first_ledger()
   for day in 1..=10 {
     for _ in 0..5 {
+      ledger.change_referee(dice.below(8), dice.below(64))
       sheet = dice.below(16)
       for _ in 0..2 { ledger.make(:drop_out(Place { sheet, seat: dice.below(6) })) }
       ledger.make(:pick_the_rest(sheet))

@@ -49,3 +49,10 @@ test "someone who can play after all returns behind their equals" {
   tab.click("Amara Diallo can play after all")
   expect offered(tab, "Priya") == "Ravi Amara Luis Owen Zainab"
 }
+
+test "it's the new referee who is left out for refereeing" {
+  tab = open_tab("/")
+  for label in ["Change", "Amara Diallo"] { tab.click(label) }
+  expect look_in(tab, "Refereeing at that time")
+    == "Amara Diallo; Net Profit v Spike Tickets; Daniel Mensah; Hard Drives v Dig Data"
+}

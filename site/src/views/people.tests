@@ -21,3 +21,16 @@ test "the roster sorts by who was asked longest ago" {
   expect tab.texts(css("tbody td:last-child"))[7..10]
     == ["Never asked", "Asked 61 days ago", "Asked 56 days ago"]
 }
+
+// The roster sorts in the page's language, and the choice of referees by plain comparison.
+test "the roster has its names in the order that referees are offered in" {
+  tab = open_tab("/")
+  tab.click("Roster")
+  var names = tab.texts(css("tbody b"))
+  for page in 2..=3 {
+    tab.click("Page {page}")
+    names += tab.texts(css("tbody b"))
+  }
+
+  expect names.size == 64 and names.is_sorted()
+}

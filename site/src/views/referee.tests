@@ -1,5 +1,5 @@
 import test_tabs { BrowserTab, css, open_tab }
-import ../reading { figures, finish_days, in_settings, offered, on_roster }
+import ../reading { date, figures, finish_days, in_settings, offered, on_roster }
 
 with test_tabs
 
@@ -138,4 +138,79 @@ test "a substitute isn't made a referee at the same time, and the captain is tol
   expect tab.texts(css("dialog .alert"))
     == ["{name} is standing in for Net Profit at that time. Release them from that match first."]
   expect tab.stored(:unsent, "week") == before
+}
+
+test "choosing the referee that a match already has adds no step to Undo" {
+  tab = with_theo_and_callum()
+  show(tab, "Today 12:30 · Net Profit")
+  appoint(tab, "Theo Marsh")
+  tab.click("Undo")
+  expect both_days(tab) == ["Ref: Theo Marsh", "Ref: Jonas Weber"]
+}
+
+test "a chosen referee who drops out stays through a reload, marked for that day alone" {
+  tab = open_tab("/")
+  appoint(tab, "Theo Marsh")
+  show(tab, "Thursday 12:00 · Net Profit")
+  appoint(tab, "Theo Marsh")
+  show(tab, "Today 11:45 · Set Theory")
+  tab.click("Theo Marsh is missing")
+  tab.reload()
+  expect tab.count(css(".alert")) == 0
+  expect both_days(tab) == ["Ref: Theo Marsh dropped out", "Ref: Theo Marsh"]
+}
+
+test "an open dialog follows what another tab does, and that tab sees the choice" {
+  (ours, theirs) = (open_tab("/"), open_tab("/"))
+  ours.click("Change")
+  show(theirs, "Today 11:45 · Set Theory")
+  theirs.click("Theo Marsh is missing")
+  expect listed(ours).size == 17 and not listed(ours).has("Theo Marsh")
+  choose(ours, "Noor Aziz")
+  expect on_matches(theirs, "Net Profit v Spike Tickets") == "Ref: Noor Aziz"
+}
+
+test "a choice changes nothing if another tab has finished that match" {
+  (ours, theirs) = (open_tab("/"), open_tab("/"))
+  ours.click("Change")
+  finish_days(theirs, each(1, 2))
+  choose(ours, "Nadia Karim")
+  expect ours.count(css("dialog")) == 0 and ours.has_text(css(".toast"), "try again")
+  expect both_days(ours) == ["Ref: Greta Hoffmann", "Ref: Jonas Weber"]
+}
+
+test "a choice for Thursday still counts if another tab has finished Tuesday" {
+  (ours, theirs) = (open_tab("/"), open_tab("/"))
+  show(ours, "Thursday 12:00 · Net Profit")
+  ours.click("Change")
+  finish_days(theirs, 1)
+  choose(ours, "Callum Reid")
+  expect date(ours) == "Week 1, Thursday" and in_heading(theirs) == "Referee: Callum Reid"
+}
+
+test "the dialog fits a small phone, with Cancel and any objection in view" {
+  set_time_limit(120s)
+  tab = open_tab("/")
+  tab.resize(340, 500)
+  tab.click("Pick Zainab Musa for Priya")
+  appoint(tab, "Zainab Musa")
+  for part in ["dialog", "dialog .alert", "dialog footer"] {
+    box = tab.bounding_box(css(part))
+    expect 0.0 <= box.x <= 340.0 - box.width and 0.0 <= box.y <= 500.0 - box.height
+  }
+
+  expect not tab.overflows_horizontally(css("dialog"))
+}
+
+test "on a small phone, a long name and its mark don't run into the next match" {
+  set_time_limit(120s)
+  tab = open_tab("/")
+  tab.resize(340, 700)
+  show(tab, "Thursday 12:15 · Service Desk")
+  appoint(tab, "Thandi Dlamini")
+  show(tab, "Thursday 13:00 · Out of Office")
+  for label in ["Thandi Dlamini is missing", "Matches"] { tab.click(label) }
+  marked = tab.bounding_box(css("article:has(.badge)"))
+  expect marked.y + marked.height
+    < tab.bounding_box(css("[aria-label='Dig Data v Out of Office']")).y
 }

@@ -32,5 +32,5 @@ button:hover { box-shadow: 0 0 0 2px var(--primary) }
 
 /* The words wrap on a phone, so each match needs more height to stay within its own time. */
 @media (max-width: 28rem) {
-  .calendar { grid-template-rows: auto 42rem }
+  .calendar { grid-template-rows: auto 46rem }
 }
