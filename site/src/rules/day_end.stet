@@ -55,6 +55,7 @@ fn record_of(sheet: Sheet, week: Week) -> FinishedSheet {
 
 // Today's matches come round again, with nobody missing, no refusals and their usual referees.
 pub fn reopen_todays_matches(edit plan: Plan) {
+  proved require every it in plan.appointments { plan.league.fixtures.has(it.fixture) }
   claim identical(plan, Plan {
     ..old plan,
     sheets: plan.sheets,

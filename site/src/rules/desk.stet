@@ -20,8 +20,8 @@ import ./sheet { Status }
 import ./shortlist { shortlist }
 import ./time_passing {
   adds_the_day, begins_a_season, clears_todays_refusals, clears_todays_seats, costs_turns,
-  counts_late_yeses, files_today, keeps_appearances, moves_the_clock, picks_become_places,
-  places_held, puts_back_todays_referees, yet_to_say_yes,
+  counts_late_yeses, files_today, is_as_played, keeps_appearances, moves_the_clock,
+  picks_become_places, places_held, puts_back_todays_referees, yet_to_say_yes,
 }
 
 pub type Objection =
@@ -371,6 +371,10 @@ pub fn Desk.set_referee(edit self, fixture: Fixture, person: Person) {
     appoints_only(old @plan, @plan, fixture, person)
   }
 
+  claim every anyone: Person {
+    appearances_of(@plan, anyone) == appearances_of(old @plan, anyone)
+  }
+
   if not referee_choices(@plan, fixture).has(person) { fail Objection.out_of_date }
   for sheet in @plan.sheets {
     if sheet.fixture.period.overlaps(fixture.period) and sheet.borrows(person) {
@@ -379,9 +383,17 @@ pub fn Desk.set_referee(edit self, fixture: Fixture, person: Person) {
   }
 
   if @plan.referees(person, fixture) { return }
+  spec before = @plan
   @plan.appointments.retain(it => it.fixture.id != fixture.id)
   if not person.is_same_as(fixture.usual_referee) {
     @plan.appointments.push(Appointment { fixture, person })
+  }
+
+  prove appoints_only(before, @plan, fixture, person)
+  prove every it in before.appointments {
+    if it.fixture.id != fixture.id and it.fixture.period.overlaps(fixture.period) {
+      it.person.name != person.name
+    }
   }
 }
 
@@ -436,6 +448,7 @@ pub fn Desk.finish_day(edit self, played: [Place]) {
   }
 
   @release_all(not_played)
+  prove is_as_played(@plan, before, played)
   @close_day()
 }
 

@@ -1,5 +1,7 @@
 // Who can referee a match, and the order in which they're offered.
 import ./brief { is_free_to_referee, is_offered_before, should_be_offered_as_referee }
+import ./desk { Desk }
+import ./figures { referee_of }
 import ./league { Fixture, Person }
 import ./plan { Plan }
 
@@ -30,4 +32,30 @@ pub fn referee_choices(plan: Plan, fixture: Fixture) -> List<Person> {
       it => can_referee(plan, it, fixture) and not plan.has_dropped_out(it, fixture.period.day)
     )
     .sorted_by(it => (not it.is_same_as(fixture.usual_referee), it.name[..]))
+}
+
+// Whatever captains have done, they haven't left a referee due in two places at once. Only the
+// league's own fixtures could do that.
+pub proof fn no_referee_is_double_booked(desk: Desk, fixture: Fixture) {
+  require desk.plan.league.fixtures.has(fixture)
+
+  spec plan = desk.plan
+  spec name = referee_of(plan.appointments, fixture).name
+  spec is_usual = name == fixture.usual_referee.name
+  claim every sheet in plan.sheets {
+    every seat in sheet.seats {
+      if sheet.fixture.period.overlaps(fixture.period) {
+        (is_usual or seat.regular.name != name)
+          and not (seat.status is :borrowed(substitute, _) and substitute.name == name)
+      }
+    }
+  }
+
+  claim every other in plan.league.fixtures {
+    if other.id != fixture.id
+        and other.period.overlaps(fixture.period)
+        and referee_of(plan.appointments, other).name == name {
+      is_usual and name == other.usual_referee.name
+    }
+  }
 }
