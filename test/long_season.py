@@ -40,6 +40,8 @@ CLICKS = [
     ("Priya Nair is missing", ".vacancy", 6),
     ("Pick Amara Diallo for Priya", ".substitute", 1),
     ("Amara Diallo said no", ".substitute", 0),
+    ("Change", "dialog li", 18),
+    ("Theo Marsh", "dialog", 0),
     ("Matches", ".gym article", 8),
     ("Roster", "table", 1),
     ("Substitutes", ".vacancy", 6),
