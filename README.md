@@ -46,7 +46,7 @@ These hold on every day of every week, and for any league, not just the sample. 
 
 **The lists**
 
-- **Nobody who is playing or refereeing at that time is offered.** That covers any match that overlaps by a minute, and those who are playing as substitutes. Players and referees are known by their names.
+- **Nobody who is playing or refereeing at that time is offered.** That covers any match that overlaps by a minute, those who are playing as substitutes, and whoever a captain has made a referee. Players and referees are known by their names.
 - **A list has exactly the people who qualify, and no name twice.** They work in the match's building, play the position, have no meeting then, have an appearance left, haven't refused this match and haven't dropped out that day. They also pass the next rule.
 - **A candidate is listed only if the other vacancies can still be filled within the rating cap,** each by a different person. Straight after any pick, the team can still be completed.
 - **Whoever leaves the team nearest its usual rating comes first, and equals go by who was asked longest ago.** The other vacancies count at their regulars' ratings.
@@ -57,28 +57,36 @@ These hold on every day of every week, and for any league, not just the sample. 
 **The changes**
 
 - **A refusal removes that person from that match alone.** It doesn't make them unavailable for any other match, or make anyone else unavailable.
-- **A change does its own work, and leaves every other seat, yes, refusal and cap as it was.** One that's turned down changes nothing.
+- **A change does its own work, and leaves every other seat, yes, refusal, referee and cap as it was.** One that's turned down changes nothing.
 - **The rules accept a pick exactly when that person is on the list.** [effects.stet](site/src/rules/effects.stet) says just as exactly when they accept each other change.
 - **A copied message, a yes or a no puts that person last in turn, dated today, and keeps everyone else's order and date.** So does playing without a yes. No other change costs a turn, not even a pick.
 - **No later change puts a pick over a cap, or makes it clash.** A team with a substitute is never over the rating cap. Someone who holds a pick is never over the appearance cap, in two places at once, or in a match that they've refused. That holds for a week that's loaded from storage too, even if it was edited by hand.
 - **Nobody who has dropped out on a day holds a substitute's place that day,** in a loaded week either. Ticking someone as missing vacates their own seat and those places, and no others. It isn't a refusal.
-- **A saved week comes back exactly the same,** through its JSON too, with every pick, yes and refusal, both caps, the order and dates of turns, the clock and History. That's for a league that hasn't changed in between.
+- **A saved week comes back exactly the same,** through its JSON too, with every pick, yes, refusal and referee, both caps, the order and dates of turns, the clock and History. That's for a league that hasn't changed in between.
+
+**Referees**
+
+- **The choice of referees has exactly the people on the roster who qualify, once each,** with the usual one first and the rest by name.
+- **The rules accept a choice exactly when that person is offered, and isn't picked as a substitute at that time.** They're then that match's one referee, and every other match keeps its own.
+- **Refereeing costs nobody an appearance or a turn,** and a change of referee moves no seat and leaves History alone.
+- **A referee stays until they're replaced or their day is finished,** even if they drop out. Undo and starting over are outside this claim.
+- **No referee holds a pick at the time of their match,** in a loaded week either. One who replaced the usual referee has no meeting, match of their own team or other refereeing then.
 
 **Days and seasons**
 
 - **A person's appearances are those that they began the season with, plus the teams that History has them standing in for, plus the picks that they hold.** Finishing a day takes off just their picks that didn't play, so none is lost or counted twice.
 - **Today's picks are listed once each, by start time, home team first, and then in card order.** Those who played without a yes take their turns in that order.
 - **Neither time passing nor a new season changes the order of turns.** An ask grows older by just the days that pass, and nobody is ahead in turn of someone who was asked longer ago.
-- **Finishing a day moves the clock on two days to Thursday, or five to Tuesday and a new week.** Today's matches are left with nobody missing and no refusals, and the other day's seats and refusals stay.
+- **Finishing a day moves the clock on two days to Thursday, or five to Tuesday and a new week.** Today's matches are left with nobody missing, no refusals and their usual referees, and the other day's seats, refusals and referees stay.
 - **History gains each of today's teams as it played,** with who stood in for whom, the empty places, the rating on court and the usual one. Apart from Undo and starting over, only a new season touches the earlier days, by emptying it.
-- **After a new season it's Week 1 on the same day, and only the picks that are held count as appearances.** Every seat, refusal, cap and turn stays.
+- **After a new season it's Week 1 on the same day, and only the picks that are held count as appearances.** Every seat, refusal, referee, cap and turn stays.
 
 The proofs stop at the edge of site/src/rules, and are about calls that don't panic. They don't cover the views, the browser's storage or the JavaScript that the compiler writes.
 
 ## What's checked as it runs
 
 - No two people on a roster or in a match share a name, and no two matches share an id. The proofs rely on that, and the sample league is checked as the page is built.
-- A change names a seat that exists, and a no comes from someone on the roster.
+- A change names a seat or a match that exists, and a no comes from someone on the roster.
 - A cap that's typed or loaded is within its range.
 - Nothing is saved over a week that the tab hasn't shown yet. The captain is told to check and try again.
 
@@ -87,9 +95,10 @@ The proofs stop at the edge of site/src/rules, and are about calls that don't pa
 - That each control makes the change that it names, "Copy message" included, that the week reaches the browser's storage, and that it outlasts a browser that's killed.
 - That a pick never adds a name to the team's other lists.
 - Undo, starting over and a second tab, including that its changes stop "Finish today".
-- Which boxes the dialog ticks at first, the teams that it names, and which match the page shows on the new day.
+- That the headings and Matches show a match's referee and the "dropped out" mark, that the choice of referees is in the roster table's order, and that a choice for a match that another tab has finished changes nothing.
+- Which boxes "Finish today" ticks at first, the teams that it names, and which match the page shows on the new day.
 - That the History screen has each day once, newest first, with the right opponents.
-- That a week from before there were seasons opens with nothing lost.
+- That a week from before there were seasons, or before referees could be changed, opens with nothing lost.
 - That a click answers within a second after 100 finished days, each with all 48 places borrowed. The slowest took about 150 ms.
 - Which of the equally level teams "Pick for me" takes, and that it fills six vacancies in the sample league within a second.
 - Which entries survive in a saved week that's damaged or was edited by hand, and that the page warns of any loss until the week is next changed.
@@ -102,11 +111,11 @@ The proofs stop at the edge of site/src/rules, and are about calls that don't pa
 - **A pick holds the place and uses an appearance at once,** so that two captains who share a browser can't count on the same person. It doesn't count as asking them, so trying out picks costs nobody their turn.
 - **Every tab follows its team to the new day,** whichever tab finished the last one. The tab that did so also goes back to the Substitutes screen.
 - **A "Finish today" that another tab has stopped closes,** and its boxes start afresh. That holds even if the other tab has since undone its change.
-- **Matches that start together are listed in the dialog one after the other,** in the league's order.
+- **Matches that start together are listed in "Finish today" one after the other,** in the league's order.
 - **A refusal covers both teams in the match.** It counts as being asked, so it moves that person behind their equals elsewhere.
 - **Someone who drops out isn't offered again that day.**
 - **A lower cap, or a returning player, is refused if it would put a pick over a cap.** The captain chooses whom to release first.
-- **Someone who is picked as a substitute can't be made a referee at the same time,** even the usual one, since nobody who holds a pick may be in two places at once. They're still in the dialog, and choosing them says which team has to release them first.
+- **Someone who is picked as a substitute can't be made a referee at the same time,** even the usual one, since nobody who holds a pick may be in two places at once. They're still offered, and choosing them says which team has to release them first.
 - **Choosing the referee that a match already has adds no step to Undo.**
 - **The referee dialog follows another tab's changes, but stays with the match that it opened on.** If that match is finished meanwhile, a choice changes nothing, and the captain is told to try again.
 - **If another tab changes a cap while League settings is being edited,** Save stops once to show the new value.
@@ -116,4 +125,4 @@ The proofs stop at the edge of site/src/rules, and are about calls that don't pa
 
 In site/src, rules/ has the rules and their proofs, sample/ has the made-up league, week.stet has the state, and views/ draws it.
 
-The page uses Stet's look, icons, avatars, tabs, dialogs, toasts, data table and undo. It leaves out the combobox, since a plain select suits sixteen team sheets, and tooltips, since the reasons that they'd hold have to be readable on a phone too. History and the list of who played don't use the data table, since each has one fixed order and nothing to sort or filter, and a day with nobody missing would have no row.
+The page uses Stet's look, icons, avatars, tabs, dialogs, toasts, data table and undo. It leaves out the combobox, since a plain select suits sixteen team sheets and a phone's keyboard would cover the short list of referees. It leaves out tooltips, since the reasons that they'd hold have to be readable on a phone too. History, the list of who played and the choice of referees don't use the data table, since each has one fixed order and nothing to sort or filter, and a day with nobody missing would have no row.
