@@ -42,53 +42,57 @@ The owner has settled these.
 
 ## What's proved
 
-These hold on every day of every week, and for any league, not just the sample. [brief.stet](site/src/rules/brief.stet), [effects.stet](site/src/rules/effects.stet) and [time_passing.stet](site/src/rules/time_passing.stet) spell them out for the prover. They work out ratings, appearances, vacancies and turns in [figures.stet](site/src/rules/figures.stet), and the code's own figures are proved to agree.
+These rules hold on every day of every week, and for any league, not just the sample. They all have the same limits:
+
+- Undo and "Start over…" replace the whole week, so they don't count as changes below. They're only tested.
+- The proofs cover the rules in site/src/rules. They don't cover the screens, the browser's storage or the JavaScript that the compiler writes, and they don't rule out a panic.
 
 **The lists**
 
-- **Nobody who is playing or refereeing at that time is offered.** That covers any match that overlaps by a minute, those who are playing as substitutes, and whoever a captain has made a referee. Players and referees are known by their names.
-- **A list has exactly the people who qualify, and no name twice.** They work in the match's building, play the position, have no meeting then, have an appearance left, haven't refused this match and haven't dropped out that day. They also pass the next rule.
+- **Nobody who is playing or refereeing at that time is offered as a substitute.** That covers any match that overlaps by a minute, those who are playing as substitutes, and whoever a captain has made a referee. Players and referees are known by their names.
+- **A list has exactly the people who qualify, and no name twice.** They work in the match's building, play the position, have no meeting then, have an appearance left, haven't refused this match and haven't dropped out that day. They also pass the rules just above and below this one.
 - **A candidate is listed only if the other vacancies can still be filled within the rating cap,** each by a different person. Straight after any pick, the team can still be completed.
 - **Whoever leaves the team nearest its usual rating comes first, and equals go by who was asked longest ago.** The other vacancies count at their regulars' ratings.
 - **"Pick for me" fills every place whenever that can be done,** and otherwise changes nothing. A team with a vacancy counts as stuck exactly when it can't be done.
 - **After "Pick for me", no allowed way of filling those vacancies would have been nearer the team's usual rating.** Above and below count alike, and the picks that were already made stay.
-- **A team counts as ready exactly when it has substitutes, no vacancy and a yes from each.** It counts as missing nobody exactly when all its regulars are there.
+- **A team counts as ready exactly when it has substitutes, no vacancy and a yes from each.** It counts as missing nobody exactly when all its regulars are there. Neither depends on the referee, who may have dropped out.
 
 **The changes**
 
 - **A refusal removes that person from that match alone.** It doesn't make them unavailable for any other match, or make anyone else unavailable.
 - **A change does its own work, and leaves every other seat, yes, refusal, referee and cap as it was.** One that's turned down changes nothing.
-- **The rules accept a pick exactly when that person is on the list.** [effects.stet](site/src/rules/effects.stet) says just as exactly when they accept each other change.
+- **A pick is accepted exactly when that person is on the list.** [effects.stet](site/src/rules/effects.stet) says exactly when every other kind of change is accepted.
 - **A copied message, a yes or a no puts that person last in turn, dated today, and keeps everyone else's order and date.** So does playing without a yes. No other change costs a turn, not even a pick.
 - **No later change puts a pick over a cap, or makes it clash.** A team with a substitute is never over the rating cap. Someone who holds a pick is never over the appearance cap, in two places at once, or in a match that they've refused. That holds for a week that's loaded from storage too, even if it was edited by hand.
-- **Nobody who has dropped out on a day holds a substitute's place that day,** in a loaded week either. Ticking someone as missing vacates their own seat and those places, and no others. It isn't a refusal.
+- **Nobody who has dropped out on a day holds a substitute's place that day,** even in a loaded week. Ticking someone as missing vacates their own seat and those places, and no others. It isn't a refusal.
 - **A saved week comes back exactly the same,** through its JSON too, with every pick, yes, refusal and referee, both caps, the order and dates of turns, the clock and History. That's for a league that hasn't changed in between.
 
 **Referees**
 
-- **The choice of referees has exactly the people on the roster who qualify, once each,** with the usual one first and the rest by name.
-- **The rules accept a choice exactly when that person is offered, and isn't picked as a substitute at that time.** They're then that match's one referee, and every other match keeps its own.
+- **The choice of referees has exactly the people who qualify, once each.** They work in the match's building or are its usual referee, haven't dropped out that day, and have no meeting, match of their own team or other refereeing then. The usual one comes first, and the rest go by name.
+- **A choice is accepted exactly when that person is offered, and isn't picked as a substitute at that time.** They're then that match's one referee, and every other match keeps its own.
 - **Refereeing costs nobody an appearance or a turn,** and a change of referee moves no seat and leaves History alone.
-- **A referee stays until they're replaced or their day is finished,** even if they drop out. Undo and starting over are outside this claim.
-- **No referee holds a pick at the time of their match,** in a loaded week either. One who replaced the usual referee has no meeting, match of their own team or other refereeing then.
+- **A referee stays until they're replaced or their day is finished,** even if they drop out.
+- **No referee is picked as a substitute at the time of their match,** even in a loaded week.
+- **Someone who replaces the usual referee has no meeting, match of their own team or other refereeing then.** That the league's timetable leaves the usual referees free is only tested, for the sample.
 
 **Days and seasons**
 
-- **A person's appearances are those that they began the season with, plus the teams that History has them standing in for, plus the picks that they hold.** Finishing a day takes off just their picks that didn't play, so none is lost or counted twice.
+- **A person's appearances are those that they began the season with, plus the teams that History has them standing in for, plus the picks that they hold.** Finishing a day gives back one for each pick that they didn't play, and no other is lost or counted twice.
 - **Today's picks are listed once each, by start time, home team first, and then in card order.** Those who played without a yes take their turns in that order.
 - **Neither time passing nor a new season changes the order of turns.** An ask grows older by just the days that pass, and nobody is ahead in turn of someone who was asked longer ago.
 - **Finishing a day moves the clock on two days to Thursday, or five to Tuesday and a new week.** Today's matches are left with nobody missing, no refusals and their usual referees, and the other day's seats, refusals and referees stay.
-- **History gains each of today's teams as it played,** with who stood in for whom, the empty places, the rating on court and the usual one. Apart from Undo and starting over, only a new season touches the earlier days, by emptying it.
+- **History gains each of today's teams as it played,** with who stood in for whom, the empty places, the rating on court and the usual one. Earlier days never change, until a new season empties History.
 - **After a new season it's Week 1 on the same day, and only the picks that are held count as appearances.** Every seat, refusal, referee, cap and turn stays.
 
-The proofs stop at the edge of site/src/rules, and are about calls that don't panic. They don't cover the views, the browser's storage or the JavaScript that the compiler writes.
+[brief.stet](site/src/rules/brief.stet), [effects.stet](site/src/rules/effects.stet) and [time_passing.stet](site/src/rules/time_passing.stet) spell these rules out for the prover. They work out ratings, appearances, vacancies and turns in [figures.stet](site/src/rules/figures.stet), and the code's own figures are proved to agree.
 
 ## What's checked as it runs
 
 - No two people on a roster or in a match share a name, and no two matches share an id. The proofs rely on that, and the sample league is checked as the page is built.
 - A change names a seat or a match that exists, and a no comes from someone on the roster.
 - A cap that's typed or loaded is within its range.
-- Nothing is saved over a week that the tab hasn't shown yet. The captain is told to check and try again.
+- Nothing is saved over a week that the tab hasn't shown yet. The captain is told to check and try again. This check can miss another tab's save from the last few milliseconds, which is then lost with no warning.
 
 ## What's only tested
 
