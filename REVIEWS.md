@@ -25,3 +25,29 @@ I saw each of these. None breaks SPEC.md, but each could hurt or mislead a capta
 5. **A reload ends Undo.** So after "Start over…" and a reload, the season can't be brought back.
 6. **Going back to the previous release drops changed referees.** With Theo as the referee, it shows Greta and no warning, and its next save leaves him out.
 7. **On a phone held sideways, an objection squeezes out the list of referees.** Choose someone who is picked as a substitute. At 640 × 300, no whole name is left in view. Cancel still works.
+
+## 2027-01-08, at 9bbc31f, a second look at the same code
+
+**No bug found.**
+
+### What I tried
+
+I looked where the review above didn't, on the built page in Chromium.
+
+- **What the page says, over 4,000 random steps against a separate model.** Each person's reason for being left out, the banner's figures and reasons, the messages, the copied lineup, the team chooser and the "Finish today" dialog always agreed with it. In 266 previews, the names that weren't struck out were exactly those left after the pick.
+- **The roster:** each column sorted both ways across its pages, a team filter, and searches with accents, punctuation and 5,000 characters.
+- **League settings:** saving again after a refused cap, Cancel and Escape, and two tabs editing the same cap. There, Save stops until "Keep mine" or "Use theirs" is pressed, and not just once as README.md has it.
+- **Keys and touch:** two quick Enters on eight buttons, a scroll that starts on Pick, and double taps with the processor 20 times slower.
+- **Other set-ups:** blocked storage, copying over plain HTTP, four other locales, dark mode and high contrast.
+- **Getting work back:** finishing 104 days and undoing each, a frozen tab that wakes, and a browser killed after Undo, after "Start over…" and after the device's clock went back.
+- **The largest search:** "Pick for me" with six vacancies on all 16 team sheets, under rating caps of 38 and 60. The slowest took 124 ms.
+
+### For the owner to decide
+
+I saw each of these. None breaks SPEC.md, but each could hurt or mislead a captain.
+
+1. **Enter on a "Played" box finishes the day without ticking it.** Press "Pick for me", and then Enter on "Finish today". The keyboard is now on Nadia Karim's box, and a second Enter finishes the day, however soon it comes. History says that all three places stayed empty. Undo brings the day back.
+2. **Any change in another tab ends Undo.** Finish a day, and tick Omar Haddad in a second tab. Undo is now disabled in the first, and History can't be edited, so a wrong "Played" counts for the rest of the season. The same tick makes "Start over…" final. README.md doesn't say so.
+3. **No time is allowed for changing buildings.** For Service Desk on Tuesday, tick Tariq Hussain. Omar Haddad is first on the list, and "Pick for me" takes him for 13:15 in the Boathouse. He plays in the Foundry until 13:10, which his entry doesn't mention.
+4. **A captain isn't told when another tab takes their substitute away.** Get Net Profit to "Ready to play" with "Pick for me". In a second tab, tick Aisha Rahman for Block Chain on Tuesday. Only that tab gets the notice. Net Profit's goes back to "1 place to fill", with no word of why.
+5. **Two copies of the page on one host share a week.** Serve it at /a/ and at /b/. "Start over…" in one wipes the other, with no notice there. Also, if another app on that host has stored `12` under the key `week`, a first visit warns of lost work.
