@@ -220,3 +220,22 @@ test "the dialog has all of today's teams and no others, and leads back to the t
   tab.click("Finish the day")
   expect tab.texts(css("h1")) == ["Dig Data v Out of Office"]
 }
+
+test "Enter on a box does nothing, and Space ticks it" {
+  tab = open_tab("/")
+  tab.click("Pick for me")
+  tab.press_in("Finish today", "enter")
+  expect tab.is_focused("Nadia Karim played for Tomás")
+  for _ in 0..2 { tab.press("enter") }
+  expect date(tab) == "Week 1, Tuesday"
+  expect listed(tab).size == 3 and ticked(tab).is_empty()
+
+  tab.press("space")
+  tab.press_in("Finish the day", "enter")
+  expect read_history(tab)[2..] == [
+    "Nadia Karim for Tomás Ferreira",
+    "Ingrid Solberg's place stayed empty",
+    "Priya Nair's place stayed empty",
+    "Rating on court 25, usually 36",
+  ]
+}
