@@ -239,3 +239,18 @@ test "Enter on a box does nothing, and Space ticks it" {
     "Rating on court 25, usually 36",
   ]
 }
+
+test "whichever control has the keyboard, only pressing Finish the day changes the week" {
+  set_time_limit(120s)
+  tab = with_two_yeses()
+  before = tab.stored(:unsent, "week")
+  tab.click("Finish today")
+  for _ in 0..each(0..tab.count(css("dialog :is(a, button, input, select, [tabindex])"))) {
+    tab.press("tab")
+  }
+
+  is_on_the_button = tab.is_focused("Finish the day")
+  key = each("enter", "space", "escape", "down")
+  tab.press(key)
+  expect (tab.stored(:unsent, "week") != before) == (is_on_the_button and key is "enter" | "space")
+}
