@@ -26,6 +26,7 @@ The owner has settled these.
 - **"Copy message" copies nothing if another tab has only just changed the week,** since the ask can't be recorded. The captain is told to try again.
 - **Copying the message of whoever is already last in turn adds no step to Undo,** if they were asked today. If that was on an earlier day, they now show as "Asked today".
 - **"Finish today" covers all of today's matches, even those with a vacancy.** Whoever played keeps the appearance, and if they had no yes for that place it counts as one, in the dialog's order. Whoever didn't play gets the appearance back, which is no refusal and costs no turn. If another tab changes anything while the dialog is open, nothing is finished.
+- **Only pressing "Finish the day" finishes it,** by pointer or keyboard. Enter on a "Played" box does nothing, and Space ticks it.
 - **Two match days are always open.** The clock moves to 11:30 on the next one, and the finished matches come round a week later, with nobody missing and no refusals.
 - **Appearances are those that someone began the season with, plus their places in History, plus the picks that they hold.** A finished match is never judged again, so after a lower cap someone may show "3 of 2".
 - **A new season empties History and clears all past appearances,** the sample's too, and it's Week 1 again. Everything else stays.
@@ -100,7 +101,7 @@ These rules hold on every day of every week, and for any league, not just the sa
 - That a pick never adds a name to the team's other lists.
 - Undo, starting over and a second tab, including that its changes stop "Finish today".
 - That the headings and Matches show a match's referee and the "dropped out" mark, that the choice of referees is in the roster table's order, and that a choice for a match that another tab has finished changes nothing.
-- Which boxes "Finish today" ticks at first, the teams that it names, and which match the page shows on the new day.
+- Which boxes "Finish today" ticks at first, the teams that it names, that only its own button finishes the day, and which match the page shows on the new day.
 - That the History screen has each day once, newest first, with the right opponents.
 - That a week from before there were seasons, or before referees could be changed, opens with nothing lost.
 - That a click answers within a second after 100 finished days, each with all 48 places borrowed. The slowest took about 150 ms.

@@ -1,3 +1,4 @@
+h2 { margin: 0 0 -0.5rem }
 p { margin: 0 }
 ul { list-style: none; margin: 0; padding: 0 }
 
@@ -5,3 +6,5 @@ li { align-items: center; border-top: 1px solid var(--border); display: flex; ga
 li:last-child { border-bottom: 1px solid var(--border) }
 li div { display: grid; flex: 1; line-height: 1.3; min-width: 0 }
 label { align-items: center; display: flex; flex: none; gap: 0.4rem; min-height: 2.75rem }
+
+footer { border-top: 1px solid var(--border); display: flex; flex-wrap: wrap; gap: 0.5rem; justify-content: end; padding-top: 1rem }

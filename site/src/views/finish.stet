@@ -29,7 +29,8 @@ pub view Finish(on.close, on.finish) {
   }
 
   <dialog.Dialog aria-labelledby="finish-title" on.close={on.close()}>
-    <form on.submit={finish()}>
+    // This isn't a form, since Enter on any of a form's boxes would submit it.
+    <div class="stack">
       <h2 id="finish-title">"Finish {wording.date(@calendar.week, @calendar.today)}"</h2>
       if @picks.is_empty() {
         <p>"Nobody has been picked for today's matches."</p>
@@ -49,9 +50,9 @@ pub view Finish(on.close, on.finish) {
       <p class="muted">"The clock moves on to {wording.date(@next.week, @next.today)}."</p>
       <footer>
         <button type="button" on.click={on.close()}>"Cancel"</button>
-        <button class="primary">"Finish the day"</button>
+        <button type="button" class="primary" on.click={finish()}>"Finish the day"</button>
       </footer>
-    </form>
+    </div>
   </dialog.Dialog>
 }
 
