@@ -16,6 +16,16 @@ pub fn offered(tab: BrowserTab, regular: Str) -> Text {
 
 pub fn banner(tab: BrowserTab) -> Text { tab.texts(css(".progress h2, .progress p")).join(": ") }
 
+pub fn tick(tab: BrowserTab, sheet: Str, regular: Str) {
+  tab.type("Your team and match", sheet)
+  tab.click("{regular} is missing")
+}
+
+// Each toast's text, without the button that dismisses it.
+pub fn notices(tab: BrowserTab) -> List<Text> {
+  tab.texts(css(".toast")).map(it => it.replace(" ×", ""))
+}
+
 pub fn set_cap(tab: BrowserTab, field: Str, text: Str) {
   tab.click(css("button[aria-label='League settings']"))
   tab.type(field, text)

@@ -1,17 +1,7 @@
 import test_tabs { BrowserTab, css, open_tab }
-import ../reading { banner, offered, on_card }
+import ../reading { banner, notices, offered, on_card, tick }
 
 with test_tabs
-
-fn tick(tab: BrowserTab, sheet: Str, regular: Str) {
-  tab.type("Your team and match", sheet)
-  tab.click("{regular} is missing")
-}
-
-// Each toast's text, without the button that dismisses it.
-fn notices(tab: BrowserTab) -> List<Text> {
-  tab.texts(css(".toast")).map(it => it.replace(" ×", ""))
-}
 
 // Net Profit are ready to play with Ravi, who also has a place on Thursday. Then he drops out of
 // his own match today.
