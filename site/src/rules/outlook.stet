@@ -1,7 +1,7 @@
 // How near a team is to being ready, or why it can't be completed.
-import ./brief { can_be_completed }
+import ./brief { can_be_completed, is_out_on }
 import ./cover { lowest_cover, total_rating }
-import ./figures { open_positions }
+import ./figures { open_positions, referee_of }
 import ./league { Position }
 import ./plan { Plan }
 import ./sheet { Sheet, vacant_positions }
@@ -24,8 +24,10 @@ pub fn outlook(plan: Plan, sheet: Sheet) -> Outlook {
   // A captain stops looking once told that nobody is missing, or that the team is ready.
   spec is_all_present = every seat in sheet.seats { seat.status is :present }
   spec is_settled = every seat in sheet.seats { seat.status is :present | :borrowed(_, true) }
+  spec referee = referee_of(plan.appointments, sheet.fixture)
+  spec has_referee = not is_out_on(plan, referee, sheet.fixture.period.day)
   claim (result is :all_present) == is_all_present
-  claim (result is :ready) == (is_settled and not is_all_present)
+  claim (result is :ready) == (is_settled and not is_all_present and has_referee)
 
   vacant = vacant_positions(sheet.seats)
   if not vacant.is_empty() {
