@@ -34,7 +34,7 @@ The owner has settled these.
 - **A week that was saved before there were seasons opens as Week 1, Tuesday.**
 - **Every match has exactly one referee, and "Change" replaces them for that one match on that one day.** Whoever was replaced is free at that time. Refereeing costs nobody an appearance or a turn.
 - **A referee is chosen from those who work in the match's building, haven't dropped out that day, and have no meeting, match of their own team or other refereeing at that time.** The usual referee may work in either building, and comes first. The rest go by name. Position, rating, appearances and refusals don't matter.
-- **A referee who is ticked as missing that day stays until they're replaced,** marked "dropped out".
+- **A referee who is ticked as missing that day stays until they're replaced,** marked "dropped out". A notice names each match that they were to referee that day, and both teams' banners say that it needs another referee. A team that would be ready is headed "Needs a referee", on Matches too. It can still copy its lineup, and the day can still be finished.
 - **A finished match comes round again with its usual referee,** and History doesn't record referees. A new season keeps every change, and starting over puts back all the usual referees. A week that was saved before referees could be changed opens with the usual ones.
 - **Teams pick first come, first served,** even if that leaves another team stuck.
 - **The rating cap only binds a team that has borrowed someone.** So under a cap of 30, Block Chain's own six play at 37.
@@ -56,7 +56,7 @@ These rules hold on every day of every week, and for any league, not just the sa
 - **Whoever leaves the team nearest its usual rating comes first, and equals go by who was asked longest ago.** The other vacancies count at their regulars' ratings.
 - **"Pick for me" fills every place whenever that can be done,** and otherwise changes nothing. A team with a vacancy counts as stuck exactly when it can't be done.
 - **After "Pick for me", no allowed way of filling those vacancies would have been nearer the team's usual rating.** Above and below count alike, and the picks that were already made stay.
-- **A team counts as ready exactly when it has substitutes, no vacancy and a yes from each.** It counts as missing nobody exactly when all its regulars are there. Neither depends on the referee, who may have dropped out.
+- **A team counts as ready exactly when it has substitutes, no vacancy, a yes from each and a referee who hasn't dropped out that day.** It counts as needing a referee exactly when that's all it lacks. It counts as missing nobody exactly when all its regulars are there, whatever has become of the referee.
 
 **The changes**
 
@@ -100,7 +100,7 @@ These rules hold on every day of every week, and for any league, not just the sa
 - That each control makes the change that it names, "Copy message" included, that the week reaches the browser's storage, and that it outlasts a browser that's killed.
 - That a pick never adds a name to the team's other lists.
 - Undo, starting over and a second tab, including that its changes stop "Finish today".
-- That the headings and Matches show a match's referee and the "dropped out" mark, that the choice of referees is in the roster table's order, and that a choice for a match that another tab has finished changes nothing.
+- That the headings and Matches show a match's referee and the "dropped out" mark, that both banners name a referee who has dropped out, that the choice of referees is in the roster table's order, and that a choice for a match that another tab has finished changes nothing.
 - Which boxes "Finish today" ticks at first, the teams that it names, that only its own button finishes the day, and which match the page shows on the new day.
 - That the History screen has each day once, newest first, with the right opponents.
 - That a week from before there were seasons, or before referees could be changed, opens with nothing lost.

@@ -4,7 +4,7 @@ import ./rules/desk { Objection }
 import ./rules/league { Fixture, Person }
 import ./rules/outlook { Outlook }
 import ./rules/period { Day, clock_text }
-import ./rules/plan { Plan }
+import ./rules/plan { Place, Plan }
 import ./rules/sheet { Seat, Sheet }
 
 pub fn first_name(person: Person) -> Str { person.name.cut(' ').0 }
@@ -49,6 +49,7 @@ pub fn headline(state: Outlook) -> Text {
     :all_present => "Nobody is missing"
     :open(count) => "{count.with_noun("place", "places")} to fill"
     :waiting(count) => "Waiting for {count.with_noun("answer", "answers")}"
+    :needs_referee => "Needs a referee"
     :ready => "Ready to play"
     :stuck(_) => "No full team is possible"
   }
@@ -65,19 +66,28 @@ pub fn lineup(sheet: Sheet, today: Day) -> Text {
   text + "Team rating: {sheet.rating()}"
 }
 
-// What to tell the captain about a change that makes someone vanish from the screen.
+// What to tell the captain about a change whose effects they might not see.
 pub fn notice(before: Plan, change: Change) -> Text? {
   match change {
     :refuse(_, person) => "{person.name} is off the lists for this match only."
-    :drop_out(place) => {
-      teams = before.places_given_up(place).map(it => before.sheets[it.sheet].team)
-      if teams.is_empty() { return none }
-      name = before.seat(place).regular.name
-      "{name} has dropped out, and is no longer standing in for {teams.join(" or ")}."
-    }
+    :drop_out(place) => dropout_notice(before, place)
     :come_back(place) => before.seat(place)
       .substitute()
       .map(it => "{it.name} is no longer needed, and has been released.")
     else => none
   }
+}
+
+fn dropout_notice(before: Plan, place: Place) -> Text? {
+  (person, day) = (before.seat(place).regular, before.sheets[place.sheet].fixture.period.day)
+  teams = before.places_given_up(place).map(it => before.sheets[it.sheet].team).join(" or ")
+  matches = before.matches_refereed(person, day).map(it => it.title()).join(" and ")
+  if teams.is_empty() and matches.is_empty() { return none }
+  if teams.is_empty() {
+    return "{person.name} has dropped out, and was to referee {matches}."
+  }
+
+  released = "{person.name} has dropped out, and is no longer standing in for {teams}."
+  if matches.is_empty() { return released }
+  "{released} {first_name(person)} was also to referee {matches}."
 }

@@ -10,6 +10,7 @@ pub type Outlook =
   | all_present
   | open(vacancies: Int)
   | waiting(answers: Int)
+  | needs_referee
   | ready
   | stuck(Shortage)
 
@@ -28,6 +29,7 @@ pub fn outlook(plan: Plan, sheet: Sheet) -> Outlook {
   spec has_referee = not is_out_on(plan, referee, sheet.fixture.period.day)
   claim (result is :all_present) == is_all_present
   claim (result is :ready) == (is_settled and not is_all_present and has_referee)
+  claim (result is :needs_referee) == (is_settled and not is_all_present and not has_referee)
 
   vacant = vacant_positions(sheet.seats)
   if not vacant.is_empty() {
@@ -40,7 +42,8 @@ pub fn outlook(plan: Plan, sheet: Sheet) -> Outlook {
 
   unconfirmed = sheet.seats.count(seat => seat.status is :borrowed(_, false))
   if unconfirmed > 0 { return :waiting(unconfirmed) }
-  if sheet.has_substitutes() { :ready } else { :all_present }
+  if not sheet.has_substitutes() { return :all_present }
+  if plan.has_lost_referee(sheet.fixture) { :needs_referee } else { :ready }
 }
 
 fn shortage(plan: Plan, sheet: Sheet, vacant: [Position]) -> Shortage? {

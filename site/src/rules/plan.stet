@@ -1,6 +1,6 @@
 // The week as the captains have arranged it so far, and who that leaves available for a match.
 import json { Json }
-import ./brief { may_be_asked }
+import ./brief { is_out_on, may_be_asked }
 import ./calendar { Calendar }
 import ./figures {
   age_of_ask, appearances_of, is_lent_that_day, referee_of, seat_at, was_asked_no_later,
@@ -154,6 +154,16 @@ pub fn Plan.referees(self, person: Person, fixture: Fixture) -> Bool {
 
 pub fn Plan.is_refereeing(self, person: Person, period: Period) -> Bool {
   @league.fixtures.any(fixture => fixture.period.overlaps(period) and @referees(person, fixture))
+}
+
+pub fn Plan.has_lost_referee(self, fixture: Fixture) -> Bool {
+  claim result == is_out_on(self, referee_of(@appointments, fixture), fixture.period.day)
+
+  @has_dropped_out(@referee(fixture), fixture.period.day)
+}
+
+pub fn Plan.matches_refereed(self, person: Person, day: Day) -> List<Fixture> {
+  @league.fixtures.filter(fixture => fixture.period.day == day and @referees(person, fixture))
 }
 
 pub type Obstacle =

@@ -2,6 +2,7 @@
 .progress div { flex: 1 1 13rem }
 h2 { font-size: 1.15rem; font-weight: 700; margin: 0 }
 p { color: var(--muted-foreground); margin: 0.1rem 0 0 }
+.no-referee { color: var(--foreground); font-weight: 600 }
 
 .stuck { background: var(--destructive-soft); border-color: var(--destructive) }
 .ready { background: var(--borrowed); border-color: transparent; color: var(--navy) }

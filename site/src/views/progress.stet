@@ -8,6 +8,7 @@ import ../wording { headline, lineup, points }
 
 pub view Progress() {
   live state = outlook(week.plan, week.sheet)
+  live fixture = week.sheet.fixture
 
   <div
     class="panel progress"
@@ -19,12 +20,17 @@ pub view Progress() {
     <div role="status">
       <h2>{headline(@state)}</h2>
       <p>{advice(@state, week.sheet, week.plan.limits.rating)}</p>
+      if week.plan.has_lost_referee(@fixture) {
+        <p class="no-referee">
+          "{week.plan.referee(@fixture).name} has dropped out, so this match needs another referee."
+        </p>
+      }
     </div>
     if @state is :open(_) {
       <button class="primary" on.click={week.make(:pick_the_rest(week.sheet_index))}>
         <Icon name={icons.sparkles}/>"Pick for me"
       </button>
-    } else if @state is :ready {
+    } else if @state is :needs_referee | :ready {
       <button on.click={clipboard.copy_for_chat(lineup(week.sheet, week.today))}>
         <Icon name={icons.clipboard}/>"Copy lineup"
       </button>
@@ -37,7 +43,7 @@ fn advice(state: Outlook, sheet: Sheet, cap: Int) -> Text {
     :all_present => "If someone drops out, tick them on the court to see who could stand in."
     :open(_) => "{points(cap - sheet.rating())} left under the cap. Anyone listed leaves room for a full team."
     :waiting(_) => "{comparison(sheet)} Send each message, and record the reply."
-    :ready => "Everyone has said yes. {comparison(sheet)}"
+    :needs_referee | :ready => "Everyone has said yes. {comparison(sheet)}"
     :stuck(shortage) => way_out(shortage, sheet, cap)
   }
 }

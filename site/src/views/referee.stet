@@ -8,11 +8,9 @@ import ../wording
 
 // Their name, which is marked if they've dropped out that day.
 pub view Referee(label: Str, fixture: Fixture) {
-  live person = week.plan.referee(fixture)
-
   <span class="referee">
-    "{label}: {@person.name}"
-    if week.plan.has_dropped_out(@person, fixture.period.day) {
+    "{label}: {week.plan.referee(fixture).name}"
+    if week.plan.has_lost_referee(fixture) {
       " "
       <span class="badge danger">"dropped out"</span>
     }

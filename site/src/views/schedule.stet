@@ -45,10 +45,10 @@ pub view Schedule(on.open: Int) {
 fn percent_of_day(minutes: Int) -> F64 { F64(minutes) * 100.0 / F64(closing - opening) }
 
 table tone(state: Outlook) -> Literal {
-  :all_present            => "muted"
-  :open(_) or :waiting(_) => "warning"
-  :ready                  => "success"
-  :stuck(_)               => "danger"
+  :all_present                              => "muted"
+  :open(_) or :waiting(_) or :needs_referee => "warning"
+  :ready                                    => "success"
+  :stuck(_)                                 => "danger"
 }
 
 view Booking(fixture: Fixture, on.open: Int) {
