@@ -1,5 +1,5 @@
 import test_tabs { BrowserTab, css, open_tab }
-import ../reading { offered }
+import ../reading { offered, on_card, set_cap }
 
 with test_tabs
 
@@ -55,4 +55,26 @@ test "it's the new referee who is left out for refereeing" {
   for label in ["Change", "Amara Diallo"] { tab.click(label) }
   expect look_in(tab, "Refereeing at that time")
     == "Amara Diallo; Net Profit v Spike Tickets; Daniel Mensah; Hard Drives v Dig Data"
+}
+
+test "the cap isn't blamed when every libero has said no" {
+  tab = open_tab("/")
+  tab.click("Omar Haddad is missing")
+  liberos = on_card(tab, "Omar", ".candidate b")
+  expect liberos.size == 6
+  for name in liberos { tab.click("{name} said no to standing in for Omar") }
+  for cap in ["38", "60"] {
+    set_cap(tab, "Rating cap", cap)
+    expect rows(tab).ends_with("Other places can't be filled 10") and not rows(tab).contains("cap")
+  }
+
+  expect look_in(tab, "Other places can't be filled").contains("Aisha Rahman; Opposite, Middle;")
+}
+
+test "the cap is blamed when a higher one would help" {
+  tab = open_tab("/")
+  set_cap(tab, "Rating cap", "30")
+  expect rows(tab).ends_with("Can't cover a vacancy 3 No full team within the cap 13")
+  expect look_in(tab, "No full team within the cap")
+    .contains("Aisha Rahman; Team would be 33 or more")
 }
