@@ -96,6 +96,20 @@ pub spec fn should_be_offered(plan: Plan, place: Place, person: Person) -> Bool 
     and leaves_room(plan, place, person)
 }
 
+// They should be offered for the place, if the rating cap were high enough.
+pub spec fn suits_at_some_rating(plan: Plan, place: Place, person: Person) -> Bool {
+  if not plan.has(place) { return false }
+
+  (sheet, seat) = (plan.sheets[place.sheet], seat_at(plan, place))
+  other_vacancies = open_positions(sheet.seats.without(place.seat))
+  seat.status is :vacant
+    and may_be_asked(plan, person, sheet.fixture)
+    and person.positions.has(seat.position)
+    and any others: List<Person> {
+      is_cover(others, other_vacancies, plan.available(sheet.fixture), [person])
+    }
+}
+
 // Whoever leaves the team nearer its usual rating comes first, and then whoever was asked longest
 // ago.
 pub spec fn may_come_before(plan: Plan, place: Place, a: Person, b: Person) -> Bool {

@@ -1,8 +1,8 @@
 // How near a team is to being ready, or why it can't be completed.
 import ./brief { can_be_completed, is_out_on }
-import ./cover { lowest_cover, total_rating }
+import ./cover { is_cover, lowest_cover, total_rating }
 import ./figures { open_positions, referee_of }
-import ./league { Position }
+import ./league { Person, Position }
 import ./plan { Plan }
 import ./sheet { Sheet, vacant_positions }
 
@@ -21,6 +21,13 @@ pub fn outlook(plan: Plan, sheet: Sheet) -> Outlook {
   spec has_vacancy = any seat in sheet.seats { seat.status is :vacant }
   claim (result is :open(_)) == (has_vacancy and can_be_completed(plan, sheet))
   claim (result is :stuck(_)) == (has_vacancy and not can_be_completed(plan, sheet))
+
+  // The cap is blamed exactly when it's all that rules out a full team.
+  spec has_enough_people = any rest: List<Person> {
+    is_cover(rest, open_positions(sheet.seats), plan.available(sheet.fixture), [])
+  }
+
+  claim (result is :stuck(:over_cap(_))) == (result is :stuck(_) and has_enough_people)
 
   // A captain stops looking once told that nobody is missing, or that the team is ready.
   spec is_all_present = every seat in sheet.seats { seat.status is :present }

@@ -1,6 +1,7 @@
 // Why each person on the roster is, or isn't, on one of a team's lists.
+import ./brief { should_be_offered, suits_at_some_rating }
 import ./league { Person }
-import ./plan { Obstacle, Plan }
+import ./plan { Obstacle, Place, Plan }
 import ./shortlist { lowest_total }
 
 pub type Verdict = unavailable(Obstacle) | wrong_position | no_room | offered
@@ -14,6 +15,22 @@ pub fn findings(plan: Plan, sheet_index: Size) -> List<Finding> {
 }
 
 fn finding(plan: Plan, sheet_index: Size, person: Person, free: [Person]) -> Finding {
+  require sheet_index < plan.sheets.size
+  proved require plan.league.people.has(person)
+  proved require free == plan.available(plan.sheets[sheet_index].fixture)
+
+  // A captain who is told that the cap is in the way may go and raise it.
+  spec is_listed = any place: Place {
+    place.sheet == sheet_index and should_be_offered(plan, place, person)
+  }
+
+  spec could_be_listed = any place: Place {
+    place.sheet == sheet_index and suits_at_some_rating(plan, place, person)
+  }
+
+  claim (result.verdict == :offered) == is_listed
+  claim (result.verdict == :no_room) == (could_be_listed and not is_listed)
+
   sheet = plan.sheets[sheet_index]
   if plan.obstacle(person, sheet.fixture) is some(obstacle) {
     return Finding { person, verdict: :unavailable(obstacle) }
