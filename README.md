@@ -36,6 +36,7 @@ The owner has settled these.
 - **A referee is chosen from those who work in the match's building, haven't dropped out that day, and have no meeting, match of their own team or other refereeing at that time.** The usual referee may work in either building, and comes first. The rest go by name. Position, rating, appearances and refusals don't matter.
 - **A referee who is ticked as missing that day stays until they're replaced,** marked "dropped out". A notice names each match that they were to referee that day, and both teams' banners say that it needs another referee. A team that would be ready is headed "Needs a referee", on Matches too. It can still copy its lineup, and the day can still be finished.
 - **A finished match comes round again with its usual referee,** and History doesn't record referees. A new season keeps every change, and starting over puts back all the usual referees. A week that was saved before referees could be changed opens with the usual ones.
+- **"No full team within the cap" is only for those who would be listed under a higher rating cap.** Someone who is available and can cover a vacancy, but with whom the rest can't be filled at any rating, is under "Other places can't be filled".
 - **Teams pick first come, first served,** even if that leaves another team stuck.
 - **The rating cap only binds a team that has borrowed someone.** So under a cap of 30, Block Chain's own six play at 37.
 - **Captains share one browser.** Each browser has its own week, so two devices could pick the same person.
@@ -56,6 +57,7 @@ These rules hold on every day of every week, and for any league, not just the sa
 - **Whoever leaves the team nearest its usual rating comes first, and equals go by who was asked longest ago.** The other vacancies count at their regulars' ratings.
 - **"Pick for me" fills every place whenever that can be done,** and otherwise changes nothing. A team with a vacancy counts as stuck exactly when it can't be done.
 - **After "Pick for me", no allowed way of filling those vacancies would have been nearer the team's usual rating.** Above and below count alike, and the picks that were already made stay.
+- **The rating cap is blamed exactly when a higher one would help.** That goes for each person who is left out, and for a team that's stuck. That 60, the highest cap that can be set, is always enough is only tested, for the sample.
 - **A team counts as ready exactly when it has substitutes, no vacancy, a yes from each and a referee who hasn't dropped out that day.** It counts as needing a referee exactly when that's all it lacks. It counts as missing nobody exactly when all its regulars are there, whatever has become of the referee.
 
 **The changes**
@@ -107,7 +109,7 @@ These rules hold on every day of every week, and for any league, not just the sa
 - That a click answers within a second after 100 finished days, each with all 48 places borrowed. The slowest took about 150 ms.
 - Which of the equally level teams "Pick for me" takes, and that it fills six vacancies in the sample league within a second.
 - Which entries survive in a saved week that's damaged or was edited by hand, and that the page warns of any loss until the week is next changed.
-- The notices, the preview, and the explanations of who is left out and why a team is stuck.
+- The notices, the preview, and the explanations of who is left out and why a team is stuck, apart from whether the rating cap is to blame.
 - All that's drawn. Page tests read back the lists, the figures and what the captain is told about an impossible cap.
 
 ## Where the brief was silent

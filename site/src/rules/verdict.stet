@@ -1,10 +1,11 @@
 // Why each person on the roster is, or isn't, on one of a team's lists.
 import ./brief { should_be_offered, suits_at_some_rating }
+import ./figures { seat_at }
 import ./league { Person }
 import ./plan { Obstacle, Place, Plan }
 import ./shortlist { lowest_total }
 
-pub type Verdict = unavailable(Obstacle) | wrong_position | no_room | offered
+pub type Verdict = unavailable(Obstacle) | wrong_position | others_unfilled | no_room | offered
 
 // `lowest_total` is the least that a full team with this person in it could be rated.
 pub data Finding { person: Person, verdict: Verdict, lowest_total: Int? = none }
@@ -39,7 +40,22 @@ fn finding(plan: Plan, sheet_index: Size, person: Person, free: [Person]) -> Fin
   places = plan.vacancies(sheet_index).filter(it => person.positions.has(plan.seat(it).position))
   if places.is_empty() { return Finding { person, verdict: :wrong_position } }
 
-  lowest = places.filter_map(place => lowest_total(sheet, place.seat, person, free)).min()
-  fits = lowest is some(total) and total <= plan.limits.rating
+  totals = places.map(place => lowest_in(plan, place, person, free))
+  lowest = totals.filter_map(it => it).min()
+    else return Finding { person, verdict: :others_unfilled }
+  fits = lowest <= plan.limits.rating
   Finding { person, verdict: if fits { :offered } else { :no_room }, lowest_total: lowest }
+}
+
+// The least that a full team could be rated, with someone in a vacancy that they can cover.
+fn lowest_in(plan: Plan, place: Place, person: Person, free: [Person]) -> Int? {
+  require plan.has(place)
+  spec seat = seat_at(plan, place)
+  proved require seat.status is :vacant and person.positions.has(seat.position)
+  proved require free == plan.available(plan.sheets[place.sheet].fixture) and free.has(person)
+  claim (result is not none) == suits_at_some_rating(plan, place, person)
+  claim (result is some(total) and total <= plan.limits.rating)
+    == should_be_offered(plan, place, person)
+
+  lowest_total(plan.sheets[place.sheet], place.seat, person, free)
 }

@@ -14,6 +14,7 @@ const verdicts: List<Verdict> = [
   :unavailable(:no_appearances_left),
   :unavailable(:dropped_out),
   :wrong_position,
+  :others_unfilled,
   :no_room,
   :offered,
 ]
@@ -28,6 +29,7 @@ table title(verdict: Verdict) -> Str {
   :unavailable(:no_appearances_left) => "No appearances left"
   :unavailable(:dropped_out)         => "Dropped out that day"
   :wrong_position                    => "Can't cover a vacancy"
+  :others_unfilled                   => "Other places can't be filled"
   :no_room                           => "No full team within the cap"
   :offered                           => "On your lists"
 }
