@@ -1,5 +1,5 @@
 import test_tabs { css, open_tab }
-import ../reading { offered, on_card }
+import ../reading { offered, on_card, tick }
 
 with test_tabs
 
@@ -17,4 +17,30 @@ test "a weak pick brings stronger people to the top" {
   expect offered(tab, "Tomás") == "Elena Nadia Ravi Jack Maya Keiko"
   expect on_card(tab, "Tomás", ".balance")
     == ["Your picks put the team 2 points down, so a higher rating fits best."]
+}
+
+test "someone who has to come from the other building says so, on the list and once picked" {
+  note = "Plays in the Foundry until 13:10"
+  tab = open_tab("/")
+  tick(tab, "Today 13:15 · Service Desk", "Tariq Hussain")
+  names = on_card(tab, "Tariq", ".candidate b")
+  expect names.size == 6 and names[0] == "Omar Haddad"
+  expect on_card(tab, "Tariq", ".candidate:has(.walk) :is(b, .walk)") == ["Omar Haddad", note]
+
+  for label in ["Pick for me", "Omar Haddad said yes"] {
+    tab.click(label)
+    expect on_card(tab, "Tariq", ".substitute :is(b, .walk)") == ["Omar Haddad", note]
+  }
+}
+
+test "someone who has to go on to the other building says so, unless there's time" {
+  tab = open_tab("/")
+  tab.click("Omar Haddad is missing")
+  expect on_card(tab, "Omar", ".candidate b")[1] == "Tariq Hussain"
+  expect on_card(tab, "Omar", ".candidate:has(.walk) :is(b, .walk)")
+    == ["Tariq Hussain", "Plays in the Boathouse from 13:15"]
+
+  tick(tab, "Thursday 13:00 · Dig Data", "Rosa Delgado")
+  expect on_card(tab, "Rosa", ".candidate b")[2] == "Omar Haddad"
+  expect tab.count(css(".walk")) == 0
 }
