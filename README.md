@@ -37,6 +37,7 @@ The owner has settled these.
 - **A referee who is ticked as missing that day stays until they're replaced,** marked "dropped out". A notice names each match that they were to referee that day, and both teams' banners say that it needs another referee. A team that would be ready is headed "Needs a referee", on Matches too. It can still copy its lineup, and the day can still be finished.
 - **A finished match comes round again with its usual referee,** and History doesn't record referees. A new season keeps every change, and starting over puts back all the usual referees. A week that was saved before referees could be changed opens with the usual ones.
 - **"No full team within the cap" is only for those who would be listed under a higher rating cap.** Someone who is available and can cover a vacancy, but with whom the rest can't be filled at any rating, is under "Other places can't be filled".
+- **Less than 15 minutes to change buildings is pointed out.** If someone plays or referees in the other building, with less than 15 minutes between the two matches, their entry in a list says so, as in "Plays in the Foundry until 13:10" or "Referees in the Boathouse from 13:15". So does their card once they're picked. They're offered in the same order, and "Pick for me" may still take them.
 - **Teams pick first come, first served,** even if that leaves another team stuck.
 - **The rating cap only binds a team that has borrowed someone.** So under a cap of 30, Block Chain's own six play at 37.
 - **Captains share one browser.** Each browser has its own week, so two devices could pick the same person.
@@ -57,6 +58,7 @@ These rules hold on every day of every week, and for any league, not just the sa
 - **Whoever leaves the team nearest its usual rating comes first, and equals go by who was asked longest ago.** The other vacancies count at their regulars' ratings.
 - **"Pick for me" fills every place whenever that can be done,** and otherwise changes nothing. A team with a vacancy counts as stuck exactly when it can't be done.
 - **After "Pick for me", no allowed way of filling those vacancies would have been nearer the team's usual rating.** Above and below count alike, and the picks that were already made stay.
+- **The matches that leave someone less than 15 minutes to change buildings are all found, and no others.** That covers their own team's matches and those that they referee. The words of the note, and that it's shown, are only tested.
 - **The rating cap is blamed exactly when a higher one would help.** That goes for each person who is left out, and for a team that's stuck. That 60, the highest cap that can be set, is always enough is only tested, for the sample.
 - **A team counts as ready exactly when it has substitutes, no vacancy, a yes from each and a referee who hasn't dropped out that day.** It counts as needing a referee exactly when that's all it lacks. It counts as missing nobody exactly when all its regulars are there, whatever has become of the referee.
 
@@ -123,6 +125,7 @@ These rules hold on every day of every week, and for any league, not just the sa
 - **Someone who drops out isn't offered again that day.**
 - **A lower cap, or a returning player, is refused if it would put a pick over a cap.** The captain chooses whom to release first.
 - **Someone who is picked as a substitute can't be made a referee at the same time,** even the usual one, since nobody who holds a pick may be in two places at once. They're still offered, and choosing them says which team has to release them first.
+- **The note about changing buildings is for substitutes,** so the choice of referees doesn't have it. Someone who is short of time both before and after a match gets a note for each.
 - **Choosing the referee that a match already has adds no step to Undo.**
 - **The referee dialog follows another tab's changes, but stays with the match that it opened on.** If that match is finished meanwhile, a choice changes nothing, and the captain is told to try again.
 - **If another tab changes a cap while League settings is being edited,** Save stops once to show the new value.

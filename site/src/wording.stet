@@ -6,6 +6,7 @@ import ./rules/outlook { Outlook }
 import ./rules/period { Day, clock_text }
 import ./rules/plan { Place, Plan }
 import ./rules/sheet { Seat, Sheet }
+import ./rules/walks { tight_matches }
 
 pub fn first_name(person: Person) -> Str { person.name.cut(' ').0 }
 
@@ -34,6 +35,19 @@ pub fn points(count: Int) -> Text { count.with_noun("point", "points") }
 pub fn last_asked(plan: Plan, person: Person) -> Text {
   days = plan.days_since_asked(person) else return "Never asked"
   if days == 0 { "Asked today" } else { "Asked {days.with_noun("day", "days")} ago" }
+}
+
+pub fn walks(plan: Plan, person: Person, fixture: Fixture) -> List<Text> {
+  tight_matches(plan, person, fixture).map(other => {
+    duty = if plan.referees(person, other) { "Referees" } else { "Plays" }
+    when = if other.period.from < fixture.period.from {
+      "until {clock_text(other.period.to)}"
+    } else {
+      "from {clock_text(other.period.from)}"
+    }
+
+    "{duty} in the {other.building.label} {when}"
+  })
 }
 
 pub fn invitation(sheet: Sheet, seat: Seat, person: Person, today: Day) -> Text {

@@ -5,6 +5,7 @@ import ../rules/league { Person }
 import ../rules/plan { Place }
 import ../week
 import ../wording
+import ./walks { Walks }
 
 pub view Substitute(place: Place, person: Person, is_confirmed: Bool) {
   live sheet = week.plan.sheets[place.sheet]
@@ -15,6 +16,7 @@ pub view Substitute(place: Place, person: Person, is_confirmed: Bool) {
     <small class="muted">
       "{week.plan.appearances(person)} of {week.plan.limits.appearances} appearances, with this one"
     </small>
+    <Walks place={place} person={person}/>
     if is_confirmed {
       <span class="badge success"><Icon name={icons.check}/>"Playing"</span>
     } else {

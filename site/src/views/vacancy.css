@@ -15,9 +15,10 @@ ol { list-style: none; margin: 0; padding: 0 }
 .balance { font-size: 0.8rem; margin: 0.6rem 0 0 }
 .nobody { margin: auto; padding: 1.5rem 0 }
 
-.candidate { align-items: center; display: flex; margin: 0; padding-block: 0.3rem; transition: opacity 0.15s }
+.candidate { align-items: center; display: flex; flex-wrap: wrap; margin: 0; padding-block: 0.3rem; transition: opacity 0.15s }
 .candidate div { display: grid; flex: 1; line-height: 1.25; margin-left: 0.45rem; min-width: 0 }
 .candidate small { font-size: 0.75rem }
+.candidate :global(.walk) { padding-left: 2.2rem }
 .candidate button { flex: none; padding-inline: 0.5rem }
 
 /* Without an outline, "Said no" would read as a fact about the person. */

@@ -6,6 +6,7 @@ import ../rules/shortlist { shortlist }
 import ../week
 import ../wording
 import ./substitute { Substitute }
+import ./walks { Walks }
 
 pub view Vacancy(place: Place) {
   live seat = week.plan.seat(place)
@@ -84,5 +85,6 @@ view Candidate(place: Place, person: Person, would_go: Bool) {
     >
       "Pick"
     </button>
+    <Walks place={place} person={person}/>
   </li>
 }

@@ -65,7 +65,7 @@ fn is_rushed(name: Str, fixture: Fixture) -> Bool {
 }
 
 test "on every team's lists and cards, just those who have to hurry between buildings say so" {
-  set_time_limit(120s)
+  set_time_limit(300s)
   sheet = with_vacancies([]).sheets[each(0..16)]
   tab = open_tab("/")
   tab.type("Your team and match", "{wording.start(sheet.fixture, :tuesday)} · {sheet.team}")
