@@ -140,3 +140,27 @@ test "clicking at random doesn't break the page" {
   set_time_limit(300s)
   open_tab("/").run_random_steps(200)
 }
+
+const undo_limit = "You can undo this until the page is reloaded or another tab makes a change."
+
+test "each dialog that ends a day or a season says how long Undo lasts, and fits a small phone" {
+  set_time_limit(120s)
+  (steps, accept) = each(
+    (["Pick for me", "Finish today"], "Finish the day"),
+    (["League settings", "New season…"], "Start new season"),
+    (["League settings", "Start over…"], "Start over"),
+  )
+  tab = open_tab("/")
+  tab.resize(320, 480)
+  for label in steps { tab.click(label) }
+  front = if accept == "Finish the day" { "dialog" } else { "dialog.confirm" }
+  expect tab.has_text(css(front), undo_limit) and not tab.overflows_horizontally(css(front))
+
+  tab.scroll_by(css(front), 0.0, 1000.0)
+  for box in tab.bounding_boxes(css("{front} button")) {
+    expect 0.0 <= box.x <= 320.0 - box.width and 0.0 <= box.y <= 480.0 - box.height
+  }
+
+  tab.click(accept)
+  expect tab.count(css("dialog")) == 0
+}
