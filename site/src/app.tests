@@ -1,5 +1,5 @@
 import test_tabs { css, open_tab }
-import ./reading { figures, offered, on_card }
+import ./reading { date, figures, finish_days, offered, on_card }
 
 with test_tabs
 
@@ -163,4 +163,25 @@ test "each dialog that ends a day or a season says how long Undo lasts, and fits
 
   tab.click(accept)
   expect tab.count(css("dialog")) == 0
+}
+
+test "whichever buttons lead to moving the clock, the last comes with the warning about Undo" {
+  set_time_limit(120s)
+  tab = open_tab("/")
+  finish_days(tab, 2)
+  var seen: List<Text> = ["Cancel", "Undo"]
+  loop {
+    labels = tab.texts(css(":is(.tools, .today, dialog) button")).filter(it => not seen.has(it))
+    if labels.is_empty() { break }
+    seen += labels
+    was_warned = tab.screen().contains(undo_limit)
+    tab.click(labels[each(0..labels.size)])
+    expect (date(tab) != "Week 2, Tuesday") == was_warned
+    if not was_warned { continue }
+
+    // Another tab that only looks doesn't end Undo.
+    open_tab("/").click("History")
+    tab.click("Undo")
+    expect date(tab) == "Week 2, Tuesday"
+  }
 }
