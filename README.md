@@ -41,6 +41,8 @@ The owner has settled these.
 - **Teams pick first come, first served,** even if that leaves another team stuck.
 - **The rating cap only binds a team that has borrowed someone.** So under a cap of 30, Block Chain's own six play at 37.
 - **Captains share one browser.** Each browser has its own week, so two devices could pick the same person.
+- **Undo lasts until the page is reloaded or another tab makes a change.** After that, a finished day, a new season or starting over can't be taken back, and each of their dialogs says so.
+- **Copies of the page on one host share one saved week,** even in different folders. So "Start over…" in one wipes the others too.
 - **Of two saves within a few milliseconds, one can be lost,** since a browser has no lock on its storage.
 
 ## What's proved
@@ -103,7 +105,7 @@ These rules hold on every day of every week, and for any league, not just the sa
 
 - That each control makes the change that it names, "Copy message" included, that the week reaches the browser's storage, and that it outlasts a browser that's killed.
 - That a pick never adds a name to the team's other lists.
-- Undo, starting over and a second tab, including that its changes stop "Finish today".
+- Undo, starting over and a second tab, including that its changes stop "Finish today", and that the three dialogs say how long Undo lasts.
 - That the headings and Matches show a match's referee and the "dropped out" mark, that both banners name a referee who has dropped out, that the choice of referees is in the roster table's order, and that a choice for a match that another tab has finished changes nothing.
 - Which boxes "Finish today" ticks at first, the teams that it names, that only its own button finishes the day, and which match the page shows on the new day.
 - That the History screen has each day once, newest first, with the right opponents.

@@ -8,6 +8,8 @@ import ./rules/plan { Place, Plan }
 import ./rules/sheet { Seat, Sheet }
 import ./rules/walks { tight_matches }
 
+pub const undo_limit = "You can undo this until the page is reloaded or another tab makes a change."
+
 pub fn first_name(person: Person) -> Str { person.name.cut(' ').0 }
 
 pub fn date(week: Int, day: Day) -> Text { "Week {week}, {day.label}" }

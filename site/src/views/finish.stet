@@ -48,6 +48,7 @@ pub view Finish(on.close, on.finish) {
         </p>
       }
       <p class="muted">"The clock moves on to {wording.date(@next.week, @next.today)}."</p>
+      <p class="muted">{wording.undo_limit}</p>
       <footer>
         <button type="button" on.click={on.close()}>"Cancel"</button>
         <button type="button" class="primary" on.click={finish()}>"Finish the day"</button>

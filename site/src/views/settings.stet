@@ -23,7 +23,7 @@ pub view Settings(on.close) {
     detail = "History is emptied, everyone's past appearances are cleared, and it's Week 1 again. Both caps, the referees, the order of turns, and all ticks, picks and answers stay."
     if await dialog.confirm(
       "Start a new season?",
-      detail: detail,
+      detail: "{detail} {wording.undo_limit}",
       accept: "Start new season",
       is_destructive: true,
     ) {
@@ -38,7 +38,7 @@ pub view Settings(on.close) {
     detail = "Every team's ticks, picks and answers, the referees and both caps go back to how you first found them. History goes too, and it's Week 1, Tuesday again."
     if await dialog.confirm(
       "Start over from the first visit?",
-      detail: detail,
+      detail: "{detail} {wording.undo_limit}",
       accept: "Start over",
       is_destructive: true,
     ) {
