@@ -8,3 +8,7 @@ li div { display: grid; flex: 1; line-height: 1.3; min-width: 0 }
 label { align-items: center; display: flex; flex: none; gap: 0.4rem; min-height: 2.75rem }
 
 footer { border-top: 1px solid var(--border); display: flex; flex-wrap: wrap; gap: 0.5rem; justify-content: end; padding-top: 1rem }
+
+@media (max-width: 36rem) {
+  footer button { flex: auto }
+}
