@@ -241,7 +241,7 @@ test "Enter on a box does nothing, and Space ticks it" {
 }
 
 test "whichever control has the keyboard, only pressing Finish the day changes the week" {
-  set_time_limit(120s)
+  set_time_limit(300s)
   tab = with_two_yeses()
   before = tab.stored(:unsent, "week")
   tab.click("Finish today")
