@@ -130,7 +130,7 @@ These rules hold on every day of every week, and for any league, not just the sa
 - **The note about changing buildings is for substitutes,** so the choice of referees doesn't have it. Someone who is short of time both before and after a match gets a note for each.
 - **Choosing the referee that a match already has adds no step to Undo.**
 - **The referee dialog follows another tab's changes, but stays with the match that it opened on.** If that match is finished meanwhile, a choice changes nothing, and the captain is told to try again.
-- **If another tab changes a cap while League settings is being edited,** Save stops once to show the new value.
+- **If another tab changes a cap while League settings is being edited,** Save stops once to show the new value. If both tabs changed the same cap, it stops until "Keep mine" or "Use theirs" is pressed.
 - **A refusal, a dropout, a returning player, a lower cap, a new referee or another team's pick can still leave a team stuck.** Its lists are then empty, and the page says why.
 
 ## The code
