@@ -11,12 +11,14 @@ const minutes_to_walk = 15
 // one. Picks needn't be looked at, since nobody stands in outside the building that they work in.
 pub fn tight_matches(plan: Plan, person: Person, fixture: Fixture) -> List<Fixture> {
   claim every other: Fixture {
-    result.has(other) == (plan.league.fixtures.has(other)
-      and other.building != fixture.building
-      and (is_due_to_play(person, other) or referee_of(plan.appointments, other).name == person.name)
-      and other.period.day == fixture.period.day
-      and other.period.to + 15 > fixture.period.from
-      and fixture.period.to + 15 > other.period.from)
+    result.has(other)
+      == (plan.league.fixtures.has(other)
+        and other.building != fixture.building
+        and (is_due_to_play(person, other)
+          or referee_of(plan.appointments, other).name == person.name)
+        and other.period.day == fixture.period.day
+        and other.period.to + 15 > fixture.period.from
+        and fixture.period.to + 15 > other.period.from)
   }
 
   plan.league.fixtures.filter(other => {
