@@ -40,6 +40,7 @@ The owner has settled these.
 - **Less than 15 minutes to change buildings is pointed out.** If someone plays or referees in the other building, with less than 15 minutes between the two matches, their entry in a list says so, as in "Plays in the Foundry until 13:10" or "Referees in the Boathouse from 13:15". So does their card once they're picked. They're offered in the same order, and "Pick for me" may still take them.
 - **Teams pick first come, first served,** even if that leaves another team stuck.
 - **The rating cap only binds a team that has borrowed someone.** So under a cap of 30, Block Chain's own six play at 37.
+- **Only the tab that makes a change gets its notice.** Other tabs show the result, with no word of why, even if they have lost a substitute.
 - **Captains share one browser.** Each browser has its own week, so two devices could pick the same person.
 - **Undo lasts until the page is reloaded or another tab makes a change.** After that, a finished day, a new season or starting over can't be taken back, and each of their dialogs says so.
 - **Copies of the page on one host share one saved week,** even in different folders. So "Start over…" in one wipes the others too.
