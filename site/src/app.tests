@@ -1,5 +1,6 @@
 import test_tabs { css, open_tab }
-import ./reading { date, figures, finish_days, offered, on_card }
+import ./reading { date, figures, offered, on_card }
+import ./steps { click_all, finish_days, show, tick, tick_all }
 
 with test_tabs
 
@@ -36,7 +37,7 @@ test "the bar is drawn to scale" {
 
 test "each team has a sheet for each match" {
   tab = open_tab("/")
-  tab.type("Your team and match", "Thursday 12:00 · Block Chain")
+  show(tab, "Thursday 12:00 · Block Chain")
   tab.reload()
   expect tab.texts(css("h1")) == ["Block Chain v Net Profit"]
   expect tab.count(css(".player.vacant")) == 0
@@ -88,8 +89,7 @@ test "a refusal removes someone from this match alone" {
   expect offered(tab, "Tomás") == "Ravi Maya Keiko Elena Jack"
   expect offered(tab, "Ingrid") == "Aisha Sam Luis Dmitri"
 
-  tab.type("Your team and match", "Thursday 12:00 · Net Profit")
-  tab.click("Tomás Ferreira is missing")
+  tick(tab, "Thursday 12:00 · Net Profit", "Tomás Ferreira")
   expect offered(tab, "Tomás") == "Nadia Callum Daniel Keiko Elena"
   expect on_card(tab, "Tomás", "small")[0] == "Asked today"
 }
@@ -113,8 +113,7 @@ test "a player stays ticked if their return would break the cap" {
 
 test "two captains in two tabs can't both have one person" {
   (ours, theirs) = (open_tab("/"), open_tab("/"))
-  theirs.type("Your team and match", "Today 12:30 · Spike Tickets")
-  theirs.click("Hugo Lambert is missing")
+  tick(theirs, "Today 12:30 · Spike Tickets", "Hugo Lambert")
   theirs.click("Pick Luis Ortega for Hugo")
   expect offered(ours, "Priya") == "Amara Ravi Owen Zainab"
 }
@@ -131,7 +130,7 @@ test "every screen fits a small phone" {
 
 test "a whole team can be borrowed" {
   tab = open_tab("/")
-  for name in ["Kwame Boateng", "Lucy Tran", "Omar Haddad"] { tab.click("{name} is missing") }
+  tick_all(tab, ["Kwame Boateng", "Lucy Tran", "Omar Haddad"])
   tab.click("Pick for me")
   expect Set.of(tab.texts(css(".player.borrowed b"))).size == 6
 }
@@ -145,14 +144,14 @@ const undo_limit = "You can undo this until the page is reloaded or another tab 
 
 test "each dialog that ends a day or a season says how long Undo lasts, and fits a small phone" {
   set_time_limit(120s)
-  (steps, accept) = each(
+  (labels, accept) = each(
     (["Pick for me", "Finish today"], "Finish the day"),
     (["League settings", "New season…"], "Start new season"),
     (["League settings", "Start over…"], "Start over"),
   )
   tab = open_tab("/")
   tab.resize(320, 480)
-  for label in steps { tab.click(label) }
+  click_all(tab, labels)
   front = if accept == "Finish the day" { "dialog" } else { "dialog.confirm" }
   expect tab.has_text(css(front), undo_limit) and not tab.overflows_horizontally(css(front))
 

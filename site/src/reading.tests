@@ -1,5 +1,5 @@
-// Ways to read the page back and to fill it in, which the page tests share.
-import test_tabs { BrowserTab, css, open_tab, wait }
+// Ways to read the page back, for the page tests to share. steps.tests fills it in.
+import test_tabs { BrowserTab, css, wait }
 
 // The team's rating, its usual rating and the cap.
 pub fn figures(tab: BrowserTab) -> List<Text> { tab.texts(css("[aria-label='Team sheet'] dd")) }
@@ -16,26 +16,9 @@ pub fn offered(tab: BrowserTab, regular: Str) -> Text {
 
 pub fn banner(tab: BrowserTab) -> Text { tab.texts(css(".progress h2, .progress p")).join(": ") }
 
-pub fn tick(tab: BrowserTab, sheet: Str, regular: Str) {
-  tab.type("Your team and match", sheet)
-  tab.click("{regular} is missing")
-}
-
 // Each toast's text, without the button that dismisses it.
 pub fn notices(tab: BrowserTab) -> List<Text> {
   tab.texts(css(".toast")).map(it => it.replace(" ×", ""))
-}
-
-pub fn set_cap(tab: BrowserTab, field: Str, text: Str) {
-  tab.click(css("button[aria-label='League settings']"))
-  tab.type(field, text)
-  tab.click("Save")
-}
-
-// Presses these in League settings.
-pub fn in_settings(tab: BrowserTab, labels: [Str]) {
-  tab.click(css("button[aria-label='League settings']"))
-  for label in labels { tab.click(label) }
 }
 
 pub fn date(tab: BrowserTab) -> Text { tab.texts(css(".today p")).join("") }
@@ -54,16 +37,9 @@ pub fn on_roster(tab: BrowserTab, name: Str) -> Text {
   tab.texts(css("tbody td:nth-last-child(-n + 2)")).join(", ")
 }
 
-pub fn finish_days(tab: BrowserTab, count: Int) {
-  for _ in 0..count {
-    for label in ["Finish today", "Finish the day"] { tab.click(label) }
-  }
-}
+// The save, as the JSON that the browser keeps.
+pub fn saved_text(tab: BrowserTab) -> Text? { tab.stored(:unsent, "week") }
 
-// Sam has then used his third appearance, and it's the second Tuesday.
-pub fn after_sam_plays() -> BrowserTab {
-  tab = open_tab("/")
-  for label in ["Pick Sam Whitlock for Ingrid", "Sam Whitlock said yes"] { tab.click(label) }
-  finish_days(tab, 2)
-  tab
-}
+// What a captain is told when another tab has got in first.
+pub const try_again =
+  "That wasn't done, because the week had just changed. Check it, and try again."

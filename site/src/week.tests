@@ -2,24 +2,21 @@ import json
 import test_tabs { BrowserTab, TabStorageArea, css, open_blank_tab, open_tab }
 import ./rules/plan { Place }
 import ./rules/saved { SavedAsk, SavedReferee, SavedRefusal }
-import ./reading { date, figures, finish_days, in_settings, offered, on_card, set_cap }
+import ./reading { date, figures, offered, on_card, saved_text, try_again }
+import ./steps { appoint, click_all, finish_days, in_settings, put_save, set_cap, show }
 
 with test_tabs
-
-fn saved_week(tab: BrowserTab) -> Text? { tab.stored(:unsent, "week") }
 
 fn warns_of_a_loss(tab: BrowserTab) -> Bool { tab.screen().contains("couldn't be brought back") }
 
 // Puts another browser's week in this one's storage, as a save that the tab hasn't heard of yet.
-fn slip_in(tab: BrowserTab, other: BrowserTab) {
-  tab.store(:unsent, "week", saved_week(other), is_heard: false)
-}
+fn slip_in(tab: BrowserTab, other: BrowserTab) { put_save(tab, saved_text(other), is_heard: false) }
 
 test "Undo takes back a refusal and the turn it cost, and shows the sheet it was on" {
   tab = open_tab("/")
   tab.click("Amara Diallo said no to standing in for Priya")
   tab.click("Pick for me")
-  tab.type("Your team and match", "Thursday 12:00 · Block Chain")
+  show(tab, "Thursday 12:00 · Block Chain")
   tab.click("Undo")
   expect offered(tab, "Priya") == "Ravi Luis Owen Zainab"
   tab.click("Undo")
@@ -51,16 +48,14 @@ test "a click that crosses with another tab's is refused, and keeps that tab's w
       "Ravi Menon said no to standing in for Tomás",
     )
   )
-  expect tab.is_visible(
-    "That wasn't done, because the week had just changed. Check it, and try again."
-  )
-  expect saved_week(tab) == saved_week(other) and tab.copied() is none
+  expect tab.is_visible(try_again)
+  expect saved_text(tab) == saved_text(other) and tab.copied() is none
 }
 
 test "Undo keeps a yes that another tab has only just saved" {
   (tab, other) = (open_tab("/"), open_tab("/", browser: "other"))
   tab.click("Pick Aisha Rahman for Ingrid")
-  for label in ["Pick Amara Diallo for Priya", "Amara Diallo said yes"] { other.click(label) }
+  click_all(other, ["Pick Amara Diallo for Priya", "Amara Diallo said yes"])
   slip_in(tab, other)
   tab.click("Undo")
   expect on_card(tab, "Priya", ".badge") == ["Playing"]
@@ -91,7 +86,7 @@ fn use(tab: BrowserTab, control: Control) {
   match control {
     :click(label) => tab.click(label)
     :cap(field, text) => set_cap(tab, field, text)
-    :referee(name) => for label in ["Change", name] { tab.click(label) }
+    :referee(name) => appoint(tab, name)
     :finish_day => finish_days(tab, 1)
     :start_season => in_settings(tab, ["New season…", "Start new season"])
     :start_over => in_settings(tab, ["Start over…", "Start over"])
@@ -127,12 +122,12 @@ test "no control saves over a week that its tab hasn't shown yet" {
   tab.click("Pick Amara Diallo for Priya")
 
   // The other tab's change gets in the way of none of these, so the desk would take any of them.
-  ours = json.decode<Saved>(saved_week(tab) else "")
+  ours = json.decode<Saved>(saved_text(tab) else "")
   theirs = json.encode(saved_after(lunch_league, ours, :drop_out(Place { sheet: 4, seat: 2 })))
-  tab.store(:unsent, "week", theirs, is_heard: false)
+  put_save(tab, theirs, is_heard: false)
   use(tab, control)
 
-  expect saved_week(tab) == theirs
+  expect saved_text(tab) == theirs
   expect tab.screen().contains("just changed") and tab.is_disabled("Undo")
   expect tab.is_checked("Kwame Boateng is missing")
 }
@@ -141,7 +136,7 @@ test "picks, a yes, a refusal and the order of answers all last through a reload
   tab = open_tab("/")
   tab.click("Ravi Menon said no to standing in for Tomás")
   for name in ["Maya Goldberg", "Nadia Karim"] {
-    for label in ["Pick {name} for Tomás", "{name} said yes", "Release {name}"] { tab.click(label) }
+    click_all(tab, ["Pick {name} for Tomás", "{name} said yes", "Release {name}"])
   }
 
   tab.click("Pick Amara Diallo for Priya")
@@ -196,16 +191,12 @@ test "a week that was saved before there were seasons opens on the first Tuesday
 
 test "a week that was saved before referees could be changed opens with the usual ones" {
   tab = open_tab("/")
-  tab.store(
-    :unsent,
-    "week",
-    """
-      \{"stet_version":2,"calendar":\{"week":1,"today":"thursday","days_passed":2},
-      "season":\{"is_first":true,"history":[]},"limits":\{"rating":38,"appearances":3},
-      "absences":[\{"fixture_id":5,"regular":"Priya Nair","is_confirmed":false}],
-      "refusals":[],"asks":[]}
-      """,
-  )
+  put_save(tab, """
+    \{"stet_version":2,"calendar":\{"week":1,"today":"thursday","days_passed":2},
+    "season":\{"is_first":true,"history":[]},"limits":\{"rating":38,"appearances":3},
+    "absences":[\{"fixture_id":5,"regular":"Priya Nair","is_confirmed":false}],
+    "refusals":[],"asks":[]}
+    """)
   tab.reload()
   expect date(tab) == "Week 1, Thursday" and not warns_of_a_loss(tab)
   expect tab.texts(css(".referee, .player.vacant b")) == ["Referee: Jonas Weber", "Priya"]
@@ -213,7 +204,7 @@ test "a week that was saved before referees could be changed opens with the usua
 
 test "the page still opens if what it saved is damaged" {
   tab = open_tab("/")
-  tab.store(:unsent, "week", each("not json", `{"limits":{"rating":-1}}`))
+  put_save(tab, each("not json", `{"limits":{"rating":-1}}`))
   tab.store(:session, "sheet", "99")
   tab.reload()
   expect tab.texts(css(".player.vacant b")) == ["Tomás", "Ingrid", "Priya"]
@@ -221,8 +212,8 @@ test "the page still opens if what it saved is damaged" {
 
 test "the captain is told if a saved yes can't be brought back" {
   tab = open_tab("/")
-  for label in ["Pick Amara Diallo for Priya", "Amara Diallo said yes"] { tab.click(label) }
-  tab.store(:unsent, "week", saved_week(tab).map(it => it.replace("Diallo", "Dialo")))
+  click_all(tab, ["Pick Amara Diallo for Priya", "Amara Diallo said yes"])
+  put_save(tab, saved_text(tab).map(it => it.replace("Diallo", "Dialo")))
   tab.reload()
   expect on_card(tab, "Priya", ".badge").is_empty()
   expect warns_of_a_loss(tab)
@@ -233,7 +224,7 @@ test "a saved pick of someone who has dropped out opens vacant, with a warning" 
   dropout = `{"fixture_id":1,"regular":"Ravi Menon"}`
   absences = each([pick, dropout], [dropout, pick]).join(",")
   tab = open_tab("/")
-  tab.store(:unsent, "week", "\{\"absences\":[{absences}]}")
+  put_save(tab, "\{\"absences\":[{absences}]}")
   tab.reload()
   expect tab.texts(css(".player.vacant b")) == ["Priya"] and warns_of_a_loss(tab)
 }
@@ -284,9 +275,7 @@ test "work that couldn't be saved isn't mistaken for another tab's, and is saved
   tab = open_tab("/")
   tab.click("Pick Amara Diallo for Priya")
   tab.set_storage_full(true)
-  for label in ["Pick Aisha Rahman for Ingrid", "Pick Ravi Menon for Tomás", "Undo"] {
-    tab.click(label)
-  }
+  click_all(tab, ["Pick Aisha Rahman for Ingrid", "Pick Ravi Menon for Tomás", "Undo"])
 
   tab.set_storage_full(false)
   tab.click("Pick Nadia Karim for Tomás")

@@ -1,5 +1,6 @@
 import test_tabs { BrowserTab, css, open_tab }
-import ../reading { banner, notices, offered, on_card, tick }
+import ../reading { banner, notices, offered, on_card }
+import ../steps { click_all, show, tick }
 
 with test_tabs
 
@@ -10,7 +11,7 @@ fn after_ravi_drops_out() -> BrowserTab {
   for (name, regular) in [
     ("Nadia Karim", "Tomás"), ("Aisha Rahman", "Ingrid"), ("Ravi Menon", "Priya"),
   ] {
-    for label in ["Pick {name} for {regular}", "{name} said yes"] { tab.click(label) }
+    click_all(tab, ["Pick {name} for {regular}", "{name} said yes"])
   }
 
   tick(tab, "Thursday 12:45 · Spike Tickets", "Hugo Lambert")
@@ -21,13 +22,13 @@ fn after_ravi_drops_out() -> BrowserTab {
 
 test "a substitute who drops out is released from that day's place, and keeps another day's" {
   tab = after_ravi_drops_out()
-  tab.type("Your team and match", "Today 12:30 · Net Profit")
+  show(tab, "Today 12:30 · Net Profit")
   expect banner(tab).starts_with("1 place to fill:")
   expect tab.texts(css(".substitute :is(b, .badge)"))
     == ["Nadia Karim", "Playing", "Aisha Rahman", "Playing"]
   expect offered(tab, "Priya") == "Amara Luis Owen Zainab"
 
-  tab.type("Your team and match", "Thursday 12:45 · Spike Tickets")
+  show(tab, "Thursday 12:45 · Spike Tickets")
   expect on_card(tab, "Hugo", ".substitute :is(b, small)")
     == ["Ravi Menon", "2 of 3 appearances, with this one"]
 
@@ -40,7 +41,7 @@ test "one Undo brings back a dropout's place and their yes" {
   tab = after_ravi_drops_out()
   tab.click("Undo")
   expect not tab.is_checked("Ravi Menon is missing")
-  tab.type("Your team and match", "Today 12:30 · Net Profit")
+  show(tab, "Today 12:30 · Net Profit")
   expect banner(tab).starts_with("Ready to play:")
   expect on_card(tab, "Priya", ".substitute :is(b, .badge)") == ["Ravi Menon", "Playing"]
 }
@@ -48,7 +49,7 @@ test "one Undo brings back a dropout's place and their yes" {
 test "unticking a dropout puts them back on the list, and doesn't pick them again" {
   tab = after_ravi_drops_out()
   tab.click("Ravi Menon is missing")
-  tab.type("Your team and match", "Today 12:30 · Net Profit")
+  show(tab, "Today 12:30 · Net Profit")
   expect offered(tab, "Priya") == "Amara Ravi Luis Owen Zainab"
 }
 
@@ -73,7 +74,7 @@ test "a dropout who hasn't answered is released from each team, and loses no tur
     ("Today 11:45 · Block Chain", "Noor"),
     ("Today 12:30 · Net Profit", "Omar"),
   ] {
-    tab.type("Your team and match", sheet)
+    show(tab, sheet)
     expect on_card(tab, regular, ".candidate div").has("Tariq Hussain Asked 19 days ago")
   }
 }

@@ -1,16 +1,10 @@
 import test_tabs { BrowserTab, css, open_tab }
 import ../reading {
-  after_sam_plays, banner, date, figures, finish_days, offered, on_card, on_roster, read_history,
-  set_cap,
+  banner, date, figures, offered, on_card, on_roster, read_history, saved_text, try_again,
 }
+import ../steps { after_sam_plays, click_all, finish_days, set_cap, show, tick_all }
 
 with test_tabs
-
-const try_again = "That wasn't done, because the week had just changed. Check it, and try again."
-
-fn click_all(tab: BrowserTab, labels: [Str]) {
-  for label in labels { tab.click(label) }
-}
 
 // Aisha is still waiting.
 fn with_two_yeses() -> BrowserTab {
@@ -57,7 +51,7 @@ test "a week later nobody is missing, and it's other people's turn" {
   expect read_history(tab)[..3] == ["Week 1, Thursday", "Nobody was missing.", "Week 1, Tuesday"]
 
   tab.click("Substitutes")
-  for name in ["Tomás Ferreira", "Ingrid Solberg", "Priya Nair"] { tab.click("{name} is missing") }
+  tick_all(tab, ["Tomás Ferreira", "Ingrid Solberg", "Priya Nair"])
   tab.click("Pick for me")
   expect tab.texts(css(".substitute b")) == ["Maya Goldberg", "Aisha Rahman", "Ravi Menon"]
   expect figures(tab)[0] == "36"
@@ -104,7 +98,7 @@ test "refusals end with their match, and those who were asked on one day keep th
 
 test "the other day's ticks, picks and refusals stay, and its messages follow the clock" {
   tab = open_tab("/")
-  tab.type("Your team and match", "Thursday 12:45 · Spike Tickets")
+  show(tab, "Thursday 12:45 · Spike Tickets")
   click_all(tab, [
     "Hugo Lambert is missing",
     "Amara Diallo said no to standing in for Hugo",
@@ -166,7 +160,7 @@ test "any change by another tab stops the dialog, even one that's undone, and it
 test "another tab that only looks doesn't stop the dialog" {
   ours = with_two_yeses()
   ours.click("Finish today")
-  open_tab("/").type("Your team and match", "Today 11:45 · Set Theory")
+  show(open_tab("/"), "Today 11:45 · Set Theory")
   ours.click("Finish the day")
   expect date(ours) == "Week 1, Thursday"
 }
@@ -175,7 +169,7 @@ test "a long dialog, and the History that it makes, fit a small phone" {
   set_time_limit(120s)
   tab = open_tab("/")
   tab.resize(340, 500)
-  for name in ["Kwame Boateng", "Lucy Tran", "Omar Haddad"] { tab.click("{name} is missing") }
+  tick_all(tab, ["Kwame Boateng", "Lucy Tran", "Omar Haddad"])
   click_all(tab, ["Pick for me", "Finish today"])
   box = tab.bounding_box(css("dialog"))
   expect box.x >= 0.0
@@ -191,9 +185,9 @@ test "a long dialog, and the History that it makes, fit a small phone" {
 
 test "Cancel changes nothing, and forgets the boxes" {
   tab = with_two_yeses()
-  before = tab.stored(:unsent, "week")
+  before = saved_text(tab)
   click_all(tab, ["Finish today", "Aisha Rahman played for Ingrid", "Cancel", "Finish today"])
-  expect tab.stored(:unsent, "week") == before and ticked(tab) == ["Nadia Karim", "Amara Diallo"]
+  expect saved_text(tab) == before and ticked(tab) == ["Nadia Karim", "Amara Diallo"]
 }
 
 test "the dialog has all of today's teams and no others, and leads back to the team from any screen" {
@@ -204,12 +198,12 @@ test "the dialog has all of today's teams and no others, and leads back to the t
     ("Thursday 12:45 · Spike Tickets", "Hugo Lambert", "Ravi Menon for Hugo"),
     ("Today 11:45 · Set Theory", "Sam Whitlock", "Nadia Karim for Sam"),
   ] {
-    tab.type("Your team and match", sheet)
+    show(tab, sheet)
     click_all(tab, ["{regular} is missing", "Pick {pick}"])
   }
 
   tab.click("Theo Marsh is missing")
-  tab.type("Your team and match", "Thursday 13:00 · Dig Data")
+  show(tab, "Thursday 13:00 · Dig Data")
   click_all(tab, ["Anika Bose is missing", "Roster", "Finish today"])
   expect tab.texts(css("dialog li div")) == [
     "Nadia Karim 11:45 · Set Theory · for Sam",
@@ -243,7 +237,7 @@ test "Enter on a box does nothing, and Space ticks it" {
 test "whichever control has the keyboard, only pressing Finish the day changes the week" {
   set_time_limit(300s)
   tab = with_two_yeses()
-  before = tab.stored(:unsent, "week")
+  before = saved_text(tab)
   tab.click("Finish today")
   for _ in 0..each(0..tab.count(css("dialog :is(a, button, input, select, [tabindex])"))) {
     tab.press("tab")
@@ -252,5 +246,5 @@ test "whichever control has the keyboard, only pressing Finish the day changes t
   is_on_the_button = tab.is_focused("Finish the day")
   key = each("enter", "space", "escape", "down")
   tab.press(key)
-  expect (tab.stored(:unsent, "week") != before) == (is_on_the_button and key is "enter" | "space")
+  expect (saved_text(tab) != before) == (is_on_the_button and key is "enter" | "space")
 }

@@ -1,5 +1,6 @@
 import test_tabs { BrowserTab, css, open_tab }
-import ../reading { offered, on_card, set_cap }
+import ../reading { offered, on_card }
+import ../steps { appoint, set_cap }
 
 with test_tabs
 
@@ -52,7 +53,7 @@ test "someone who can play after all returns behind their equals" {
 
 test "it's the new referee who is left out for refereeing" {
   tab = open_tab("/")
-  for label in ["Change", "Amara Diallo"] { tab.click(label) }
+  appoint(tab, "Amara Diallo")
   expect look_in(tab, "Refereeing at that time")
     == "Amara Diallo; Net Profit v Spike Tickets; Daniel Mensah; Hard Drives v Dig Data"
 }

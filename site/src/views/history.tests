@@ -4,6 +4,7 @@ import ../rules/period { Day }
 import ../rules/saved { Saved }
 import ../rules/season { Gap, Season }
 import ../reading { offered, on_card, on_roster, read_history }
+import ../steps { put_save }
 
 with test_tabs
 
@@ -26,7 +27,7 @@ const three_days: List<FinishedSheet> = [
 
 fn after_three_days() -> BrowserTab {
   tab = open_tab("/")
-  tab.store(:unsent, "week", json.encode(Saved { season: Season { history: three_days } }))
+  put_save(tab, json.encode(Saved { season: Season { history: three_days } }))
   tab
 }
 

@@ -1,5 +1,6 @@
 import test_tabs { BrowserTab, css, open_tab }
-import ../reading { banner, figures, offered, set_cap }
+import ../reading { banner, figures, offered }
+import ../steps { set_cap, show, tick, tick_all }
 
 with test_tabs
 
@@ -18,15 +19,15 @@ test "the banner follows a team from three vacancies to a full side" {
 
   tab.click("Ingrid Solberg is missing")
   expect banner(tab).ends_with("The team is 3 points weaker than usual.")
-  for name in ["Tomás Ferreira", "Priya Nair"] { tab.click("{name} is missing") }
+  tick_all(tab, ["Tomás Ferreira", "Priya Nair"])
   expect banner(tab).starts_with("Nobody is missing:")
 }
 
 // Block Chain's usual rating is 37.
 fn block_chain_without_three() -> BrowserTab {
   tab = open_tab("/")
-  tab.type("Your team and match", "Thursday 12:00 · Block Chain")
-  for name in ["Maya Goldberg", "Dmitri Volkov", "Noor Aziz"] { tab.click("{name} is missing") }
+  show(tab, "Thursday 12:00 · Block Chain")
+  tick_all(tab, ["Maya Goldberg", "Dmitri Volkov", "Noor Aziz"])
   tab
 }
 
@@ -84,16 +85,15 @@ test "running out of people is explained" {
   tab.click("Owen Pryce said no to standing in for Priya")
   expect banner(tab).contains("Too few people are available")
 
-  tab.type("Your team and match", "Today 12:30 · Spike Tickets")
-  tab.click("Hugo Lambert is missing")
+  tick(tab, "Today 12:30 · Spike Tickets", "Hugo Lambert")
   tab.click("Pick Luis Ortega for Hugo")
-  tab.type("Your team and match", "Today 12:30 · Net Profit")
+  show(tab, "Today 12:30 · Net Profit")
   expect banner(tab).contains("Nobody who is available plays middle.")
 }
 
 test "a team that's ready has a lineup to copy" {
   tab = open_tab("/")
-  for name in ["Tomás Ferreira", "Ingrid Solberg"] { tab.click("{name} is missing") }
+  tick_all(tab, ["Tomás Ferreira", "Ingrid Solberg"])
   tab.click("Pick Luis Ortega for Priya")
   expect not tab.is_visible("Copy lineup")
   tab.click("Luis Ortega said yes")

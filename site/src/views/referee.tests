@@ -1,14 +1,8 @@
 import test_tabs { BrowserTab, css, open_tab }
-import ../reading {
-  banner, date, figures, finish_days, in_settings, notices, offered, on_roster, tick,
-}
+import ../reading { banner, date, figures, notices, offered, on_roster, saved_text }
+import ../steps { appoint, choose_referee, click_all, finish_days, in_settings, show, tick }
 
 with test_tabs
-
-fn show(tab: BrowserTab, sheet: Str) {
-  tab.click("Substitutes")
-  tab.type("Your team and match", sheet)
-}
 
 fn in_heading(tab: BrowserTab) -> Text { tab.texts(css(".facts .referee")).join("") }
 
@@ -18,12 +12,6 @@ fn on_matches(tab: BrowserTab, title: Str) -> Text {
 }
 
 fn listed(tab: BrowserTab) -> List<Text> { tab.texts(css("dialog li")) }
-fn choose(tab: BrowserTab, name: Str) { tab.click(css("dialog .person", text: name)) }
-
-fn appoint(tab: BrowserTab, name: Str) {
-  tab.click("Change")
-  choose(tab, name)
-}
 
 fn with_theo_and_callum() -> BrowserTab {
   tab = open_tab("/")
@@ -44,7 +32,7 @@ test "a new referee shows for both teams and on Matches, costs them nothing, and
   people = listed(tab)
   expect people.size == 18 and people.last() == "Zainab Musa"
   expect people[..3] == ["Greta Hoffmann usual", "Aisha Rahman", "Amara Diallo"]
-  choose(tab, "Theo Marsh")
+  choose_referee(tab, "Theo Marsh")
   expect tab.count(css("dialog")) == 0 and in_heading(tab) == "Referee: Theo Marsh"
   show(tab, "Today 12:30 · Spike Tickets")
   expect in_heading(tab) == "Referee: Theo Marsh"
@@ -69,8 +57,7 @@ test "the referee who was replaced can be picked, after a reload too" {
 
 test "a referee who drops out is marked until they're replaced" {
   tab = open_tab("/")
-  show(tab, "Today 12:30 · Spike Tickets")
-  tab.click("Hugo Lambert is missing")
+  tick(tab, "Today 12:30 · Spike Tickets", "Hugo Lambert")
   expect on_matches(tab, "Block Chain v Set Theory") == "Ref: Hugo Lambert dropped out"
   show(tab, "Today 11:45 · Block Chain")
   expect in_heading(tab) == "Referee: Hugo Lambert dropped out"
@@ -78,11 +65,10 @@ test "a referee who drops out is marked until they're replaced" {
   tab.click("Change")
   expect listed(tab).map(name => name.cut(' ').0).join(" ")
     == "Adaeze Amara Callum Greta Jack Jonas Kwame Lucy Luis Nadia Owen Tariq Wen"
-  choose(tab, "Wen Zhao")
+  choose_referee(tab, "Wen Zhao")
   expect in_heading(tab) == "Referee: Wen Zhao"
 
-  show(tab, "Today 12:30 · Spike Tickets")
-  tab.click("Hugo Lambert is missing")
+  tick(tab, "Today 12:30 · Spike Tickets", "Hugo Lambert")
   expect on_matches(tab, "Block Chain v Set Theory") == "Ref: Wen Zhao"
 }
 
@@ -98,7 +84,7 @@ test "the usual referee can be put back, though they work in the other building"
   tab.click("Change")
   expect listed(tab)[0] == "Daniel Mensah usual"
   expect tab.texts(css("dialog [aria-current=true]")) == ["Will Baptiste"]
-  choose(tab, "Daniel Mensah")
+  choose_referee(tab, "Daniel Mensah")
   expect in_heading(tab) == "Referee: Daniel Mensah"
   show(tab, "Today 12:30 · Net Profit")
   expect tab.screen() == first_visit.replace("[Undo, disabled]", "[Undo]")
@@ -126,8 +112,8 @@ test "a new season keeps the referees, and starting over puts back the usual one
 
 test "Cancel changes nothing" {
   tab = open_tab("/")
-  for label in ["Change", "Cancel"] { tab.click(label) }
-  expect tab.count(css("dialog")) == 0 and tab.stored(:unsent, "week") is none
+  click_all(tab, ["Change", "Cancel"])
+  expect tab.count(css("dialog")) == 0 and saved_text(tab) is none
 }
 
 test "a substitute isn't made a referee at the same time, and the captain is told why" {
@@ -135,11 +121,11 @@ test "a substitute isn't made a referee at the same time, and the captain is tol
   tab = open_tab("/")
   appoint(tab, "Theo Marsh")
   tab.click("Pick {name} for Priya")
-  before = tab.stored(:unsent, "week")
+  before = saved_text(tab)
   appoint(tab, name)
   expect tab.texts(css("dialog .alert"))
     == ["{name} is standing in for Net Profit at that time. Release them from that match first."]
-  expect tab.stored(:unsent, "week") == before
+  expect saved_text(tab) == before
 }
 
 test "choosing the referee that a match already has adds no step to Undo" {
@@ -155,8 +141,7 @@ test "a chosen referee who drops out stays through a reload, marked for that day
   appoint(tab, "Theo Marsh")
   show(tab, "Thursday 12:00 · Net Profit")
   appoint(tab, "Theo Marsh")
-  show(tab, "Today 11:45 · Set Theory")
-  tab.click("Theo Marsh is missing")
+  tick(tab, "Today 11:45 · Set Theory", "Theo Marsh")
   tab.reload()
   expect tab.count(css(".alert")) == 0
   expect both_days(tab) == ["Ref: Theo Marsh dropped out", "Ref: Theo Marsh"]
@@ -165,10 +150,9 @@ test "a chosen referee who drops out stays through a reload, marked for that day
 test "an open dialog follows what another tab does, and that tab sees the choice" {
   (ours, theirs) = (open_tab("/"), open_tab("/"))
   ours.click("Change")
-  show(theirs, "Today 11:45 · Set Theory")
-  theirs.click("Theo Marsh is missing")
+  tick(theirs, "Today 11:45 · Set Theory", "Theo Marsh")
   expect listed(ours).size == 17 and not listed(ours).has("Theo Marsh")
-  choose(ours, "Noor Aziz")
+  choose_referee(ours, "Noor Aziz")
   expect on_matches(theirs, "Net Profit v Spike Tickets") == "Ref: Noor Aziz"
 }
 
@@ -176,7 +160,7 @@ test "a choice changes nothing if another tab has finished that match" {
   (ours, theirs) = (open_tab("/"), open_tab("/"))
   ours.click("Change")
   finish_days(theirs, each(1, 2))
-  choose(ours, "Nadia Karim")
+  choose_referee(ours, "Nadia Karim")
   expect ours.count(css("dialog")) == 0 and ours.has_text(css(".toast"), "try again")
   expect both_days(ours) == ["Ref: Greta Hoffmann", "Ref: Jonas Weber"]
 }
@@ -186,7 +170,7 @@ test "a choice for Thursday still counts if another tab has finished Tuesday" {
   show(ours, "Thursday 12:00 · Net Profit")
   ours.click("Change")
   finish_days(theirs, 1)
-  choose(ours, "Callum Reid")
+  choose_referee(ours, "Callum Reid")
   expect date(ours) == "Week 1, Thursday" and in_heading(theirs) == "Referee: Callum Reid"
 }
 
@@ -211,7 +195,7 @@ test "on a small phone, a long name and its mark don't run into the next match" 
   show(tab, "Thursday 12:15 · Service Desk")
   appoint(tab, "Thandi Dlamini")
   show(tab, "Thursday 13:00 · Out of Office")
-  for label in ["Thandi Dlamini is missing", "Matches"] { tab.click(label) }
+  click_all(tab, ["Thandi Dlamini is missing", "Matches"])
   marked = tab.bounding_box(css("article:has(.badge)"))
   expect marked.y + marked.height
     < tab.bounding_box(css("[aria-label='Dig Data v Out of Office']")).y
@@ -224,7 +208,7 @@ fn full_side_without_hugo() -> BrowserTab {
   tab = open_tab("/")
   tick(tab, "Today 12:30 · Spike Tickets", "Hugo Lambert")
   tick(tab, "Today 11:45 · Block Chain", "Noor Aziz")
-  for label in ["Pick for me", "Wen Zhao said yes"] { tab.click(label) }
+  click_all(tab, ["Pick for me", "Wen Zhao said yes"])
   tab
 }
 

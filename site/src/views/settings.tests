@@ -1,7 +1,7 @@
 import test_tabs { css, open_tab }
-import ../reading {
-  after_sam_plays, date, figures, finish_days, in_settings, offered, on_card, on_roster,
-  read_history, set_cap,
+import ../reading { date, figures, offered, on_card, on_roster, read_history, saved_text }
+import ../steps {
+  after_sam_plays, click_all, finish_days, in_settings, open_settings, set_cap, show,
 }
 
 with test_tabs
@@ -48,13 +48,13 @@ test "a cap can be set to either end of its range, after a mistake too" {
   tab.type(field, text)
   tab.click("Save")
   tab.reload()
-  tab.click(css("button[aria-label='League settings']"))
+  open_settings(tab)
   expect tab.value(field) == text
 }
 
 test "saving one cap doesn't undo another tab's change to the other" {
   (ours, theirs) = (open_tab("/"), open_tab("/"))
-  ours.click(css("button[aria-label='League settings']"))
+  open_settings(ours)
   ours.type("Appearance cap", "4")
   set_cap(theirs, "Rating cap", "35")
   ours.click("Save")
@@ -79,9 +79,7 @@ test "starting over asks first, and can be undone" {
   tab = open_tab("/")
   tab.click("Pick for me")
   set_cap(tab, "Rating cap", "40")
-  tab.click(css("button[aria-label='League settings']"))
-  tab.click("Start over…")
-  tab.click("Start over")
+  in_settings(tab, ["Start over…", "Start over"])
   expect figures(tab) == ["19", "36", "38"]
   tab.click("Undo")
   expect figures(tab) == ["36", "36", "40"]
@@ -101,8 +99,8 @@ test "a new season clears past appearances, keeps picks and turns, and can be un
   tab = after_sam_plays()
   tab.click("Ingrid Solberg is missing")
   set_cap(tab, "Appearance cap", "2")
-  tab.type("Your team and match", "Thursday 12:45 · Spike Tickets")
-  for label in ["Hugo Lambert is missing", "Pick Ravi Menon for Hugo"] { tab.click(label) }
+  show(tab, "Thursday 12:45 · Spike Tickets")
+  click_all(tab, ["Hugo Lambert is missing", "Pick Ravi Menon for Hugo"])
   last_season = read_history(tab)
 
   in_settings(tab, ["New season…", "Start new season"])
@@ -112,7 +110,7 @@ test "a new season clears past appearances, keeps picks and turns, and can be un
   tab.click("Substitutes")
   expect on_card(tab, "Hugo", ".substitute :is(b, small)")
     == ["Ravi Menon", "1 of 2 appearances, with this one"]
-  tab.type("Your team and match", "Today 12:30 · Net Profit")
+  show(tab, "Today 12:30 · Net Profit")
   expect offered(tab, "Ingrid") == "Aisha Sam Nadia Luis"
   expect on_card(tab, "Ingrid", "small")[1] == "Asked 7 days ago"
 
@@ -135,8 +133,8 @@ test "a new season keeps the weekday, and lasts through a reload" {
 
 test "a new season isn't started unless the captain agrees" {
   tab = after_sam_plays()
-  before = tab.stored(:unsent, "week")
+  before = saved_text(tab)
   in_settings(tab, ["New season…"])
   tab.click(css("dialog.confirm button", text: "Cancel"))
-  expect tab.stored(:unsent, "week") == before and tab.is_visible("New season…")
+  expect saved_text(tab) == before and tab.is_visible("New season…")
 }

@@ -1,6 +1,7 @@
 import random
 import test_tabs { BrowserTab, css, open_tab }
-import ../reading { offered, on_card }
+import ../reading { offered, on_card, saved_text }
+import ../steps { click_all }
 
 with test_tabs
 
@@ -32,7 +33,7 @@ test "someone who is picked and released without a message hasn't been asked" {
 
 test "Undo takes back the turn that a copy cost, and keeps the pick" {
   tab = with_nadia_picked()
-  for label in ["Copy message to Nadia Karim", "Undo"] { tab.click(label) }
+  click_all(tab, ["Copy message to Nadia Karim", "Undo"])
   expect on_card(tab, "Tomás", ".badge") == ["Waiting for an answer"]
   release_and_reload(tab)
   expect on_card(tab, "Tomás", "small")[0] == "Never asked"
@@ -42,9 +43,9 @@ test "copying the lineup costs nobody a turn" {
   tab = open_tab("/")
   tab.click("Pick for me")
   for name in ["Amara Diallo", "Nadia Karim", "Aisha Rahman"] { tab.click("{name} said yes") }
-  before = tab.stored(:unsent, "week")
+  before = saved_text(tab)
   tab.click("Copy lineup")
-  expect tab.copied() is not none and before is not none and tab.stored(:unsent, "week") == before
+  expect tab.copied() is not none and before is not none and saved_text(tab) == before
 }
 
 // They're equally suitable for Tomás's place, so only their turns order them. They start like this.

@@ -3,6 +3,7 @@ import test_tabs { BrowserTab, css, open_tab }
 import ../rules/calendar { Calendar }
 import ../rules/saved { Saved, SavedAsk }
 import ../reading { date, offered, on_card }
+import ../steps { click_all, put_save, show }
 
 with test_tabs
 
@@ -12,7 +13,7 @@ const saved_on_thursday = json.encode(Saved {
 })
 
 fn on_thursday() -> BrowserTab {
-  open_tab("/").store(:unsent, "week", saved_on_thursday)
+  put_save(open_tab("/"), saved_on_thursday)
   open_tab("/")
 }
 
@@ -23,7 +24,7 @@ test "a new tab opens on today's match, and only today's has a countdown" {
   expect date(tab) == "Week 3, Thursday" and tab.texts(css("h1")) == ["Net Profit v Block Chain"]
   expect tab.texts(css(".facts li"))[..2] == ["Starts in 30 minutes", "Today, 12:00–12:40"]
 
-  tab.type("Your team and match", "Tuesday 12:30 · Net Profit")
+  show(tab, "Tuesday 12:30 · Net Profit")
   tab.reload()
   expect tab.texts(css(".facts li"))[..2] == ["Tuesday, 12:30–13:10", "Foundry gym"]
 }
@@ -45,24 +46,22 @@ test "a message and a lineup name the day as it stands" {
     ("Tuesday 12:30 · Net Profit", "Spike Tickets on Tuesday, 12:30", "Tickets, Tuesday 12:30"),
   )
   tab = on_thursday()
-  tab.type("Your team and match", sheet)
-  for label in [
+  show(tab, sheet)
+  click_all(tab, [
     "Priya Nair is missing",
     "Pick Amara Diallo for Priya",
     "Copy message to Amara Diallo",
-  ] {
-    tab.click(label)
-  }
+  ])
 
   expect (tab.copied() else "").contains(when)
-  for label in ["Amara Diallo said yes", "Copy lineup"] { tab.click(label) }
+  click_all(tab, ["Amara Diallo said yes", "Copy lineup"])
   expect (tab.copied() else "").contains(start)
 }
 
 test "a tab follows its team to the new day when another tab moves the clock" {
   tab = open_tab("/")
-  tab.type("Your team and match", "Today 11:45 · Set Theory")
-  tab.store(:unsent, "week", saved_on_thursday)
+  show(tab, "Today 11:45 · Set Theory")
+  put_save(tab, saved_on_thursday)
   expect tab.texts(css("h1")) == ["Set Theory v Spike Tickets"]
   expect tab.texts(css("option:checked")) == ["Today 12:45 · Set Theory"]
 }
@@ -75,13 +74,11 @@ test "every ask is as old as the calendar makes it, until that person is asked a
     == ["Asked 2 days ago", "Never asked", "Asked 72 days ago"]
 
   // She's already last in turn.
-  for label in [
+  click_all(tab, [
     "Pick Nadia Karim for Tomás",
     "Copy message to Nadia Karim",
     "Release Nadia Karim",
-  ] {
-    tab.click(label)
-  }
+  ])
 
   expect on_card(tab, "Tomás", "small")[0] == "Asked today"
 }

@@ -1,8 +1,9 @@
 import test_tabs { css, open_tab }
-import ../reading { offered, on_card, tick }
+import ../reading { offered, on_card }
 import ../rules/helpers { with_vacancies }
 import ../rules/league { Fixture }
 import ../sample/fixtures { lunch_league }
+import ../steps { show, tick }
 import ../wording
 
 with test_tabs
@@ -68,7 +69,7 @@ test "on every team's lists and cards, just those who have to hurry between buil
   set_time_limit(300s)
   sheet = with_vacancies([]).sheets[each(0..16)]
   tab = open_tab("/")
-  tab.type("Your team and match", "{wording.start(sheet.fixture, :tuesday)} · {sheet.team}")
+  show(tab, "{wording.start(sheet.fixture, :tuesday)} · {sheet.team}")
   for box in sheet.seats.map(it => "{it.regular.name} is missing") {
     if not tab.is_checked(box) { tab.click(box) }
   }
