@@ -1,10 +1,7 @@
-import ./rules/helpers { who, with_vacancies }
+import ./rules/helpers { AnySeat, AnySheet, who, with_vacancies }
 import ./rules/league { League }
 import ./rules/period { Period }
 import ./rules/plan { Appointment, Place }
-
-type AnySheet = Int where 0 <= it < 16
-type AnySeat = Int where 0 <= it < 6
 
 test "a dropout's notice names just the matches that they were to referee that day" (
   sheet: AnySheet,

@@ -1,12 +1,12 @@
 import ../sample/fixtures { lunch_league }
-import ./helpers { first_names, middle, outside, setter, tuesday }
+import ./helpers { AnySheet, NearbyCap, first_names, middle, outside, setter, tuesday_sheet }
 import ./sheet { Seat }
 
 test "the rest are picked from the top of the shortest list first" {
   var desk = Desk(lunch_league)
   for place in [outside, middle, setter] { apply(edit desk, :drop_out(place)) }
-  apply(edit desk, :pick_the_rest(tuesday))
-  sheet = desk.plan.sheets[tuesday]
+  apply(edit desk, :pick_the_rest(tuesday_sheet))
+  sheet = desk.plan.sheets[tuesday_sheet]
   expect first_names(sheet.seats.filter_map(it => it.substitute())) == "Nadia Aisha Amara"
   expect sheet.rating() == sheet.usual_rating()
 }
@@ -15,12 +15,9 @@ test "nobody is picked if the team can't be completed" {
   var desk = Desk(lunch_league)
   for place in [outside, middle, setter] { apply(edit desk, :drop_out(place)) }
   apply(edit desk, :set_limits(Limits { rating: 32 }))
-  apply(edit desk, :pick_the_rest(tuesday))
-  expect desk.plan.vacancies(tuesday).size == 3
+  apply(edit desk, :pick_the_rest(tuesday_sheet))
+  expect desk.plan.vacancies(tuesday_sheet).size == 3
 }
-
-type AnySheet = Int where 0 <= it < 16
-type NearbyCap = Int where 28 <= it <= 42
 
 fn short_of_players(sheet: AnySheet, cap: NearbyCap, is_missing: [Bool; 6]) -> Desk {
   var desk = Desk(lunch_league)

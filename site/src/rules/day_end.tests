@@ -8,7 +8,7 @@ import ./plan { Limits, Refusal }
 const early_libero = Place { sheet: 0, seat: 4 }
 const libero = Place { sheet: 4, seat: 4 }
 
-fn lend(edit desk: Desk, place: Place, first_name: Str) {
+fn drop_out_and_pick(edit desk: Desk, place: Place, first_name: Str) {
   desk.drop_out(place)
   desk.pick(place, who(first_name))
 }
@@ -22,7 +22,7 @@ test "today's picks go by start time and then home team first, however the match
   for (sheet, seat, name) in [
     (11, 5, "Ravi"), (10, 5, "Amara"), (10, 1, "Aisha"), (15, 0, "Nadia"), (6, 5, "Greta"),
   ] {
-    lend(edit desk, Place { sheet, seat }, name)
+    drop_out_and_pick(edit desk, Place { sheet, seat }, name)
   }
 
   picks = todays_picks(desk.plan)
@@ -42,7 +42,7 @@ test "someone who holds two places is counted, and asked, for each by itself" {
   (played, appearances, order) = cases[each(0..cases.size)]
   var desk = Desk(lunch_league)
   for (place, name) in [(early_libero, "Tariq"), (libero, "Tariq"), (setter, "Amara")] {
-    lend(edit desk, place, name)
+    drop_out_and_pick(edit desk, place, name)
   }
 
   desk.confirm(early_libero, who("Tariq"))
@@ -53,8 +53,8 @@ test "someone who holds two places is counted, and asked, for each by itself" {
 
 test "only today's picks can have played, and only once" {
   var desk = Desk(lunch_league)
-  lend(edit desk, setter, "Amara")
-  lend(edit desk, thursday_setter, "Greta")
+  drop_out_and_pick(edit desk, setter, "Amara")
+  drop_out_and_pick(edit desk, thursday_setter, "Greta")
   desk.drop_out(middle)
   desk.finish_day([setter, setter, thursday_setter, middle, outside, Place { sheet: 99, seat: 0 }])
   expect in_turn(desk) == "Amara" and desk.plan.appearances(who("Amara")) == 2
@@ -91,8 +91,8 @@ test "today's matches come round with nobody missing and no refusals, and the ot
 
 test "a lower cap is only refused for a pick that's still held, though History counts towards it" {
   var desk = Desk(lunch_league)
-  lend(edit desk, setter, "Amara")
-  lend(edit desk, thursday_setter, "Amara")
+  drop_out_and_pick(edit desk, setter, "Amara")
+  drop_out_and_pick(edit desk, thursday_setter, "Amara")
   desk.finish_day([setter])
   expect desk.set_limits(Limits { appearances: 2 }) fails Objection.over_appearance_cap(
     "Amara Diallo",

@@ -1,5 +1,7 @@
 import ../sample/fixtures { lunch_league }
-import ./helpers { first_names, fixture, middle, outside, setter, thursday_setter, tuesday, who }
+import ./helpers {
+  first_names, fixture, middle, outside, setter, thursday_setter, tuesday_sheet, who,
+}
 
 fn three_missing() -> Desk {
   var desk = Desk(lunch_league)
@@ -38,7 +40,7 @@ test "a player can't come back if that would put the borrowed team over the cap"
   desk.pick(setter, who("Owen"))
   expect desk.come_back(setter) fails Objection.over_rating_cap("Net Profit", 40)
   desk.come_back(middle)
-  expect desk.plan.sheets[tuesday].rating() == 38
+  expect desk.plan.sheets[tuesday_sheet].rating() == 38
   expect desk.plan.appearances(who("Sam")) == 2
 }
 

@@ -3,14 +3,19 @@ import ../sample/fixtures { lunch_league }
 import ./league { Fixture, Person }
 import ./plan { Appointment, Place, Plan }
 
-// Net Profit's two sheets.
-pub const tuesday = 4
-pub const thursday = 8
+// Values for tests to draw. These caps are near enough to the teams' ratings to matter.
+pub type AnySheet = Int where 0 <= it < 16
+pub type AnySeat = Int where 0 <= it < 6
+pub type NearbyCap = Int where 28 <= it <= 42
 
-pub const outside = Place { sheet: tuesday, seat: 0 }
-pub const middle = Place { sheet: tuesday, seat: 1 }
-pub const setter = Place { sheet: tuesday, seat: 5 }
-pub const thursday_setter = Place { sheet: thursday, seat: 5 }
+// Net Profit's two sheets.
+pub const tuesday_sheet = 4
+pub const thursday_sheet = 8
+
+pub const outside = Place { sheet: tuesday_sheet, seat: 0 }
+pub const middle = Place { sheet: tuesday_sheet, seat: 1 }
+pub const setter = Place { sheet: tuesday_sheet, seat: 5 }
+pub const thursday_setter = Place { sheet: thursday_sheet, seat: 5 }
 
 pub fn who(first_name: Str) -> Person {
   lunch_league.people.first_where(it => it.name.starts_with("{first_name} ")) else panic("nobody")
@@ -32,6 +37,7 @@ pub fn with_vacancies(places: [Place]) -> Plan {
   week
 }
 
-pub fn lend(edit week: Plan, place: Place, first_name: Str) {
+// Writes a substitute straight into the plan, without asking the desk whether that's allowed.
+pub fn put_in_seat(edit week: Plan, place: Place, first_name: Str) {
   week.sheets[place.sheet].seats[place.seat].status = :borrowed(who(first_name), false)
 }

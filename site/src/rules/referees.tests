@@ -1,5 +1,5 @@
 // The answers were worked out by hand from roster.stet and fixtures.stet.
-import ./helpers { appointment, first_names, fixture, lend, setter, who, with_vacancies }
+import ./helpers { appointment, first_names, fixture, put_in_seat, setter, who, with_vacancies }
 import ./plan { Place, Refusal }
 
 fn names(week: Plan, id: Int) -> Text { first_names(referee_choices(week, fixture(id))) }
@@ -13,7 +13,7 @@ test "the usual referee comes first, and then those who are free in the building
 
 test "caps, refusals and picks don't change who is offered" {
   var week = with_vacancies([setter])
-  lend(edit week, setter, "Amara")
+  put_in_seat(edit week, setter, "Amara")
   week.limits.appearances = 0
   week.refusals = [Refusal { person: who("Theo"), fixture_id: 3 }]
   expect names(week, 3) == for_net_profit

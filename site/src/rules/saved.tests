@@ -1,6 +1,6 @@
 import ./change { Change, apply }
 import ../sample/fixtures { lunch_league }
-import ./helpers { first_names, tuesday }
+import ./helpers { first_names, tuesday_sheet }
 import ./referees { referee_choices }
 import ./shortlist { shortlist }
 
@@ -15,8 +15,9 @@ test "a saved pick that breaks a rule or names a stranger leaves its seat vacant
     ],
   })
 
-  expect first_names(desk.plan.sheets[tuesday].seats.filter_map(it => it.substitute())) == "Nadia"
-  expect desk.plan.vacancies(tuesday).map(it => it.seat) == [1, 4, 5]
+  expect first_names(desk.plan.sheets[tuesday_sheet].seats.filter_map(it => it.substitute()))
+    == "Nadia"
+  expect desk.plan.vacancies(tuesday_sheet).map(it => it.seat) == [1, 4, 5]
 }
 
 test "a pick comes back that only fits because a later seat is vacant" {

@@ -1,4 +1,5 @@
-// Plays several weeks through the saved week, beside a ledger that's kept from the ticket's words.
+// Plays several weeks through the save, beside a plain ledger that keeps README.md's rules for
+// appearances, turns, referees and the clock. It's a slow model, so it does its own sums.
 import random
 import ../sample/fixtures { lunch_league }
 import ./change { Change }

@@ -1,6 +1,6 @@
 // With these three missing, Net Profit's other players add up to 19, which leaves 19 under the cap.
 // The answers were worked out by hand from roster.stet.
-import ./helpers { first_names, lend, middle, outside, setter, who, with_vacancies }
+import ./helpers { first_names, put_in_seat, middle, outside, setter, who, with_vacancies }
 import ./plan { Ask }
 
 fn names(week: Plan, place: Place) -> Text { first_names(shortlist(week, place)) }
@@ -22,7 +22,7 @@ test "those who were asked today go behind their equals, in the order they were 
 
 test "a strong pick narrows the other lists, and brings weaker people to the top" {
   var week = with_vacancies([outside, middle, setter])
-  lend(edit week, middle, "Dmitri")
+  put_in_seat(edit week, middle, "Dmitri")
   expect names(week, outside) == "Keiko Nadia Ravi Maya"
   expect names(week, setter) == "Owen"
   expect names(week, middle) == ""

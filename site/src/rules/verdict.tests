@@ -1,22 +1,27 @@
-import ./helpers { with_vacancies }
+import ./helpers { AnySheet, NearbyCap, with_vacancies }
 import ./league { Position }
 import ./outlook { outlook }
 import ./plan { Place, Refusal }
 import ./shortlist { shortlist }
 
-type AnySheet = Int where 0 <= it < 16
-type NearbyCap = Int where 28 <= it <= 42
+fn short_team(sheet: AnySheet, cap: NearbyCap, is_missing: [Bool; 6]) -> Plan {
+  places = List.filled_by(6, seat => Place { sheet, seat }).filter(it => is_missing[it.seat])
+  var week = with_vacancies(places)
+  week.limits.rating = cap
+  week
+}
+
+fn on_the_lists(week: Plan, sheet: AnySheet) -> List<Person> {
+  week.places(sheet).flat_map(place => shortlist(week, place))
+}
 
 test "the explanations agree with the proved lists" (
   sheet: AnySheet,
   cap: NearbyCap,
   is_missing: [Bool; 6],
 ) {
-  places = List.filled_by(6, seat => Place { sheet, seat }).filter(it => is_missing[it.seat])
-  var week = with_vacancies(places)
-  week.limits.rating = cap
-
-  listed = places.flat_map(place => shortlist(week, place))
+  week = short_team(sheet, cap, is_missing)
+  listed = on_the_lists(week, sheet)
   for found in findings(week, sheet) {
     expect (found.verdict == :offered) == listed.has(found.person)
   }
@@ -32,9 +37,7 @@ test "the cap is blamed for just those who are listed once it's raised as far as
   has_refused: [Bool; 3],
 ) {
   set_time_limit(120s)
-  places = List.filled_by(6, seat => Place { sheet, seat }).filter(it => is_missing[it.seat])
-  var week = with_vacancies(places)
-  week.limits.rating = cap
+  var week = short_team(sheet, cap, is_missing)
 
   // Some or all of those who play one position say no.
   fixture = week.sheets[sheet].fixture
@@ -45,8 +48,8 @@ test "the cap is blamed for just those who are listed once it's raised as far as
   }
 
   blamed = findings(week, sheet).filter(it => it.verdict == :no_room).map(it => it.person)
-  listed = places.flat_map(place => shortlist(week, place))
+  listed = on_the_lists(week, sheet)
   week.limits.rating = 60
-  listed_later = places.flat_map(place => shortlist(week, place))
+  listed_later = on_the_lists(week, sheet)
   expect blamed == week.league.people.filter(it => listed_later.has(it) and not listed.has(it))
 }
