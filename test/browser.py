@@ -1,4 +1,5 @@
 """What the scripts share: the built site, and a real browser to open it in."""
+import contextlib
 import functools
 import http.server
 import json
@@ -7,11 +8,17 @@ import shutil
 import signal
 import subprocess
 import sys
+import tempfile
 import threading
 import time
 
 CHROMIUM = os.environ.get("CHROME_PATH") or shutil.which("chromium")
 PATIENCE_SECONDS = 60
+
+SHARED_HELPERS = """
+const all = selector => [...document.querySelectorAll(selector)];
+const pause = ms => new Promise(resolve => setTimeout(resolve, ms));
+"""
 
 
 class Browser:
@@ -51,6 +58,10 @@ class Browser:
         answer = self.call("Runtime.evaluate", expression=expression, awaitPromise=True)
         return answer.get("result", {}).get("value")
 
+    def define(self, helpers):
+        """Gives the page a script's JavaScript, and `all` and `pause`, until it's reloaded."""
+        self.evaluate(SHARED_HELPERS + helpers)
+
     def wait_for(self, expression, expected):
         deadline = time.monotonic() + PATIENCE_SECONDS
         while True:
@@ -86,3 +97,18 @@ def serve_site():
     server = http.server.ThreadingHTTPServer(("127.0.0.1", 0), files)
     threading.Thread(target=server.serve_forever, daemon=True).start()
     return f"http://127.0.0.1:{server.server_port}/"
+
+
+@contextlib.contextmanager
+def new_profile():
+    """Gives a function that opens the site in a browser. Each one finds what the last one saved."""
+    address = serve_site()
+    with tempfile.TemporaryDirectory(ignore_cleanup_errors=True) as profile:
+        yield lambda: contextlib.closing(Browser(profile, address))
+
+
+@contextlib.contextmanager
+def first_visit():
+    """Gives a browser that has opened the site for the first time, and kills it afterwards."""
+    with new_profile() as open_browser, open_browser() as browser:
+        yield browser

@@ -1,10 +1,8 @@
 #!/usr/bin/env python3
 """Checks that a captain's work outlasts a browser that's killed, which a page test can't do."""
-import contextlib
-import tempfile
 import time
 
-from browser import Browser, serve_site
+from browser import new_profile
 
 
 def expect_the_work(browser):
@@ -16,9 +14,8 @@ def expect_the_work(browser):
 
 
 def main():
-    address = serve_site()
-    with tempfile.TemporaryDirectory(ignore_cleanup_errors=True) as profile:
-        with contextlib.closing(Browser(profile, address)) as browser:
+    with new_profile() as open_browser:
+        with open_browser() as browser:
             # Chromium writes a page's first save within seconds, and then holds the rest back.
             browser.click("Pick Amara Diallo for Priya")
             time.sleep(7)
@@ -28,7 +25,7 @@ def main():
             expect_the_work(browser)
             time.sleep(10)
 
-        with contextlib.closing(Browser(profile, address)) as browser:
+        with open_browser() as browser:
             expect_the_work(browser)
 
 

@@ -1,18 +1,13 @@
 #!/usr/bin/env python3
 """Checks that "Pick for me" fills six vacancies within a second, under the loosest caps."""
-import contextlib
 import sys
-import tempfile
 
-from browser import Browser, serve_site
+from browser import first_visit
 
 SHEETS = 16
 LIMIT_MS = 1000
 
 HELPERS = """
-const all = selector => [...document.querySelectorAll(selector)];
-const pause = ms => new Promise(resolve => setTimeout(resolve, ms));
-
 async function fill(field, value) {
   field.value = value;
   for (const name of ["input", "change"]) field.dispatchEvent(new Event(name, { bubbles: true }));
@@ -42,24 +37,22 @@ async function timePickForMe() {
 
 
 def main():
-    address = serve_site()
-    with tempfile.TemporaryDirectory(ignore_cleanup_errors=True) as profile:
-        with contextlib.closing(Browser(profile, address)) as browser:
-            browser.click("League settings")
-            browser.evaluate(HELPERS)
-            browser.evaluate("loosenCaps()")
-            browser.expect_texts("dl dd", ["19", "36", "60"])
-            browser.evaluate("tickEveryone(false)")
+    with first_visit() as browser:
+        browser.click("League settings")
+        browser.define(HELPERS)
+        browser.evaluate("loosenCaps()")
+        browser.expect_texts("dl dd", ["19", "36", "60"])
+        browser.evaluate("tickEveryone(false)")
 
-            for sheet in range(SHEETS):
-                browser.evaluate(f"fill(all('select')[0], all('option')[{sheet}].value)")
-                browser.evaluate("tickEveryone(true)")
-                browser.expect_texts(".progress h2", ["6 places to fill"])
-                took = browser.evaluate("timePickForMe()")
-                print(f"Sheet {sheet} took {took:.0f} ms.")
-                if took > LIMIT_MS:
-                    sys.exit(f"That's over {LIMIT_MS} ms.")
-                browser.evaluate("tickEveryone(false)")
+        for sheet in range(SHEETS):
+            browser.evaluate(f"fill(all('select')[0], all('option')[{sheet}].value)")
+            browser.evaluate("tickEveryone(true)")
+            browser.expect_texts(".progress h2", ["6 places to fill"])
+            took = browser.evaluate("timePickForMe()")
+            print(f"Sheet {sheet} took {took:.0f} ms.")
+            if took > LIMIT_MS:
+                sys.exit(f"That's over {LIMIT_MS} ms.")
+            browser.evaluate("tickEveryone(false)")
 
 
 main()

@@ -3,19 +3,15 @@
 
 Each of those days is as large as a day can be: all eight teams borrowed six people.
 """
-import contextlib
 import json
 import sys
-import tempfile
 
-from browser import Browser, serve_site
+from browser import first_visit
 
 DAYS = 100
 LIMIT_MS = 1000
 
 HELPERS = """
-const all = selector => [...document.querySelectorAll(selector)];
-const pause = ms => new Promise(resolve => setTimeout(resolve, ms));
 const label = it => it.getAttribute("aria-label") ?? it.textContent;
 
 // From the press until the frame that shows its answer has been drawn.
@@ -84,27 +80,25 @@ def long_season(names):
 
 
 def main():
-    address = serve_site()
-    with tempfile.TemporaryDirectory(ignore_cleanup_errors=True) as profile:
-        with contextlib.closing(Browser(profile, address)) as browser:
-            browser.expect_texts(".today p", ["Week 1, Tuesday"])
-            browser.evaluate(HELPERS)
-            names = browser.evaluate("all('.funnel .person').map(label).join()").split(",")
+    with first_visit() as browser:
+        browser.expect_texts(".today p", ["Week 1, Tuesday"])
+        browser.define(HELPERS)
+        names = browser.evaluate("all('.funnel .person').map(label).join()").split(",")
 
-            # The page takes a week from where its first release kept one.
-            browser.evaluate(f"localStorage.week = {json.dumps(json.dumps(long_season(names)))}")
-            browser.call("Page.reload")
-            browser.expect_texts(".today p", [f"Week {DAYS // 2 + 1}, Tuesday"])
-            browser.evaluate(HELPERS)
+        # The page takes a week from where its first release kept one.
+        browser.evaluate(f"localStorage.week = {json.dumps(json.dumps(long_season(names)))}")
+        browser.call("Page.reload")
+        browser.expect_texts(".today p", [f"Week {DAYS // 2 + 1}, Tuesday"])
+        browser.define(HELPERS)
 
-            for label, selector, count in CLICKS:
-                took = browser.evaluate(f"timeClick('{label}')")
-                found = browser.evaluate(f"all('{selector}').length")
-                if found != count:
-                    sys.exit(f"After {label}, there were {found} of {selector}, and not {count}.")
-                print(f"{label} took {took:.0f} ms.")
-                if took > LIMIT_MS:
-                    sys.exit(f"That's over {LIMIT_MS} ms.")
+        for label, selector, count in CLICKS:
+            took = browser.evaluate(f"timeClick('{label}')")
+            found = browser.evaluate(f"all('{selector}').length")
+            if found != count:
+                sys.exit(f"After {label}, there were {found} of {selector}, and not {count}.")
+            print(f"{label} took {took:.0f} ms.")
+            if took > LIMIT_MS:
+                sys.exit(f"That's over {LIMIT_MS} ms.")
 
 
 main()

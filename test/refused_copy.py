@@ -3,10 +3,7 @@
 
 A page test's clipboard never refuses.
 """
-import contextlib
-import tempfile
-
-from browser import Browser, serve_site
+from browser import first_visit
 
 REFUSE_TO_COPY = """
 navigator.clipboard.writeText = () => Promise.reject(new DOMException("", "NotAllowedError"));
@@ -15,18 +12,16 @@ document.execCommand = () => false;
 
 
 def main():
-    address = serve_site()
-    with tempfile.TemporaryDirectory(ignore_cleanup_errors=True) as profile:
-        with contextlib.closing(Browser(profile, address)) as browser:
-            browser.click("Pick Nadia Karim for Tomás")
-            browser.evaluate(REFUSE_TO_COPY)
-            browser.click("Copy message to Nadia Karim")
-            browser.wait_for("document.body.innerText.includes(`wouldn't let the page copy`)", True)
-            browser.click("Release Nadia Karim")
-            browser.expect_texts(
-                ".vacancy:first-child ol:first-of-type small",
-                ["Asked 26 days ago", "Asked 12 days ago", "Asked today"],
-            )
+    with first_visit() as browser:
+        browser.click("Pick Nadia Karim for Tomás")
+        browser.evaluate(REFUSE_TO_COPY)
+        browser.click("Copy message to Nadia Karim")
+        browser.wait_for("document.body.innerText.includes(`wouldn't let the page copy`)", True)
+        browser.click("Release Nadia Karim")
+        browser.expect_texts(
+            ".vacancy:first-child ol:first-of-type small",
+            ["Asked 26 days ago", "Asked 12 days ago", "Asked today"],
+        )
 
 
 main()
