@@ -61,3 +61,19 @@ pub fn after_sam_plays() -> BrowserTab {
   finish_days(tab, 2)
   tab
 }
+
+// Net Profit are ready to play with Ravi, who also has a place on Thursday. Then he drops out of
+// his own match today.
+pub fn after_ravi_drops_out() -> BrowserTab {
+  tab = open_tab("/")
+  for (name, regular) in [
+    ("Nadia Karim", "Tomás"), ("Aisha Rahman", "Ingrid"), ("Ravi Menon", "Priya"),
+  ] {
+    click_all(tab, ["Pick {name} for {regular}", "{name} said yes"])
+  }
+
+  tick(tab, "Thursday 12:45 · Spike Tickets", "Hugo Lambert")
+  tab.click("Pick Ravi Menon for Hugo")
+  tick(tab, "Today 11:45 · Block Chain", "Ravi Menon")
+  tab
+}

@@ -3,7 +3,7 @@ import test_tabs { BrowserTab, TabStorageArea, css, open_blank_tab, open_tab }
 import ./rules/plan { Place }
 import ./rules/saved { SavedAsk, SavedReferee, SavedRefusal }
 import ./reading { date, figures, offered, on_card, saved_text, try_again }
-import ./steps { appoint, click_all, finish_days, in_settings, put_save, set_cap, show }
+import ./steps { appoint, click_all, finish_days, in_settings, put_save, set_cap, show, tick }
 
 with test_tabs
 
@@ -21,6 +21,13 @@ test "Undo takes back a refusal and the turn it cost, and shows the sheet it was
   expect offered(tab, "Priya") == "Ravi Luis Owen Zainab"
   tab.click("Undo")
   expect offered(tab, "Priya") == "Amara Ravi Luis Owen Zainab" and tab.is_disabled("Undo")
+}
+
+test "two captains in two tabs can't both have one person" {
+  (ours, theirs) = (open_tab("/"), open_tab("/"))
+  tick(theirs, "Today 12:30 · Spike Tickets", "Hugo Lambert")
+  theirs.click("Pick Luis Ortega for Hugo")
+  expect offered(ours, "Priya") == "Amara Ravi Owen Zainab"
 }
 
 test "Undo can't erase what another tab did" {
@@ -281,13 +288,4 @@ test "work that couldn't be saved isn't mistaken for another tab's, and is saved
   tab.click("Pick Nadia Karim for Tomás")
   tab.reload()
   expect tab.texts(css(".player.borrowed b")) == ["Nadia", "Aisha", "Amara"]
-}
-
-test "the captain is told when a change takes someone off the screen" {
-  tab = open_tab("/")
-  tab.click("Ravi Menon said no to standing in for Priya")
-  expect tab.is_visible("Ravi Menon is off the lists for this match only.")
-  tab.click("Pick Amara Diallo for Priya")
-  tab.click("Priya Nair is missing")
-  expect tab.is_visible("Amara Diallo is no longer needed, and has been released.")
 }

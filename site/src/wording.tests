@@ -1,26 +1,6 @@
-import ./rules/helpers { AnySeat, AnySheet, who, with_vacancies }
+import ./rules/helpers { who }
 import ./rules/league { League }
 import ./rules/period { Period }
-import ./rules/plan { Appointment, Place }
-
-test "a dropout's notice names just the matches that they were to referee that day" (
-  sheet: AnySheet,
-  seat: AnySeat,
-  is_appointed: [Bool; 8],
-) {
-  var week = with_vacancies([])
-  place = Place { sheet, seat }
-  (person, day) = (week.seat(place).regular, week.sheets[sheet].fixture.period.day)
-  for at, fixture in week.league.fixtures {
-    if is_appointed[at] { week.appointments.push(Appointment { fixture, person }) }
-  }
-
-  told = notice(week, :drop_out(place)) else ""
-  for at, fixture in week.league.fixtures {
-    was_to_referee = is_appointed[at] or fixture.usual_referee == person
-    expect told.contains(fixture.title()) == (was_to_referee and fixture.period.day == day)
-  }
-}
 
 // The sample has nobody who referees that close to a match in the other building. So here Hard
 // Drives v Dig Data, in the Boathouse, is moved around Net Profit's match from 12:30 to 13:10.

@@ -1,23 +1,27 @@
-import test_tabs { BrowserTab, css, open_tab }
-import ../reading { banner, notices, offered, on_card }
-import ../steps { click_all, show, tick }
+import test_tabs { css, open_tab }
+import ../reading { banner, figures, notices, offered, on_card }
+import ../steps { after_ravi_drops_out, show, tick }
 
 with test_tabs
 
-// Net Profit are ready to play with Ravi, who also has a place on Thursday. Then he drops out of
-// his own match today.
-fn after_ravi_drops_out() -> BrowserTab {
+test "ticks change the team's rating, and last through a reload" {
   tab = open_tab("/")
-  for (name, regular) in [
-    ("Nadia Karim", "Tomás"), ("Aisha Rahman", "Ingrid"), ("Ravi Menon", "Priya"),
-  ] {
-    click_all(tab, ["Pick {name} for {regular}", "{name} said yes"])
+  tab.click("Lucy Tran is missing")
+  tab.click("Ingrid Solberg is missing")
+  tab.reload()
+  expect tab.texts(css(".player.vacant b")) == ["Tomás", "Lucy", "Priya"]
+  expect figures(tab) == ["17", "36", "38"]
+}
+
+test "a player stays ticked if their return would break the cap" {
+  tab = open_tab("/")
+  for pick in ["Jack Thornton for Tomás", "Sam Whitlock for Ingrid", "Owen Pryce for Priya"] {
+    tab.click("Pick {pick}")
   }
 
-  tick(tab, "Thursday 12:45 · Spike Tickets", "Hugo Lambert")
-  tab.click("Pick Ravi Menon for Hugo")
-  tick(tab, "Today 11:45 · Block Chain", "Ravi Menon")
-  tab
+  tab.click("Priya Nair is missing")
+  expect tab.is_checked("Priya Nair is missing") and figures(tab)[0] == "38"
+  expect tab.has_text(css(".toast"), "Net Profit would be over the cap, with a rating of 40.")
 }
 
 test "a substitute who drops out is released from that day's place, and keeps another day's" {
@@ -51,11 +55,6 @@ test "unticking a dropout puts them back on the list, and doesn't pick them agai
   tab.click("Ravi Menon is missing")
   show(tab, "Today 12:30 · Net Profit")
   expect offered(tab, "Priya") == "Amara Ravi Luis Owen Zainab"
-}
-
-test "a notice names the dropout and the team that has lost them" {
-  expect notices(after_ravi_drops_out())
-    == ["Ravi Menon has dropped out, and is no longer standing in for Net Profit."]
 }
 
 test "a dropout who hasn't answered is released from each team, and loses no turn" {

@@ -1,6 +1,6 @@
 import test_tabs { BrowserTab, css, open_tab }
-import ../reading { banner, figures, offered }
-import ../steps { set_cap, show, tick, tick_all }
+import ../reading { banner, date, figures, offered }
+import ../steps { appoint, click_all, finish_days, set_cap, show, tick, tick_all }
 
 with test_tabs
 
@@ -58,6 +58,13 @@ test "Pick for me takes the top of each list if that keeps the team level" {
   expect pick_for_me(open_tab("/")) == ["Nadia Karim", "Aisha Rahman", "Amara Diallo", "36"]
 }
 
+test "a whole team can be borrowed" {
+  tab = open_tab("/")
+  tick_all(tab, ["Kwame Boateng", "Lucy Tran", "Omar Haddad"])
+  tab.click("Pick for me")
+  expect Set.of(tab.texts(css(".player.borrowed b"))).size == 6
+}
+
 test "a refusal that leaves no room under the cap is explained" {
   tab = open_tab("/")
   tab.click("Pick Dmitri Volkov for Ingrid")
@@ -108,4 +115,58 @@ test "a team that's ready has a lineup to copy" {
     Setter: Luis Ortega (7), for Priya Nair
     Team rating: 37
     """
+}
+
+const hugo_is_out = "Hugo Lambert has dropped out, so this match needs another referee."
+
+// Block Chain have a full side, for the match that Hugo was to referee.
+fn full_side_without_hugo() -> BrowserTab {
+  tab = open_tab("/")
+  tick(tab, "Today 12:30 · Spike Tickets", "Hugo Lambert")
+  tick(tab, "Today 11:45 · Block Chain", "Noor Aziz")
+  click_all(tab, ["Pick for me", "Wen Zhao said yes"])
+  tab
+}
+
+test "a full side isn't ready until a referee who dropped out is replaced, or comes back" {
+  said_yes = "Everyone has said yes. The team is 1 point stronger than usual."
+  tab = full_side_without_hugo()
+  expect banner(tab) == "Needs a referee: {said_yes}: {hugo_is_out}"
+  expect tab.count(css(".ready, .progress > svg")) == 0
+  tab.click("Copy lineup")
+  expect (tab.copied() else "").contains("Libero: Wen Zhao (5), for Noor Aziz")
+
+  appoint(tab, "Adaeze Obi")
+  expect banner(tab) == "Ready to play: {said_yes}"
+  expect tab.count(css(".ready, .progress > svg")) == 2
+  tab.click("Undo")
+  expect banner(tab).starts_with("Needs a referee:")
+  tick(tab, "Today 12:30 · Spike Tickets", "Hugo Lambert")
+  show(tab, "Today 11:45 · Block Chain")
+  expect banner(tab) == "Ready to play: {said_yes}"
+}
+
+test "Matches says that a full side needs a referee too, and the day can still be finished" {
+  tab = full_side_without_hugo()
+  tab.click("Matches")
+  expect tab.texts(css("[aria-label='Block Chain v Set Theory'] button small"))
+    == ["Needs a referee", "Nobody is missing"]
+  expect tab.count(css("article .success")) == 0
+  finish_days(tab, 1)
+  expect date(tab) == "Week 1, Thursday"
+}
+
+test "every other banner for that match keeps its headline, and says who has dropped out" {
+  tab = open_tab("/")
+  tick(tab, "Today 12:30 · Spike Tickets", "Hugo Lambert")
+  expect not banner(tab).contains("referee")
+  show(tab, "Today 11:45 · Set Theory")
+  expect banner(tab).starts_with("Nobody is missing:") and banner(tab).ends_with(hugo_is_out)
+  tab.click("Zainab Musa is missing")
+  expect banner(tab).starts_with("1 place to fill:") and banner(tab).ends_with(hugo_is_out)
+  tab.click("Pick for me")
+  expect banner(tab).starts_with("Waiting for 1 answer:") and banner(tab).ends_with(hugo_is_out)
+  tick(tab, "Today 11:45 · Block Chain", "Noor Aziz")
+  for name in ["Wen Zhao", "Tariq Hussain"] { tab.click("{name} said no to standing in for Noor") }
+  expect banner(tab).starts_with("No full team is possible:") and banner(tab).ends_with(hugo_is_out)
 }

@@ -1,5 +1,5 @@
 import test_tabs { BrowserTab, css, open_tab }
-import ../reading { banner, date, figures, notices, offered, on_roster, saved_text }
+import ../reading { date, figures, offered, on_roster, saved_text }
 import ../steps { appoint, choose_referee, click_all, finish_days, in_settings, show, tick }
 
 with test_tabs
@@ -199,77 +199,4 @@ test "on a small phone, a long name and its mark don't run into the next match" 
   marked = tab.bounding_box(css("article:has(.badge)"))
   expect marked.y + marked.height
     < tab.bounding_box(css("[aria-label='Dig Data v Out of Office']")).y
-}
-
-const hugo_is_out = "Hugo Lambert has dropped out, so this match needs another referee."
-
-// Block Chain have a full side, for the match that Hugo was to referee.
-fn full_side_without_hugo() -> BrowserTab {
-  tab = open_tab("/")
-  tick(tab, "Today 12:30 · Spike Tickets", "Hugo Lambert")
-  tick(tab, "Today 11:45 · Block Chain", "Noor Aziz")
-  click_all(tab, ["Pick for me", "Wen Zhao said yes"])
-  tab
-}
-
-test "a full side isn't ready until a referee who dropped out is replaced, or comes back" {
-  said_yes = "Everyone has said yes. The team is 1 point stronger than usual."
-  tab = full_side_without_hugo()
-  expect banner(tab) == "Needs a referee: {said_yes}: {hugo_is_out}"
-  expect tab.count(css(".ready, .progress > svg")) == 0
-  tab.click("Copy lineup")
-  expect (tab.copied() else "").contains("Libero: Wen Zhao (5), for Noor Aziz")
-
-  appoint(tab, "Adaeze Obi")
-  expect banner(tab) == "Ready to play: {said_yes}"
-  expect tab.count(css(".ready, .progress > svg")) == 2
-  tab.click("Undo")
-  expect banner(tab).starts_with("Needs a referee:")
-  tick(tab, "Today 12:30 · Spike Tickets", "Hugo Lambert")
-  show(tab, "Today 11:45 · Block Chain")
-  expect banner(tab) == "Ready to play: {said_yes}"
-}
-
-test "Matches says that a full side needs a referee too, and the day can still be finished" {
-  tab = full_side_without_hugo()
-  tab.click("Matches")
-  expect tab.texts(css("[aria-label='Block Chain v Set Theory'] button small"))
-    == ["Needs a referee", "Nobody is missing"]
-  expect tab.count(css("article .success")) == 0
-  finish_days(tab, 1)
-  expect date(tab) == "Week 1, Thursday"
-}
-
-test "every other banner for that match keeps its headline, and says who has dropped out" {
-  tab = open_tab("/")
-  tick(tab, "Today 12:30 · Spike Tickets", "Hugo Lambert")
-  expect not banner(tab).contains("referee")
-  show(tab, "Today 11:45 · Set Theory")
-  expect banner(tab).starts_with("Nobody is missing:") and banner(tab).ends_with(hugo_is_out)
-  tab.click("Zainab Musa is missing")
-  expect banner(tab).starts_with("1 place to fill:") and banner(tab).ends_with(hugo_is_out)
-  tab.click("Pick for me")
-  expect banner(tab).starts_with("Waiting for 1 answer:") and banner(tab).ends_with(hugo_is_out)
-  tick(tab, "Today 11:45 · Block Chain", "Noor Aziz")
-  for name in ["Wen Zhao", "Tariq Hussain"] { tab.click("{name} said no to standing in for Noor") }
-  expect banner(tab).starts_with("No full team is possible:") and banner(tab).ends_with(hugo_is_out)
-}
-
-test "a notice names the match that a dropout was to referee" {
-  tab = open_tab("/")
-  tick(tab, "Today 12:30 · Spike Tickets", "Hugo Lambert")
-  expect notices(tab)
-    == ["Hugo Lambert has dropped out, and was to referee Block Chain v Set Theory."]
-}
-
-test "one notice names both the team that loses a substitute and the match that loses a referee" {
-  tab = open_tab("/")
-  show(tab, "Today 11:45 · Block Chain")
-  appoint(tab, "Tariq Hussain")
-  tick(tab, "Today 12:30 · Net Profit", "Omar Haddad")
-  tab.click("Pick Tariq Hussain for Omar")
-  tick(tab, "Today 13:15 · Service Desk", "Tariq Hussain")
-  expect notices(tab) == [
-    "Tariq Hussain has dropped out, and is no longer standing in for Net Profit. Tariq was also to referee Block Chain v Set Theory.",
-  ]
 }

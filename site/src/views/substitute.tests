@@ -5,6 +5,20 @@ import ../steps { click_all }
 
 with test_tabs
 
+test "a captain copies the message, and records a yes and then a change of mind" {
+  tab = open_tab("/")
+  tab.click("Pick Amara Diallo for Priya")
+  tab.click("Copy message to Amara Diallo")
+  expect tab.copied()
+    == "Hi Amara, could you play setter for Net Profit? We play Spike Tickets today, 12:30–13:10, in the Foundry gym."
+  expect on_card(tab, "Priya", ".badge") == ["Waiting for an answer"]
+  tab.click("Amara Diallo said yes")
+  tab.reload()
+  expect on_card(tab, "Priya", ".badge") == ["Playing"]
+  tab.click("Amara Diallo said no")
+  expect offered(tab, "Priya") == "Ravi Luis Owen Zainab"
+}
+
 fn with_nadia_picked() -> BrowserTab {
   tab = open_tab("/")
   tab.click("Pick Nadia Karim for Tomás")

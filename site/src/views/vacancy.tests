@@ -1,12 +1,50 @@
 import test_tabs { css, open_tab }
-import ../reading { offered, on_card }
-import ../rules/helpers { with_vacancies }
-import ../rules/league { Fixture }
-import ../sample/fixtures { lunch_league }
-import ../steps { show, tick }
-import ../wording
+import ../reading { figures, offered, on_card }
+import ../steps { tick }
 
 with test_tabs
+
+test "each vacancy lists its candidates by fit, and then by who was asked longest ago" {
+  tab = open_tab("/")
+  expect offered(tab, "Tomás") == "Nadia Ravi Maya Keiko Elena Jack"
+  expect offered(tab, "Ingrid") == "Aisha Sam Nadia Luis Dmitri"
+  expect offered(tab, "Priya") == "Amara Ravi Luis Owen Zainab"
+  expect on_card(tab, "Priya", "h4") == ["Keeps the team level", "1 point off", "2 points off"]
+  expect on_card(tab, "Priya", "ol:last-of-type .rating") == ["Rated 4", "Rated 8"]
+  expect on_card(tab, "Tomás", "small")[..3]
+    == ["Never asked", "Asked 26 days ago", "Asked 12 days ago"]
+}
+
+test "a pick narrows the other lists, and releasing it widens them again" {
+  tab = open_tab("/")
+  tab.click("Pick Dmitri Volkov for Ingrid")
+  expect offered(tab, "Tomás") == "Keiko Nadia Ravi Maya" and offered(tab, "Priya") == "Owen"
+  expect on_card(tab, "Priya", "h4") == ["2 points off"]
+  expect on_card(tab, "Ingrid", "small") == ["3 of 3 appearances, with this one"]
+  expect tab.texts(css(".player .shirt")) == ["6", "9", "7", "7", "5", "6"]
+  expect figures(tab) == ["28", "36", "38"]
+
+  tab.click("Release Dmitri Volkov")
+  expect offered(tab, "Priya") == "Amara Ravi Luis Owen Zainab"
+  expect on_card(tab, "Ingrid", "small").last() == "Asked 7 days ago"
+}
+
+test "a refusal removes someone from this match alone" {
+  tab = open_tab("/")
+  tab.click("Nadia Karim said no to standing in for Tomás")
+  expect offered(tab, "Tomás") == "Ravi Maya Keiko Elena Jack"
+  expect offered(tab, "Ingrid") == "Aisha Sam Luis Dmitri"
+
+  tick(tab, "Thursday 12:00 · Net Profit", "Tomás Ferreira")
+  expect offered(tab, "Tomás") == "Nadia Callum Daniel Keiko Elena"
+  expect on_card(tab, "Tomás", "small")[0] == "Asked today"
+}
+
+test "a double click doesn't refuse the next person too" {
+  tab = open_tab("/")
+  tab.double_click("Ravi Menon said no to standing in for Tomás")
+  expect offered(tab, "Tomás") == "Nadia Maya Keiko Elena Jack"
+}
 
 test "a card and the bar tell a substitute's rating from the missing player's" {
   tab = open_tab("/")
@@ -22,62 +60,4 @@ test "a weak pick brings stronger people to the top" {
   expect offered(tab, "Tomás") == "Elena Nadia Ravi Jack Maya Keiko"
   expect on_card(tab, "Tomás", ".balance")
     == ["Your picks put the team 2 points down, so a higher rating fits best."]
-}
-
-test "someone who has to come from the other building says so, on the list and once picked" {
-  note = "Plays in the Foundry until 13:10"
-  tab = open_tab("/")
-  tick(tab, "Today 13:15 · Service Desk", "Tariq Hussain")
-  names = on_card(tab, "Tariq", ".candidate b")
-  expect names.size == 6 and names[0] == "Omar Haddad"
-  expect on_card(tab, "Tariq", ".candidate:has(.walk) :is(b, .walk)") == ["Omar Haddad", note]
-
-  for label in ["Pick for me", "Omar Haddad said yes"] {
-    tab.click(label)
-    expect on_card(tab, "Tariq", ".substitute :is(b, .walk)") == ["Omar Haddad", note]
-  }
-}
-
-test "someone who has to go on to the other building says so, unless there's time" {
-  tab = open_tab("/")
-  tab.click("Omar Haddad is missing")
-  expect on_card(tab, "Omar", ".candidate b")[1] == "Tariq Hussain"
-  expect on_card(tab, "Omar", ".candidate:has(.walk) :is(b, .walk)")
-    == ["Tariq Hussain", "Plays in the Boathouse from 13:15"]
-
-  tick(tab, "Thursday 13:00 · Dig Data", "Rosa Delgado")
-  expect on_card(tab, "Rosa", ".candidate b")[2] == "Omar Haddad"
-  expect tab.count(css(".walk")) == 0
-}
-
-// Whether the timetable has them in the other building, in any of the 15 minutes on either side.
-fn is_rushed(name: Str, fixture: Fixture) -> Bool {
-  (from, to) = (fixture.period.from, fixture.period.to)
-  for other in lunch_league.fixtures {
-    if other.building == fixture.building or other.period.day != fixture.period.day { continue }
-    players = (other.home.regulars + other.away.regulars).map(it => it.person)
-    if not (players + [other.usual_referee]).any(it => it.name == name) { continue }
-    for minute in other.period.from..other.period.to {
-      if from - 15 <= minute < to + 15 { return true }
-    }
-  }
-
-  false
-}
-
-test "on every team's lists and cards, just those who have to hurry between buildings say so" {
-  set_time_limit(300s)
-  sheet = with_vacancies([]).sheets[each(0..16)]
-  tab = open_tab("/")
-  show(tab, "{wording.start(sheet.fixture, :tuesday)} · {sheet.team}")
-  for box in sheet.seats.map(it => "{it.regular.name} is missing") {
-    if not tab.is_checked(box) { tab.click(box) }
-  }
-
-  for part in [".candidate", ".substitute"] {
-    if part == ".substitute" { tab.click("Pick for me") }
-    names = tab.texts(css("{part} b"))
-    expect names.size >= 6
-    expect tab.texts(css("{part}:has(.walk) b")) == names.filter(it => is_rushed(it, sheet.fixture))
-  }
 }

@@ -1,0 +1,60 @@
+// What the captain is told after a change whose effects they might not see.
+import test_tabs { open_tab }
+import ./reading { notices }
+import ./rules/helpers { AnySeat, AnySheet, with_vacancies }
+import ./rules/plan { Appointment, Place }
+import ./steps { after_ravi_drops_out, appoint, show, tick }
+import ./wording { notice }
+
+test "the captain is told when a change takes someone off the screen" with test_tabs {
+  tab = open_tab("/")
+  tab.click("Ravi Menon said no to standing in for Priya")
+  expect tab.is_visible("Ravi Menon is off the lists for this match only.")
+  tab.click("Pick Amara Diallo for Priya")
+  tab.click("Priya Nair is missing")
+  expect tab.is_visible("Amara Diallo is no longer needed, and has been released.")
+}
+
+test "a notice names the dropout and the team that has lost them" with test_tabs {
+  expect notices(after_ravi_drops_out())
+    == ["Ravi Menon has dropped out, and is no longer standing in for Net Profit."]
+}
+
+test "a notice names the match that a dropout was to referee" with test_tabs {
+  tab = open_tab("/")
+  tick(tab, "Today 12:30 · Spike Tickets", "Hugo Lambert")
+  expect notices(tab)
+    == ["Hugo Lambert has dropped out, and was to referee Block Chain v Set Theory."]
+}
+
+test "one notice names both the team that loses a substitute and the match that loses a referee"
+    with test_tabs {
+  tab = open_tab("/")
+  show(tab, "Today 11:45 · Block Chain")
+  appoint(tab, "Tariq Hussain")
+  tick(tab, "Today 12:30 · Net Profit", "Omar Haddad")
+  tab.click("Pick Tariq Hussain for Omar")
+  tick(tab, "Today 13:15 · Service Desk", "Tariq Hussain")
+  expect notices(tab) == [
+    "Tariq Hussain has dropped out, and is no longer standing in for Net Profit. Tariq was also to referee Block Chain v Set Theory.",
+  ]
+}
+
+test "a dropout's notice names just the matches that they were to referee that day" (
+  sheet: AnySheet,
+  seat: AnySeat,
+  is_appointed: [Bool; 8],
+) {
+  var week = with_vacancies([])
+  place = Place { sheet, seat }
+  (person, day) = (week.seat(place).regular, week.sheets[sheet].fixture.period.day)
+  for at, fixture in week.league.fixtures {
+    if is_appointed[at] { week.appointments.push(Appointment { fixture, person }) }
+  }
+
+  told = notice(week, :drop_out(place)) else ""
+  for at, fixture in week.league.fixtures {
+    was_to_referee = is_appointed[at] or fixture.usual_referee == person
+    expect told.contains(fixture.title()) == (was_to_referee and fixture.period.day == day)
+  }
+}
