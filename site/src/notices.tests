@@ -1,6 +1,6 @@
 // What the captain is told after a change whose effects they might not see.
 import test_tabs { open_tab }
-import ./reading { notices }
+import ./reading { banner, notices }
 import ./rules/helpers { AnySeat, AnySheet, with_vacancies }
 import ./rules/plan { Appointment, Place }
 import ./steps { after_ravi_drops_out, appoint, show, tick }
@@ -38,6 +38,37 @@ test "one notice names both the team that loses a substitute and the match that 
   expect notices(tab) == [
     "Tariq Hussain has dropped out, and is no longer standing in for Net Profit. Tariq was also to referee Block Chain v Set Theory.",
   ]
+}
+
+test "a notice names both of a referee's matches, and so do those teams' banners" with test_tabs {
+  tab = open_tab("/")
+  appoint(tab, "Tariq Hussain")
+  show(tab, "Today 11:45 · Block Chain")
+  appoint(tab, "Tariq Hussain")
+  tick(tab, "Today 13:15 · Service Desk", "Tariq Hussain")
+  expect notices(tab) == [
+    "Tariq Hussain has dropped out, and was to referee Block Chain v Set Theory and Net Profit v Spike Tickets.",
+  ]
+  expect not banner(tab).contains("Tariq")
+
+  for sheet in ["Today 12:30 · Net Profit", "Today 11:45 · Set Theory"] {
+    show(tab, sheet)
+    expect banner(tab)
+      .ends_with("Tariq Hussain has dropped out, so this match needs another referee.")
+  }
+}
+
+test "only the tab that made a change gets its notice" with test_tabs {
+  ours = open_tab("/")
+  ours.click("Pick for me")
+  for name in ["Nadia Karim", "Aisha Rahman", "Amara Diallo"] { ours.click("{name} said yes") }
+  expect banner(ours).starts_with("Ready to play:")
+
+  theirs = open_tab("/")
+  tick(theirs, "Today 11:45 · Block Chain", "Aisha Rahman")
+  expect notices(theirs)
+    == ["Aisha Rahman has dropped out, and is no longer standing in for Net Profit."]
+  expect banner(ours).starts_with("1 place to fill:") and notices(ours).is_empty()
 }
 
 test "a dropout's notice names just the matches that they were to referee that day" (

@@ -1,6 +1,6 @@
 import test_tabs { css, open_tab }
 import ../reading { banner, figures, notices, offered, on_card }
-import ../steps { after_ravi_drops_out, show, tick }
+import ../steps { after_ravi_drops_out, set_cap, show, tick }
 
 with test_tabs
 
@@ -22,6 +22,19 @@ test "a player stays ticked if their return would break the cap" {
   tab.click("Priya Nair is missing")
   expect tab.is_checked("Priya Nair is missing") and figures(tab)[0] == "38"
   expect tab.has_text(css(".toast"), "Net Profit would be over the cap, with a rating of 40.")
+}
+
+test "a team that has borrowed nobody may be over the cap, and its player can always come back" {
+  tab = open_tab("/")
+  set_cap(tab, "Rating cap", "30")
+  show(tab, "Today 11:45 · Block Chain")
+  expect banner(tab).starts_with("Nobody is missing:") and figures(tab)[0] == "37"
+  tab.click("Noor Aziz is missing")
+  expect banner(tab).starts_with("No full team is possible:")
+
+  tab.click("Noor Aziz is missing")
+  expect not tab.is_checked("Noor Aziz is missing") and notices(tab).is_empty()
+  expect figures(tab)[0] == "37"
 }
 
 test "a substitute who drops out is released from that day's place, and keeps another day's" {

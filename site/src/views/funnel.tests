@@ -1,6 +1,6 @@
 import test_tabs { BrowserTab, css, open_tab }
 import ../reading { offered, on_card }
-import ../steps { appoint, set_cap }
+import ../steps { appoint, set_cap, show, tick }
 
 with test_tabs
 
@@ -41,6 +41,23 @@ test "each row names its people, with the reason for each" {
   expect look_in(tab, "No appearances left") == "Hana Kobayashi; Has used 3 of 3"
   expect look_in(tab, "No full team within the cap")
     == "Zainab Musa; Team would be 39 or more; Jack Thornton; Team would be 40 or more"
+}
+
+test "someone who drops out of an earlier match has a row of their own" {
+  tab = open_tab("/")
+  tick(tab, "Today 11:45 · Set Theory", "Elena Petrova")
+  show(tab, "Today 12:30 · Net Profit")
+  expect tab.texts(css(".funnel h2")) == ["From 64 people to 12"]
+  expect look_in(tab, "Dropped out that day") == "Elena Petrova; Outside, Opposite"
+  expect offered(tab, "Tomás") == "Nadia Ravi Maya Keiko Jack"
+}
+
+test "a row stays open, and no other opens, when a row appears above it" {
+  tab = open_tab("/")
+  tab.click(css(".funnel .title", text: "In a meeting"))
+  tab.click("Pick Luis Ortega for Ingrid")
+  expect rows(tab).contains("Already picked 1 In the other building")
+  expect tab.texts(css("details[open] .title")) == ["In a meeting"]
 }
 
 test "someone who can play after all returns behind their equals" {

@@ -1,5 +1,5 @@
 import test_tabs { BrowserTab, css, open_tab }
-import ../reading { banner, date, figures, offered }
+import ../reading { banner, date, figures, offered, on_card }
 import ../steps { appoint, click_all, finish_days, set_cap, show, tick, tick_all }
 
 with test_tabs
@@ -75,6 +75,20 @@ test "a refusal that leaves no room under the cap is explained" {
   expect offered(tab, "Tomás") == "" and not tab.is_visible("Pick for me")
   tab.click("Release Dmitri Volkov")
   expect offered(tab, "Ingrid") == "Aisha Sam Nadia Luis"
+}
+
+test "a stuck team is told to release a substitute only if it has one" {
+  tab = open_tab("/")
+  click_all(tab, ["Pick Dmitri Volkov for Ingrid", "Owen Pryce said no to standing in for Priya"])
+  expect banner(tab).ends_with("Try releasing a substitute, or see below for who is ruled out.")
+  for regular in ["Tomás", "Priya"] {
+    expect on_card(tab, regular, ".nobody") == ["Nobody to offer."]
+  }
+
+  tab.click("Release Dmitri Volkov")
+  set_cap(tab, "Rating cap", "30")
+  expect banner(tab)
+    == "No full team is possible: The lowest-rated full team would total 35, and the cap is 30. See below for who is ruled out."
 }
 
 test "running out of people is explained" {

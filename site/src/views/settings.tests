@@ -63,6 +63,23 @@ test "saving one cap doesn't undo another tab's change to the other" {
   expect offered(ours, "Priya") == "Amara Ravi Hana Owen" and figures(ours)[2] == "35"
 }
 
+test "if two tabs change the same cap, Save waits for a choice between them" {
+  (choice, cap) = each(("Keep mine", "40"), ("Use theirs", "35"))
+  (ours, theirs) = (open_tab("/"), open_tab("/"))
+  open_settings(ours)
+  ours.type("Rating cap", "40")
+  set_cap(theirs, "Rating cap", "35")
+  for _ in 0..3 {
+    ours.click("Save")
+    expect ours.count(css("dialog")) == 1
+    for tab in [ours, theirs] { expect figures(tab)[2] == "35" }
+  }
+
+  click_all(ours, [choice, "Save"])
+  expect ours.count(css("dialog")) == 0
+  for tab in [ours, theirs] { expect figures(tab)[2] == cap }
+}
+
 test "a cap that an existing pick would break is refused, with the reason" {
   tab = open_tab("/")
   tab.click("Pick Sam Whitlock for Ingrid")
@@ -83,6 +100,20 @@ test "starting over asks first, and can be undone" {
   expect figures(tab) == ["19", "36", "38"]
   tab.click("Undo")
   expect figures(tab) == ["36", "36", "40"]
+}
+
+test "nothing starts over unless the captain agrees" {
+  tab = open_tab("/")
+  tab.click("Pick for me")
+  in_settings(tab, ["Start over…"])
+  tab.click(css("dialog.confirm button", text: "Cancel"))
+  expect tab.texts(css("dialog h2")) == ["League settings"]
+  expect tab.texts(css(".player.borrowed b")) == ["Nadia", "Aisha", "Amara"]
+
+  tab.click("Cancel")
+  tab.reload()
+  expect tab.texts(css(".player.borrowed b")) == ["Nadia", "Aisha", "Amara"]
+  expect tab.is_disabled("Undo")
 }
 
 test "starting over warns that History goes too, and puts the clock back" {
