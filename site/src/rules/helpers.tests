@@ -1,5 +1,6 @@
 // Names for the parts of the made-up league that the tests use.
 import ../sample/fixtures { lunch_league }
+import ./desk { Desk }
 import ./league { Fixture, Person }
 import ./plan { Appointment, Place, Plan }
 
@@ -40,4 +41,11 @@ pub fn with_vacancies(places: [Place]) -> Plan {
 // Writes a substitute straight into the plan, without asking the desk whether that's allowed.
 pub fn put_in_seat(edit week: Plan, place: Place, first_name: Str) {
   week.sheets[place.sheet].seats[place.seat].status = :borrowed(who(first_name), false)
+}
+
+// Net Profit's Tuesday sheet as a first visit has it.
+pub fn three_missing() -> Desk {
+  var desk = Desk(lunch_league)
+  for place in [outside, middle, setter] { desk.drop_out(place) }
+  desk
 }

@@ -1,7 +1,7 @@
 import ./change { Change, apply }
 import ../sample/fixtures { lunch_league }
+import ./desk { referee_choices }
 import ./helpers { first_names, tuesday_sheet }
-import ./referees { referee_choices }
 import ./shortlist { shortlist }
 
 test "a saved pick that breaks a rule or names a stranger leaves its seat vacant" {

@@ -4,8 +4,8 @@ import random
 import ../sample/fixtures { lunch_league }
 import ./change { Change }
 import ./click { saved_after }
+import ./desk { referee_choices }
 import ./plan { Place, Plan }
-import ./referees { referee_choices }
 import ./saved { Saved, restore }
 
 // What's known of one person. `played` leaves out the picks that they hold.

@@ -1,5 +1,5 @@
 // What finishing a day and starting a season do, written out for the prover.
-import ./day_end { todays_picks }
+import ./desk { todays_picks }
 import ./figures {
   appearances_of, day_asked, holds, referee_of, seat_at, stands_in, stood_in, team_rating,
   was_asked_no_later,

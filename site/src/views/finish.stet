@@ -1,6 +1,6 @@
 // The dialog that asks who played, and then finishes the day.
 import widgets/dialog
-import ../rules/day_end { todays_picks }
+import ../rules/desk { todays_picks }
 import ../rules/period { clock_text }
 import ../rules/plan { Place, Plan }
 import ../week

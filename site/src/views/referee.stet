@@ -1,8 +1,8 @@
 // A match's referee, and the dialog that changes them.
 import icons { Icon }
 import widgets/dialog
+import ../rules/desk { referee_choices }
 import ../rules/league { Fixture, Person }
-import ../rules/referees { referee_choices }
 import ../week
 import ../wording
 

@@ -1,6 +1,9 @@
 // The answers were worked out by hand from roster.stet and fixtures.stet.
-import ./helpers { appointment, first_names, fixture, put_in_seat, setter, who, with_vacancies }
-import ./plan { Place, Refusal }
+import ../helpers {
+  appointment, first_names, fixture, middle, put_in_seat, setter, three_missing, who,
+  with_vacancies,
+}
+import ../plan { Place, Refusal }
 
 fn names(week: Plan, id: Int) -> Text { first_names(referee_choices(week, fixture(id))) }
 
@@ -33,4 +36,35 @@ test "the usual referee may work in the other building, but can't referee two ma
 
   week.appointments.push(appointment(3, "Daniel"))
   expect not names(week, 2).contains("Daniel") and names(week, 1).contains("Daniel")
+}
+
+test "a substitute can't referee at the same time, but can earlier that day" {
+  var desk = three_missing()
+  desk.pick(setter, who("Amara"))
+  expect desk.set_referee(fixture(3), who("Amara")) fails Objection.standing_in(
+    "Amara Diallo",
+    "Net Profit",
+  )
+  desk.set_referee(fixture(1), who("Amara"))
+  expect desk.plan.referee(fixture(1)) == who("Amara")
+    and desk.plan.seat(setter).borrows(who("Amara"))
+}
+
+test "a usual referee who is standing in at an overlapping match can't be put back" {
+  var desk = three_missing()
+  desk.set_referee(fixture(2), who("Will"))
+  desk.pick(middle, who("Daniel"))
+  expect desk.set_referee(fixture(2), who("Daniel")) fails Objection.standing_in(
+    "Daniel Mensah",
+    "Net Profit",
+  )
+  desk.release(middle, who("Daniel"))
+  desk.set_referee(fixture(2), who("Daniel"))
+  expect desk == three_missing()
+}
+
+test "only someone who is offered can be made a referee" {
+  var desk = three_missing()
+  person = who(each("Jonas", "Felix", "Daniel", "Will", "Priya"))
+  expect desk.set_referee(fixture(3), person) fails Objection.out_of_date
 }

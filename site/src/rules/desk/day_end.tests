@@ -1,8 +1,7 @@
-import ../sample/fixtures { lunch_league }
-import ./desk { Desk, Objection }
-import ./helpers { first_names, middle, outside, setter, thursday_setter, who }
-import ./league { League }
-import ./plan { Limits, Refusal }
+import ../../sample/fixtures { lunch_league }
+import ../helpers { first_names, middle, outside, setter, thursday_setter, who }
+import ../league { League }
+import ../plan { Limits, Refusal }
 
 // Tariq can stand in for both of these liberos, at 11:45 and at 12:30.
 const early_libero = Place { sheet: 0, seat: 4 }
