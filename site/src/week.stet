@@ -4,10 +4,10 @@ import extra/undo { History }
 import widgets/toasts
 import ./rules/change { Change }
 import ./rules/click { saved_after }
-import ./rules/desk { Objection }
+import ./rules/desk { Objection, is_all_back, restore }
 import ./rules/league { Fixture }
 import ./rules/plan { Place, Plan }
-import ./rules/saved { Absence, Saved, is_all_back, restore }
+import ./rules/saved { Absence, Saved }
 import ./sample/fixtures { lunch_league }
 import ./wording
 

@@ -2,6 +2,7 @@
 //
 // Only this module can write the plan, which is how the claims on Desk hold everywhere. So each
 // subject is a part of it, in desk/, and not a module of its own. The parts share these imports.
+import json
 import ./brief {
   appointments_hold, can_be_completed, is_free_to_referee, is_offered_before, is_out_on, is_within,
   keeps_rules, may_be_asked, may_hold, nobody_is_double_booked, should_be_offered,
@@ -18,8 +19,16 @@ import ./figures {
 }
 import ./league { Fixture, League, Person }
 import ./plan { Appointment, Ask, Limits, Place, Plan, Refusal }
+import ./round_trip {
+  a_pick_still_fits, is_about, is_true_of, is_vacated, lacks_only_picks, records, records_referees,
+  records_refusals, records_seats, records_turns,
+}
+import ./saved { Absence, Saved, SavedAsk, SavedReferee, SavedRefusal, save }
 import ./season { FinishedSheet, Gap, Season }
-import ./shape { dates_asks_in_order, follows_the_fixtures, names_no_stranger, repeats_no_answer }
+import ./shape {
+  dates_asks_in_order, follows_the_fixtures, names_no_stranger, repeats_no_answer,
+  seats_are_told_apart,
+}
 import ./sheet { Seat, Sheet, Status }
 import ./shortlist { shortlist }
 import ./time_passing {
@@ -29,7 +38,8 @@ import ./time_passing {
   records_today, yet_to_say_yes,
 }
 
-part desk/seats, desk/picks, desk/answers, desk/caps, desk/referees, desk/day_end, desk/new_season
+part desk/seats, desk/picks, desk/answers, desk/caps, desk/referees
+part desk/day_end, desk/new_season, desk/loading
 
 pub type Objection =
   | out_of_date
@@ -52,44 +62,4 @@ pub fn Desk.new(
   season: Season = Season {},
 ) -> Desk {
   Desk { plan: Plan { ..Plan(league), calendar, season } }
-}
-
-// Brings back a saved pick, unless it breaks a rule. It needn't still be on the shortlist, since
-// others may have dropped out or refused since it was made.
-pub fn Desk.restore_pick(edit self, place: Place, person: Person, is_confirmed: Bool) {
-  require @plan.has(place)
-  proved require @plan.league.people.has(person)
-  claim if can_borrow(old @plan, place, person) {
-    identical(@plan, with_status(old @plan, place, :borrowed(person, is_confirmed)))
-  } else {
-    identical(self, old self)
-  }
-
-  if can_borrow(@plan, place, person) { @borrow(place, person, is_confirmed) }
-}
-
-// Brings back saved referees all at once, since one may only be free because another replaced them.
-// Any who break a rule are then left out, the latest first.
-pub fn Desk.restore_referees(edit self, appointments: [Appointment]) {
-  spec before = old @plan
-  proved require every sheet in before.sheets {
-    every seat in sheet.seats { seat.status is :present }
-  }
-
-  proved require appointments.all_distinct(it => it.fixture.id)
-  proved require every it in appointments {
-    before.league.fixtures.has(it.fixture) and before.league.people.has(it.person)
-  }
-
-  claim identical(@plan, Plan { ..before, appointments: @plan.appointments })
-  claim if appointments_hold(before.league, appointments) { @plan.appointments == appointments }
-
-  @plan.appointments = appointments
-  loop {
-    decreases @plan.appointments.size
-
-    at = @plan.appointments.find_last_where(it => not can_referee(@plan, it.person, it.fixture))
-      else return
-    _ = @plan.appointments.remove(at)
-  }
 }

@@ -4,9 +4,9 @@ import random
 import ../sample/fixtures { lunch_league }
 import ./change { Change }
 import ./click { saved_after }
-import ./desk { referee_choices }
+import ./desk { referee_choices, restore }
 import ./plan { Place, Plan }
-import ./saved { Saved, restore }
+import ./saved { Saved }
 
 // What's known of one person. `played` leaves out the picks that they hold.
 data Line { name: Text, played: Int, days_since_asked: Int? }

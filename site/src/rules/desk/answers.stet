@@ -68,7 +68,7 @@ pub fn Desk.refuse(edit self, place: Place, person: Person) {
 }
 
 // Fails if they hold a seat in that match.
-pub fn Desk.add_refusal(edit self, refusal: Refusal) {
+fn Desk.add_refusal(edit self, refusal: Refusal) {
   proved require @plan.league.people.has(refusal.person)
   spec before = old @plan
   claim fails == any sheet in before.sheets {
@@ -108,7 +108,7 @@ fn Desk.note_asked(edit self, person: Person) {
 }
 
 // Puts someone last in turn. An ask from before the latest one, or from after today, is left out.
-pub fn Desk.add_ask(edit self, ask: Ask) {
+fn Desk.add_ask(edit self, ask: Ask) {
   proved require @plan.league.people.has(ask.person)
   spec before = old @plan
   claim identical(@plan, Plan { ..before, asks: @plan.asks })

@@ -1,8 +1,6 @@
-import ./change { Change, apply }
-import ../sample/fixtures { lunch_league }
-import ./desk { referee_choices }
-import ./helpers { first_names, tuesday_sheet }
-import ./shortlist { shortlist }
+import ../change { Change, apply }
+import ../../sample/fixtures { lunch_league }
+import ../helpers { first_names, tuesday_sheet }
 
 test "a saved pick that breaks a rule or names a stranger leaves its seat vacant" {
   desk = restore(lunch_league, Saved {
