@@ -1,15 +1,15 @@
 // Everything that a captain can do on the page.
-import ./brief { can_be_completed, none_is_nearer }
-import ./dead_ends { an_offer_completes_the_team, leaves_no_dead_end, someone_is_offered }
 import ./desk { Desk }
-import ./effects {
-  is_allowed, limits_follow, only_adds_picks, picks_follow, referees_follow, refusals_follow,
-  season_follows, seats_follow, turns_follow,
-}
-import ./figures { distance_with }
 import ./league { Fixture, Person }
 import ./plan { Limits, Place, Refusal }
 import ./shortlist { most_level, shortlist }
+import ./spec/dead_ends { an_offer_completes_the_team, leaves_no_dead_end, someone_is_offered }
+import ./spec/effects {
+  is_allowed, limits_follow, only_adds_picks, picks_follow, referees_follow, refusals_follow,
+  season_follows, seats_follow, turns_follow,
+}
+import ./spec/figures { distance_with }
+import ./spec/substitutes { can_be_completed, none_is_nearer }
 
 pub type Change =
   | drop_out(Place)

@@ -1,12 +1,12 @@
 // One click, from the saved week that it finds to the one that it leaves.
 import ./change { Change, apply }
 import ./desk { restore }
-import ./effects {
+import ./league { League }
+import ./saved { Saved, save }
+import ./spec/effects {
   is_allowed, limits_follow, picks_follow, referees_follow, refusals_follow, season_follows,
   seats_follow, turns_follow,
 }
-import ./league { League }
-import ./saved { Saved, save }
 
 pub fn saved_after(league: League, saved: Saved, change: Change) -> Saved {
   // These are the weeks that the page shows before and after it.

@@ -3,23 +3,9 @@
 //
 // Taking the lowest-rated person for each vacancy isn't enough, since one person can be the lowest
 // for two of them.
-import ./figures { combined_rating }
 import ./league { Person, Position }
-
-// A cover has a different person for each position, who can play it, is free and isn't taken.
-pub spec fn is_cover(
-  cover: [Person],
-  positions: [Position],
-  free: [Person],
-  taken: [Person],
-) -> Bool {
-  cover.size == positions.size and every i in 0..cover.size {
-    cover[i].positions.has(positions[i])
-      and free.has(cover[i])
-      and not taken.has(cover[i])
-      and every earlier in 0..i { cover[earlier] != cover[i] }
-  }
-}
+import ./spec/figures { combined_rating }
+import ./spec/substitutes { is_cover }
 
 pub fn total_rating(people: [Person]) -> Int {
   claim result == combined_rating(people)

@@ -1,10 +1,10 @@
 // How near a team is to being ready, or why it can't be completed.
-import ./brief { can_be_completed, is_out_on }
-import ./cover { is_cover, lowest_cover, total_rating }
-import ./figures { open_positions, referee_of }
+import ./cover { lowest_cover, total_rating }
 import ./league { Person, Position }
 import ./plan { Plan }
 import ./sheet { Sheet, vacant_positions }
+import ./spec/figures { is_out_on, open_positions, referee_of }
+import ./spec/substitutes { can_be_completed, is_cover }
 
 pub type Outlook =
   | all_present

@@ -1,15 +1,15 @@
 // The week as the captains have arranged it so far, and who that leaves available for a match.
 import json { Json }
-import ./brief { is_out_on, may_be_asked }
 import ./calendar { Calendar }
-import ./figures {
-  age_of_ask, appearances_of, is_lent_that_day, referee_of, seat_at, was_asked_no_later,
-}
 import ./league { Fixture, League, Person }
 import ./period { Day, Period }
 import ./season { Season }
-import ./shape { dates_asks_in_order, follows_the_fixtures }
 import ./sheet { Seat, Sheet }
+import ./spec/figures {
+  age_of_ask, appearances_of, is_lent_that_day, is_out_on, referee_of, seat_at, was_asked_no_later,
+}
+import ./spec/shape { dates_asks_in_order, follows_the_fixtures }
+import ./spec/substitutes { may_be_asked }
 
 // Six players who are rated from 1 to 10 add up to something in this range.
 pub type RatingCap = Int where 6 <= it <= 60, "Enter a whole number from 6 to 60."

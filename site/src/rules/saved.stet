@@ -3,9 +3,9 @@
 import json { Json }
 import ./calendar { Calendar }
 import ./plan { Limits, Plan }
-import ./round_trip { records }
 import ./season { Season }
-import ./shape { follows_the_fixtures, seats_are_told_apart }
+import ./spec/round_trip { records }
+import ./spec/shape { follows_the_fixtures, seats_are_told_apart }
 
 pub data Absence is Json {
   fixture_id: Int,

@@ -1,6 +1,6 @@
 // A team sheet says who will play for one team in one match.
-import ./figures { distance_from_usual, holds, open_positions, stands_in, team_rating }
 import ./league { Fixture, Person, Position, Team }
+import ./spec/figures { distance_from_usual, holds, open_positions, stands_in, team_rating }
 
 // A substitute holds their seat from the moment they're picked, and is confirmed once they say yes.
 pub type Status = present | vacant | borrowed(substitute: Person, is_confirmed: Bool)

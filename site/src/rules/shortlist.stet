@@ -1,11 +1,13 @@
 // Who is offered for a vacancy, and in what order.
-import ./brief { fills_the_others, leaves_room, may_come_before, none_is_nearer, should_be_offered }
 import ./cover { lowest_cover, nearest_cover, total_rating }
-import ./dead_ends { someone_is_offered }
-import ./figures { distance_with }
 import ./league { Person }
 import ./plan { Place, Plan }
 import ./sheet { Sheet }
+import ./spec/dead_ends { someone_is_offered }
+import ./spec/figures { distance_with }
+import ./spec/substitutes {
+  fills_the_others, leaves_room, may_come_before, none_is_nearer, should_be_offered,
+}
 
 // The lowest rating that the full team could have with this person in a vacant seat. It's none if
 // the other vacancies couldn't all be filled without them.

@@ -1,9 +1,9 @@
 // Why each person on the roster is, or isn't, on one of a team's lists.
-import ./brief { should_be_offered, suits_at_some_rating }
-import ./figures { seat_at }
 import ./league { Person }
 import ./plan { Obstacle, Place, Plan }
 import ./shortlist { lowest_total }
+import ./spec/figures { seat_at }
+import ./spec/substitutes { should_be_offered, suits_at_some_rating }
 
 pub type Verdict = unavailable(Obstacle) | wrong_position | others_unfilled | no_room | offered
 

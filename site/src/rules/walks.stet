@@ -1,8 +1,7 @@
 // Who has little time to get between the two buildings. It never affects who is offered.
-import ./brief { is_due_to_play }
-import ./figures { referee_of }
 import ./league { Fixture, Person }
 import ./plan { Plan }
+import ./spec/figures { is_due_to_play, referee_of }
 
 // The page can't know how long the walk takes, so any shorter break is pointed out.
 const minutes_to_walk = 15

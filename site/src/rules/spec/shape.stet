@@ -1,7 +1,7 @@
 // What a plan has to be like for names alone to describe it, written out for the prover.
-import ./league { Fixture, Team }
-import ./plan { Plan }
-import ./sheet { Sheet }
+import ../league { Fixture, Team }
+import ../plan { Plan }
+import ../sheet { Sheet }
 
 pub spec fn is_sheet_for(sheet: Sheet, fixture: Fixture, team: Team) -> Bool {
   sheet.fixture == fixture

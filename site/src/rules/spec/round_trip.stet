@@ -1,11 +1,11 @@
 // What it means for saved data to record a week, and the lemmas that show that it comes back.
-import ./brief { keeps_rules, may_hold }
-import ./desk { can_borrow }
+import ../desk { can_borrow }
+import ../league { Person }
+import ../plan { Place, Plan }
+import ../saved { Absence, Saved, SavedAsk, SavedReferee, SavedRefusal }
+import ../sheet { Seat, Sheet }
 import ./figures { appearances_of, holds, seat_at, stands_in, team_rating }
-import ./league { Person }
-import ./plan { Place, Plan }
-import ./saved { Absence, Saved, SavedAsk, SavedReferee, SavedRefusal }
-import ./sheet { Seat, Sheet }
+import ./substitutes { keeps_rules, may_hold }
 
 pub spec fn is_about(absence: Absence, sheet: Sheet, seat: Seat) -> Bool {
   absence.fixture_id == sheet.fixture.id and absence.regular == seat.regular.name

@@ -1,16 +1,14 @@
 // What each change does to the week, and what it leaves alone, written out for the prover.
-import ./brief {
-  can_be_completed, is_standing_in_during, is_within, none_is_nearer, should_be_offered,
-  should_be_offered_as_referee,
-}
-import ./change { Change }
+import ../change { Change }
+import ../league { Fixture, Person }
+import ../plan { Ask, Place, Plan, Refusal }
+import ../sheet { Seat, Sheet, Status }
 import ./figures {
   day_asked, distance_with, holds, is_lent_that_day, referee_of, seat_at, stands_in, team_rating,
   was_asked_no_later,
 }
-import ./league { Fixture, Person }
-import ./plan { Ask, Place, Plan, Refusal }
-import ./sheet { Seat, Sheet, Status }
+import ./referees { is_standing_in_during, should_be_offered_as_referee }
+import ./substitutes { can_be_completed, is_within, none_is_nearer, should_be_offered }
 import ./time_passing {
   adds_the_day, begins_a_season, counts_late_yeses, is_for_today, keeps_appearances,
   moves_the_clock, plays_today, puts_back_todays_referees,

@@ -1,14 +1,14 @@
 // What finishing a day and starting a season do, written out for the prover.
-import ./desk { todays_picks }
+import ../desk { todays_picks }
+import ../league { Person }
+import ../plan { Place, Plan, Refusal }
+import ../season { FinishedSheet, Season }
+import ../sheet { Sheet }
 import ./figures {
   appearances_of, day_asked, holds, referee_of, seat_at, stands_in, stood_in, team_rating,
   was_asked_no_later,
 }
-import ./league { Person }
-import ./plan { Place, Plan, Refusal }
-import ./season { FinishedSheet, Season }
 import ./shape { follows_the_fixtures, names_no_stranger }
-import ./sheet { Sheet }
 
 pub spec fn plays_today(plan: Plan, sheet: Sheet) -> Bool {
   sheet.fixture.period.day == plan.calendar.today

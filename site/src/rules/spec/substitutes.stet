@@ -1,20 +1,14 @@
-// The brief's rules, written out for the prover. None of this runs. It deliberately doesn't call
-// the code that decides who is available or works out a figure, so that a slip there can't hide
-// here too. The few functions that it does call have claims that say exactly what they return.
-import ./cover { is_cover }
+// Who may stand in, who is offered and in what order, written out for the prover.
+//
+// Nothing in this folder runs. It deliberately doesn't call the code that decides who is available
+// or works out a figure, so that a slip there can't hide here too. The few functions that it does
+// call have claims that say exactly what they return.
+import ../league { Fixture, League, Person, Position }
+import ../plan { Appointment, Limits, Place, Plan }
+import ../sheet { Sheet }
 import ./figures {
-  appearances_of, combined_rating, distance_from_usual, distance_with, holds, open_positions,
-  referee_of, seat_at, stands_in, team_rating, was_asked_no_later,
-}
-import ./league { Fixture, League, Person, Position }
-import ./period { Day }
-import ./plan { Appointment, Limits, Place, Plan }
-import ./sheet { Sheet }
-
-// A fixture has its own record of each person, so it's the name that says who they are.
-pub spec fn is_due_to_play(person: Person, fixture: Fixture) -> Bool {
-  (any regular in fixture.home.regulars { regular.person.name == person.name })
-    or (any regular in fixture.away.regulars { regular.person.name == person.name })
+  appearances_of, combined_rating, distance_from_usual, distance_with, holds, is_due_to_play,
+  is_out_on, open_positions, referee_of, seat_at, team_rating, was_asked_no_later,
 }
 
 // They work in the building, and have no meeting, match or refereeing at that time.
@@ -51,6 +45,21 @@ pub spec fn may_be_asked(plan: Plan, person: Person, fixture: Fixture) -> Bool {
     and (every sheet in plan.sheets { leaves_free(sheet, person, fixture) })
     and (every no in plan.refusals { no.person != person or no.fixture_id != fixture.id })
     and appearances_of(plan, person) < plan.limits.appearances
+}
+
+// A cover has a different person for each position, who can play it, is free and isn't taken.
+pub spec fn is_cover(
+  cover: [Person],
+  positions: [Position],
+  free: [Person],
+  taken: [Person],
+) -> Bool {
+  cover.size == positions.size and every i in 0..cover.size {
+    cover[i].positions.has(positions[i])
+      and free.has(cover[i])
+      and not taken.has(cover[i])
+      and every earlier in 0..i { cover[earlier] != cover[i] }
+  }
 }
 
 // With this person in the place, these people can fill all the other vacancies within the cap.
@@ -162,13 +171,6 @@ pub spec fn nobody_is_double_booked(sheets: [Sheet]) -> Bool {
   }
 }
 
-pub spec fn is_out_on(plan: Plan, person: Person, day: Day) -> Bool {
-  any sheet in plan.sheets {
-    sheet.fixture.period.day == day
-      and any seat in sheet.seats { seat.regular.name == person.name and seat.status != :present }
-  }
-}
-
 pub spec fn counts_on_no_dropout(plan: Plan) -> Bool {
   every sheet in plan.sheets {
     every seat in sheet.seats {
@@ -185,49 +187,4 @@ pub spec fn keeps_rules(plan: Plan) -> Bool {
     and is_within(plan, plan.limits)
     and nobody_is_double_booked(plan.sheets)
     and counts_on_no_dropout(plan)
-}
-
-// They work in the building or are its usual referee, and have no meeting, match of their own team
-// or other refereeing at that time.
-pub spec fn is_free_to_referee(
-  league: League,
-  appointments: [Appointment],
-  person: Person,
-  fixture: Fixture,
-) -> Bool {
-  (person.building == fixture.building or person.name == fixture.usual_referee.name)
-    and (every meeting in person.meetings { not meeting.period.overlaps(fixture.period) })
-    and every other in league.fixtures {
-      if other.period.overlaps(fixture.period) {
-        not is_due_to_play(person, other)
-          and (other.id == fixture.id or referee_of(appointments, other).name != person.name)
-      }
-    }
-}
-
-pub spec fn should_be_offered_as_referee(plan: Plan, person: Person, fixture: Fixture) -> Bool {
-  plan.league.people.has(person)
-    and is_free_to_referee(plan.league, plan.appointments, person, fixture)
-    and not is_out_on(plan, person, fixture.period.day)
-}
-
-// The usual referee comes first, and the rest go by name.
-pub spec fn is_offered_before(fixture: Fixture, a: Person, b: Person) -> Bool {
-  usual = fixture.usual_referee.name
-  a.name == usual or (b.name != usual and a.name <= b.name)
-}
-
-pub spec fn is_standing_in_during(plan: Plan, person: Person, fixture: Fixture) -> Bool {
-  any sheet in plan.sheets {
-    sheet.fixture.period.overlaps(fixture.period) and stands_in(person, sheet)
-  }
-}
-
-// What has to stay true of every referee whom a captain has chosen.
-pub spec fn appointments_hold(league: League, appointments: [Appointment]) -> Bool {
-  appointments.all_distinct(it => it.fixture.id) and every it in appointments {
-    league.fixtures.has(it.fixture)
-      and league.people.has(it.person)
-      and is_free_to_referee(league, appointments, it.person, it.fixture)
-  }
 }

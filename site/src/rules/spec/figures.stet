@@ -1,10 +1,11 @@
 // The figures that the rules are about, worked out for the prover from the plan's fields alone.
 // None of this runs. The code has its own version of each, which claims to agree, so don't merge
 // them.
-import ./league { Fixture, Person, Position }
-import ./plan { Appointment, Ask, Place, Plan }
-import ./season { FinishedSheet }
-import ./sheet { Seat, Sheet }
+import ../league { Fixture, Person, Position }
+import ../period { Day }
+import ../plan { Appointment, Ask, Place, Plan }
+import ../season { FinishedSheet }
+import ../sheet { Seat, Sheet }
 
 pub spec fn seat_at(plan: Plan, place: Place) -> Seat {
   require plan.has(place)
@@ -27,6 +28,19 @@ pub spec fn is_lent_that_day(plan: Plan, own: Place, other: Place) -> Bool {
   plan.sheets[other.sheet].fixture.period.day == plan.sheets[own.sheet].fixture.period.day
     and seat_at(plan, other).status is :borrowed(person, _)
     and person.name == seat_at(plan, own).regular.name
+}
+
+// A fixture has its own record of each person, so it's the name that says who they are.
+pub spec fn is_due_to_play(person: Person, fixture: Fixture) -> Bool {
+  (any regular in fixture.home.regulars { regular.person.name == person.name })
+    or (any regular in fixture.away.regulars { regular.person.name == person.name })
+}
+
+pub spec fn is_out_on(plan: Plan, person: Person, day: Day) -> Bool {
+  any sheet in plan.sheets {
+    sheet.fixture.period.day == day
+      and any seat in sheet.seats { seat.regular.name == person.name and seat.status != :present }
+  }
 }
 
 pub spec fn referee_of(appointments: [Appointment], fixture: Fixture) -> Person {

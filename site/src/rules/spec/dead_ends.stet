@@ -1,14 +1,14 @@
 // The proofs that a captain who picks from the lists can always finish a team that can be
 // completed.
-import ./brief {
-  can_be_completed, completes, fills_the_others, leaves_room, may_be_asked, should_be_offered,
-}
-import ./cover { is_cover }
+import ../league { Person }
+import ../plan { Place, Plan }
+import ../sheet { Seat }
 import ./effects { with_status }
 import ./figures { combined_rating, distance_with, open_positions, seat_at, team_rating }
-import ./league { Person }
-import ./plan { Place, Plan }
-import ./sheet { Seat }
+import ./substitutes {
+  can_be_completed, completes, fills_the_others, is_cover, leaves_room, may_be_asked,
+  should_be_offered,
+}
 
 // The people whom a pick left room for are still there once it has been made.
 pub proof fn leaves_no_dead_end(before: Plan, after: Plan, place: Place, person: Person) {
