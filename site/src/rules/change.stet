@@ -4,10 +4,7 @@ import ./league { Fixture, Person }
 import ./plan { Limits, Place, Refusal }
 import ./shortlist { most_level, shortlist }
 import ./spec/dead_ends { an_offer_completes_the_team, leaves_no_dead_end, someone_is_offered }
-import ./spec/effects {
-  is_allowed, limits_follow, only_adds_picks, picks_follow, referees_follow, refusals_follow,
-  season_follows, seats_follow, turns_follow,
-}
+import ./spec/effects { has_its_effects, is_allowed, only_adds_picks }
 import ./spec/figures { distance_with }
 import ./spec/substitutes { can_be_completed, none_is_nearer }
 
@@ -29,13 +26,7 @@ pub type Change =
 pub fn apply(edit desk: Desk, change: Change) {
   spec before = old desk.plan
   claim succeeds == is_allowed(change, before)
-  claim if succeeds { picks_follow(change, before, desk.plan) }
-  claim if succeeds { seats_follow(change, before, desk.plan) }
-  claim if succeeds { refusals_follow(change, before, desk.plan) }
-  claim if succeeds { turns_follow(change, before, desk.plan) }
-  claim if succeeds { limits_follow(change, before, desk.plan) }
-  claim if succeeds { referees_follow(change, before, desk.plan) }
-  claim if succeeds { season_follows(change, before, desk.plan) }
+  claim if succeeds { has_its_effects(change, before, desk.plan) }
   claim if fails { identical(desk, old desk) }
   claim desk.plan.league == before.league
 

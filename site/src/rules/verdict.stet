@@ -3,7 +3,9 @@ import ./league { Person }
 import ./plan { Obstacle, Place, Plan }
 import ./shortlist { lowest_total }
 import ./spec/figures { seat_at }
-import ./spec/substitutes { should_be_offered, suits_at_some_rating }
+import ./spec/substitutes {
+  is_kept_out_by_the_cap, is_listed, should_be_offered, suits_at_some_rating,
+}
 
 pub type Verdict = unavailable(Obstacle) | wrong_position | others_unfilled | no_room | offered
 
@@ -11,6 +13,18 @@ pub type Verdict = unavailable(Obstacle) | wrong_position | others_unfilled | no
 pub data Finding { person: Person, verdict: Verdict, lowest_total: Int? = none }
 
 pub fn findings(plan: Plan, sheet_index: Size) -> List<Finding> {
+  // Everyone on the roster is accounted for, once.
+  claim result.size == plan.league.people.size
+  claim every i, found in result { found.person == plan.league.people[i] }
+  claim every found in result {
+    (found.verdict == :offered) == is_listed(plan, sheet_index, found.person)
+  }
+
+  // A captain who is told that the cap is in the way may go and raise it.
+  claim every found in result {
+    (found.verdict == :no_room) == is_kept_out_by_the_cap(plan, sheet_index, found.person)
+  }
+
   free = plan.available(plan.sheets[sheet_index].fixture)
   plan.league.people.map(person => finding(plan, sheet_index, person, free))
 }
@@ -19,18 +33,9 @@ fn finding(plan: Plan, sheet_index: Size, person: Person, free: [Person]) -> Fin
   require sheet_index < plan.sheets.size
   proved require plan.league.people.has(person)
   proved require free == plan.available(plan.sheets[sheet_index].fixture)
-
-  // A captain who is told that the cap is in the way may go and raise it.
-  spec is_listed = any place: Place {
-    place.sheet == sheet_index and should_be_offered(plan, place, person)
-  }
-
-  spec could_be_listed = any place: Place {
-    place.sheet == sheet_index and suits_at_some_rating(plan, place, person)
-  }
-
-  claim (result.verdict == :offered) == is_listed
-  claim (result.verdict == :no_room) == (could_be_listed and not is_listed)
+  claim result.person == person
+  claim (result.verdict == :offered) == is_listed(plan, sheet_index, person)
+  claim (result.verdict == :no_room) == is_kept_out_by_the_cap(plan, sheet_index, person)
 
   sheet = plan.sheets[sheet_index]
   if plan.obstacle(person, sheet.fixture) is some(obstacle) {

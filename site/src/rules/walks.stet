@@ -9,6 +9,8 @@ const minutes_to_walk = 15
 // The matches in the other building that someone plays in or referees, just before or after this
 // one. Picks needn't be looked at, since nobody stands in outside the building that they work in.
 pub fn tight_matches(plan: Plan, person: Person, fixture: Fixture) -> List<Fixture> {
+  // The 15 is written out again here, so that a slip in `minutes_to_walk` can't change the claim
+  // too.
   claim every other: Fixture {
     result.has(other)
       == (plan.league.fixtures.has(other)

@@ -111,9 +111,21 @@ pub spec fn may_come_back(plan: Plan, place: Place) -> Bool {
     or every seat in team.seats { seat.status is not :borrowed(_, _) }
 }
 
+// All that an accepted change does, and all that it leaves alone. `apply` and `saved_after` both
+// claim this, so a new condition only has to be added here.
+pub spec fn has_its_effects(change: Change, before: Plan, after: Plan) -> Bool {
+  picks_follow(change, before, after)
+    and seats_follow(change, before, after)
+    and refusals_follow(change, before, after)
+    and turns_follow(change, before, after)
+    and limits_follow(change, before, after)
+    and referees_follow(change, before, after)
+    and season_follows(change, before, after)
+}
+
 // A pick leaves a team that can be completed, and "Pick for me" completes any team that can be, as
 // near its usual rating as it can be.
-pub spec fn picks_follow(change: Change, before: Plan, after: Plan) -> Bool {
+spec fn picks_follow(change: Change, before: Plan, after: Plan) -> Bool {
   match change {
     :pick(place, _) => after.has(place) and can_be_completed(after, after.sheets[place.sheet])
     :pick_the_rest(sheet)
@@ -155,7 +167,7 @@ spec fn seat_follows(change: Change, before: Plan, place: Place, now: Status) ->
 
 // A change does its work on the seats that it concerns, and every other pick and yes stays as it
 // was.
-pub spec fn seats_follow(change: Change, before: Plan, after: Plan) -> Bool {
+spec fn seats_follow(change: Change, before: Plan, after: Plan) -> Bool {
   every place: Place {
     if before.has(place) {
       after.has(place) and seat_follows(change, before, place, seat_at(after, place).status)
@@ -164,7 +176,7 @@ pub spec fn seats_follow(change: Change, before: Plan, after: Plan) -> Bool {
 }
 
 // A refusal only comes by being recorded, and only goes by being withdrawn or with its match.
-pub spec fn refusals_follow(change: Change, before: Plan, after: Plan) -> Bool {
+spec fn refusals_follow(change: Change, before: Plan, after: Plan) -> Bool {
   every no: Refusal {
     after.refusals.has(no) == match change {
       :refuse(place, person)
@@ -179,7 +191,7 @@ pub spec fn refusals_follow(change: Change, before: Plan, after: Plan) -> Bool {
 
 // A copied message, a yes or a no costs a turn, and so does playing without a yes. Nothing else
 // does.
-pub spec fn turns_follow(change: Change, before: Plan, after: Plan) -> Bool {
+spec fn turns_follow(change: Change, before: Plan, after: Plan) -> Bool {
   match change {
     :ask(_, person) | :confirm(_, person) | :refuse(_, person) =>
       costs_a_turn(before, after, person)
@@ -188,7 +200,7 @@ pub spec fn turns_follow(change: Change, before: Plan, after: Plan) -> Bool {
   }
 }
 
-pub spec fn limits_follow(change: Change, before: Plan, after: Plan) -> Bool {
+spec fn limits_follow(change: Change, before: Plan, after: Plan) -> Bool {
   after.limits == if change is :set_limits(limits) { limits } else { before.limits }
 }
 
@@ -202,7 +214,7 @@ pub spec fn appoints_only(before: Plan, after: Plan, fixture: Fixture, person: P
 }
 
 // A referee stays until they're replaced or their match is finished, even if they drop out.
-pub spec fn referees_follow(change: Change, before: Plan, after: Plan) -> Bool {
+spec fn referees_follow(change: Change, before: Plan, after: Plan) -> Bool {
   match change {
     :set_referee(fixture, person) => appoints_only(before, after, fixture, person)
     :finish_day(_) => puts_back_todays_referees(before, after)
@@ -211,7 +223,7 @@ pub spec fn referees_follow(change: Change, before: Plan, after: Plan) -> Bool {
 }
 
 // Only finishing a day or starting a season moves the clock or touches History.
-pub spec fn season_follows(change: Change, before: Plan, after: Plan) -> Bool {
+spec fn season_follows(change: Change, before: Plan, after: Plan) -> Bool {
   match change {
     :finish_day(played) => moves_the_clock(before, after)
       and adds_the_day(before, after, played)

@@ -119,6 +119,19 @@ pub spec fn suits_at_some_rating(plan: Plan, place: Place, person: Person) -> Bo
     }
 }
 
+pub spec fn is_listed(plan: Plan, sheet: Size, person: Person) -> Bool {
+  any place: Place {
+    place.sheet == sheet and should_be_offered(plan, place, person)
+  }
+}
+
+// They're on none of the sheet's lists, and would be on one if the rating cap were high enough.
+pub spec fn is_kept_out_by_the_cap(plan: Plan, sheet: Size, person: Person) -> Bool {
+  not is_listed(plan, sheet, person) and any place: Place {
+    place.sheet == sheet and suits_at_some_rating(plan, place, person)
+  }
+}
+
 // Whoever leaves the team nearer its usual rating comes first, and then whoever was asked longest
 // ago.
 pub spec fn may_come_before(plan: Plan, place: Place, a: Person, b: Person) -> Bool {
