@@ -3,13 +3,16 @@ import site
 import widgets/dialog
 import widgets/tabs
 import widgets/toasts
+import ./state/changes
+import ./state/chosen
+import ./state/store
+import ./state/undo
 import ./views/finder { Finder }
 import ./views/history { History }
 import ./views/people { People }
 import ./views/schedule { Schedule }
 import ./views/settings { Settings }
 import ./views/today { Today }
-import ./week
 
 const config = site.Config { base: "./" }
 
@@ -26,7 +29,7 @@ var is_in_settings = false
 view Page() {
   <Masthead/>
   <main>
-    if week.has_lost_work {
+    if store.has_lost_work {
       <p class="alert warning" role="alert">
         "Some of what was saved in this browser couldn't be brought back. Check each team's ticks, picks and answers, the referees and both caps."
       </p>
@@ -50,7 +53,7 @@ view Page() {
 }
 
 fn open_sheet(index: Int) {
-  week.choose_sheet(index)
+  chosen.choose(index)
   show_finder()
 }
 
@@ -78,8 +81,8 @@ view Masthead() {
         <button
           class="ghost"
           aria-label="Undo"
-          disabled={not week.can_undo}
-          on.click={week.undo_last()}
+          disabled={not undo.is_possible}
+          on.click={changes.undo_last()}
         >
           <Icon name={icons.undo_2}/><span class="wide-only">"Undo"</span>
         </button>

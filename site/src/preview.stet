@@ -2,7 +2,7 @@
 import ./rules/league { Person }
 import ./rules/plan { Place }
 import ./rules/shortlist { shortlist }
-import ./week
+import ./state/store
 
 var pointed_at: (Place, Person)? = none
 
@@ -13,7 +13,7 @@ pub fn stop() { @pointed_at = none }
 pub fn survivors(place: Place) -> List<Person>? {
   (picked, person) = try @pointed_at
   if picked == place { return none }
-  var plan = copy week.plan
+  var plan = copy store.plan
   plan.sheets[picked.sheet].seats[picked.seat].status = :borrowed(person, false)
   shortlist(plan, place)
 }

@@ -1,7 +1,8 @@
 // The team's half of the court, where each player is a box to tick.
 import ../rules/plan { Place }
 import ../rules/sheet { Seat }
-import ../week
+import ../state/changes
+import ../state/chosen
 import ../wording { first_name }
 
 pub view Court() {
@@ -12,8 +13,8 @@ pub view Court() {
   <div class="floor light">
     <div class="net"></div>
     <div class="court">
-      for at, seat in week.sheet.seats key at {
-        <Player seat={seat} place={Place { sheet: week.sheet_index, seat: at }}/>
+      for at, seat in chosen.sheet.seats key at {
+        <Player seat={seat} place={Place { sheet: chosen.index, seat: at }}/>
       }
     </div>
   </div>
@@ -29,7 +30,7 @@ view Player(seat: Seat, place: Place) {
       type="checkbox"
       aria-label="{seat.regular.name} is missing"
       checked={seat.status is not :present}
-      on.change={week.make(if checked { :drop_out(place) } else { :come_back(place) })}
+      on.change={changes.make_and_tell(if checked { :drop_out(place) } else { :come_back(place) })}
     />
     if seat.substitute() is some(substitute) {
       <span class="shirt">"{substitute.rating}"</span>

@@ -2,7 +2,8 @@
 import icons { Icon }
 import ../preview
 import ../sample/fixtures { now }
-import ../week
+import ../state/chosen
+import ../state/store
 import ../wording
 import ./court { Court }
 import ./funnel { Funnel }
@@ -15,7 +16,7 @@ pub view Finder() {
   // A button that's removed never hears the pointer leave it. So a preview ends at any change, and
   // when this screen comes back.
   task end_preview {
-    restart on week.plan, week.sheet_index
+    restart on store.plan, chosen.index
 
     preview.stop()
   }
@@ -23,35 +24,35 @@ pub view Finder() {
   <Heading/>
   <div class="finder">
     <section class="panel stack" aria-label="Team sheet">
-      <Court key={week.sheet_index}/>
-      <Strength sheet={week.sheet} cap={week.plan.limits.rating}/>
+      <Court key={chosen.index}/>
+      <Strength sheet={chosen.sheet} cap={store.plan.limits.rating}/>
     </section>
     <div class="stack">
       <Progress/>
-      <div class="vacancies" key={week.sheet_index}>
-        for place in week.plan.places(week.sheet_index) key place.seat {
-          if week.plan.seat(place).status is not :present { <Vacancy place={place}/> }
+      <div class="vacancies" key={chosen.index}>
+        for place in store.plan.places(chosen.index) key place.seat {
+          if store.plan.seat(place).status is not :present { <Vacancy place={place}/> }
         }
       </div>
-      if not week.plan.vacancies(week.sheet_index).is_empty() { <Funnel/> }
+      if not store.plan.vacancies(chosen.index).is_empty() { <Funnel/> }
     </div>
   </div>
 }
 
 view Heading() {
   var is_changing_referee = false
-  live fixture = week.sheet.fixture
+  live fixture = chosen.sheet.fixture
 
   <header>
     <div>
-      <h1>{week.sheet.team} <span>" v {week.sheet.opponent()}"</span></h1>
+      <h1>{chosen.sheet.team} <span>" v {chosen.sheet.opponent()}"</span></h1>
       <ul class="facts">
-        if @fixture.period.day == week.today {
+        if @fixture.period.day == store.today {
           <li class="countdown">"Starts in {@fixture.period.from - now} minutes"</li>
         }
         <li>
           <Icon name={icons.clock}/>
-          "{wording.day_name(@fixture.period.day, week.today)}, {@fixture.period.hours()}"
+          "{wording.day_name(@fixture.period.day, store.today)}, {@fixture.period.hours()}"
         </li>
         <li><Icon name={icons.map_pin}/>"{@fixture.building.label} gym"</li>
         <li>
@@ -66,11 +67,11 @@ view Heading() {
     </div>
     <label>
       <span class="eyebrow">"Your team and match"</span>
-      <select value={week.sheet_index} on.change={week.choose_sheet(value)}>
-        for day in week.plan.calendar.open_days() {
-          for index, sheet in week.plan.sheets if sheet.fixture.period.day == day key index {
+      <select value={chosen.index} on.change={chosen.choose(value)}>
+        for day in store.plan.calendar.open_days() {
+          for index, sheet in store.plan.sheets if sheet.fixture.period.day == day key index {
             <option value={index}>
-              "{wording.start(sheet.fixture, week.today)} · {sheet.team}"
+              "{wording.start(sheet.fixture, store.today)} · {sheet.team}"
             </option>
           }
         }

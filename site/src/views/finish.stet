@@ -3,7 +3,8 @@ import widgets/dialog
 import ../rules/desk { todays_picks }
 import ../rules/period { clock_text }
 import ../rules/plan { Place, Plan }
-import ../week
+import ../state/changes
+import ../state/other_tabs
 import ../wording
 
 data Pick { place: Place, has_played: Bool }
@@ -16,7 +17,7 @@ fn picks_of(plan: Plan) -> List<Pick> {
 
 pub view Finish(on.close, on.finish) {
   // It goes on showing the day that it opened on, whatever another tab does meanwhile.
-  var seen = week.glimpse()
+  var seen = other_tabs.glimpse()
   var picks = picks_of(@seen.plan)
   live calendar = @seen.plan.calendar
   live next = @calendar.next_match_day()
@@ -24,7 +25,12 @@ pub view Finish(on.close, on.finish) {
 
   fn finish() {
     played = @picks.filter(it => it.has_played).map(it => it.place)
-    if week.finish_day(@seen, played) { on.finish() }
+    if other_tabs.has_changed_since(@seen) {
+      changes.warn(:out_of_date)
+    } else if changes.make_and_tell(:finish_day(played)) {
+      on.finish()
+    }
+
     on.close()
   }
 

@@ -2,7 +2,9 @@
 import ../rules/plan { Plan, Refusal }
 import ../rules/sheet { Sheet }
 import ../rules/verdict { Finding, Verdict, findings }
-import ../week
+import ../state/changes
+import ../state/chosen
+import ../state/store
 
 const verdicts: List<Verdict> = [
   :unavailable(:playing),
@@ -35,7 +37,7 @@ table title(verdict: Verdict) -> Str {
 }
 
 pub view Funnel() {
-  live found = findings(week.plan, week.sheet_index)
+  live found = findings(store.plan, chosen.index)
   live offered = @found.count(it => it.verdict == :offered)
 
   <section class="panel funnel" tabindex="-1">
@@ -67,10 +69,10 @@ view Group(verdict: Verdict, group: [Finding]) {
             <span class="person">{found.person.name}</span>
             if verdict == :unavailable(:refused) {
               <Reconsider
-                refusal={Refusal { person: found.person, fixture_id: week.sheet.fixture.id }}
+                refusal={Refusal { person: found.person, fixture_id: chosen.sheet.fixture.id }}
               />
             } else {
-              <small class="muted">{details(week.plan, week.sheet, found).join(", ")}</small>
+              <small class="muted">{details(store.plan, chosen.sheet, found).join(", ")}</small>
             }
           </div>
         </li>
@@ -83,7 +85,7 @@ view Reconsider(refusal: Refusal) {
   <button
     class="link"
     aria-label="{refusal.person.name} can play after all"
-    on.click={week.make(:withdraw_refusal(refusal))}
+    on.click={changes.make_and_tell(:withdraw_refusal(refusal))}
   >
     "Can play after all"
   </button>

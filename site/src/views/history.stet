@@ -1,10 +1,10 @@
 // The season's finished days, newest first.
 import ../rules/season { FinishedDay, FinishedSheet }
-import ../week
+import ../state/store
 import ../wording
 
 pub view History() {
-  live days = week.plan.season.finished_days()
+  live days = store.plan.season.finished_days()
 
   <hgroup class="page-title">
     <h1>"History"</h1>

@@ -5,7 +5,7 @@ import extra/data_table { DataTable, column }
 import ../rules/league { Person }
 import ../rules/plan { Plan }
 import ../sample/fixtures { teams }
-import ../week
+import ../state/store
 import ../wording
 
 pub data Entry {
@@ -50,8 +50,8 @@ pub view People() {
     column("appearances", "Appearances"),
     column("turn", "Last asked", searchable: false),
   ]
-  live table = data_table.table(entries(week.plan), it => it.name, @columns, default_sort: "name")
-  live cap = week.plan.limits.appearances
+  live table = data_table.table(entries(store.plan), it => it.name, @columns, default_sort: "name")
+  live cap = store.plan.limits.appearances
 
   <hgroup class="page-title">
     <h1>"The roster"</h1>

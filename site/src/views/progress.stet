@@ -3,12 +3,14 @@ import icons { Icon }
 import ../clipboard
 import ../rules/outlook { Outlook, Shortage, outlook }
 import ../rules/sheet { Sheet }
-import ../week
+import ../state/changes
+import ../state/chosen
+import ../state/store
 import ../wording { headline, lineup, points }
 
 pub view Progress() {
-  live state = outlook(week.plan, week.sheet)
-  live fixture = week.sheet.fixture
+  live state = outlook(store.plan, chosen.sheet)
+  live fixture = chosen.sheet.fixture
 
   <div
     class="panel progress"
@@ -19,19 +21,19 @@ pub view Progress() {
     if @state is :ready { <Icon name={icons.volleyball}/> }
     <div role="status">
       <h2>{headline(@state)}</h2>
-      <p>{advice(@state, week.sheet, week.plan.limits.rating)}</p>
-      if week.plan.has_lost_referee(@fixture) {
+      <p>{advice(@state, chosen.sheet, store.plan.limits.rating)}</p>
+      if store.plan.has_lost_referee(@fixture) {
         <p class="no-referee">
-          "{week.plan.referee(@fixture).name} has dropped out, so this match needs another referee."
+          "{store.plan.referee(@fixture).name} has dropped out, so this match needs another referee."
         </p>
       }
     </div>
     if @state is :open(_) {
-      <button class="primary" on.click={week.make(:pick_the_rest(week.sheet_index))}>
+      <button class="primary" on.click={changes.make_and_tell(:pick_the_rest(chosen.index))}>
         <Icon name={icons.sparkles}/>"Pick for me"
       </button>
     } else if @state is :needs_referee | :ready {
-      <button on.click={clipboard.copy_for_chat(lineup(week.sheet, week.today))}>
+      <button on.click={clipboard.copy_for_chat(lineup(chosen.sheet, store.today))}>
         <Icon name={icons.clipboard}/>"Copy lineup"
       </button>
     }

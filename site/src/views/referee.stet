@@ -3,14 +3,17 @@ import icons { Icon }
 import widgets/dialog
 import ../rules/desk { referee_choices }
 import ../rules/league { Fixture, Person }
-import ../week
+import ../state/changes
+import ../state/chosen
+import ../state/other_tabs
+import ../state/store
 import ../wording
 
 // Their name, which is marked if they've dropped out that day.
 pub view Referee(label: Str, fixture: Fixture) {
   <span class="referee">
-    "{label}: {week.plan.referee(fixture).name}"
-    if week.plan.has_lost_referee(fixture) {
+    "{label}: {store.plan.referee(fixture).name}"
+    if store.plan.has_lost_referee(fixture) {
       " "
       <span class="badge danger">"dropped out"</span>
     }
@@ -19,13 +22,17 @@ pub view Referee(label: Str, fixture: Fixture) {
 
 pub view ChangeReferee(on.close) {
   // It stays with the match that it opened on, though another tab may move the page to a new day.
-  var fixture = copy week.sheet.fixture
-  var match_day = week.plan.calendar.days_passed_on(@fixture.period.day)
+  var fixture = copy chosen.sheet.fixture
+  var match_day = store.plan.calendar.days_passed_on(@fixture.period.day)
   var problem: Text? = none
 
   fn choose(person: Person) {
-    if not week.is_still_open(@fixture, @match_day) { return on.close() }
-    @problem = week.attempt(:set_referee(@fixture, person)).map(wording.objection)
+    if other_tabs.has_been_finished(@fixture, @match_day) {
+      changes.warn(:out_of_date)
+      return on.close()
+    }
+
+    @problem = changes.make_quietly(:set_referee(@fixture, person)).map(wording.objection)
     if @problem is none { on.close() }
   }
 
@@ -36,8 +43,8 @@ pub view ChangeReferee(on.close) {
         <p>"{@fixture.title()} · {@fixture.period.day.label}, {@fixture.period.hours()}"</p>
       </hgroup>
       <ul>
-        for person in referee_choices(week.plan, @fixture) {
-          is_current = week.plan.referees(person, @fixture)
+        for person in referee_choices(store.plan, @fixture) {
+          is_current = store.plan.referees(person, @fixture)
           <li>
             <button class="plain" aria-current={is_current} on.click={choose(person)}>
               <span class="person">{person.name}</span>

@@ -2,7 +2,7 @@
 import ../rules/league { Building, Fixture }
 import ../rules/outlook { Outlook, outlook }
 import ../rules/period { clock_text }
-import ../week
+import ../state/store
 import ../wording
 import ./referee { Referee }
 
@@ -17,8 +17,8 @@ pub view Schedule(on.open: Int) {
     </p>
   </hgroup>
   <div class="days">
-    for day in week.plan.calendar.open_days() {
-      name = wording.day_name(day, week.today)
+    for day in store.plan.calendar.open_days() {
+      name = wording.day_name(day, store.today)
       <section class="panel" aria-label={name}>
         <h2>{name}</h2>
         <div class="calendar">
@@ -30,7 +30,7 @@ pub view Schedule(on.open: Int) {
           for building in Building.all {
             <h3 class="eyebrow">"{building.label} gym"</h3>
             <div class="gym">
-              for fixture in week.plan.league.fixtures
+              for fixture in store.plan.league.fixtures
                   if fixture.period.day == day and fixture.building == building {
                 <Booking fixture={fixture} on.open={on.open(value)}/>
               }
@@ -58,8 +58,8 @@ view Booking(fixture: Fixture, on.open: Int) {
     style.min-height="{percent_of_day(fixture.period.to - fixture.period.from)}%"
   >
     <small>{fixture.period.hours()}</small>
-    for index, sheet in week.plan.sheets if sheet.fixture.id == fixture.id key index {
-      state = outlook(week.plan, sheet)
+    for index, sheet in store.plan.sheets if sheet.fixture.id == fixture.id key index {
+      state = outlook(store.plan, sheet)
       <button class="plain" on.click={on.open(index)}>
         <b>{sheet.team}</b>
         <small class={tone(state)}>{wording.headline(state)}</small>

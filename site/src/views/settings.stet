@@ -3,17 +3,18 @@ import calls { Edit }
 import editing { Draft }
 import widgets/dialog
 import ../rules/plan { Limits }
-import ../week
+import ../state/changes
+import ../state/store
 import ../wording
 
 pub view Settings(on.close) {
   // A draft's fields show their types' messages, which fields that are tied to plain vars don't.
-  var draft = Draft.of(week.plan.limits)
+  var draft = Draft.of(store.plan.limits)
   var problem: Text? = none
 
   fn save(entered: Edit<Limits>) {
-    limits = entered.over(week.plan.limits)
-    @problem = week.attempt(:set_limits(limits)).map(wording.objection)
+    limits = entered.over(store.plan.limits)
+    @problem = changes.make_quietly(:set_limits(limits)).map(wording.objection)
     if @problem is none { on.close() }
   }
 
@@ -27,7 +28,7 @@ pub view Settings(on.close) {
       accept: "Start new season",
       is_destructive: true,
     ) {
-      week.make(:start_season)
+      changes.make_and_tell(:start_season)
       await on.close()
     }
   }
@@ -42,7 +43,7 @@ pub view Settings(on.close) {
       accept: "Start over",
       is_destructive: true,
     ) {
-      week.start_over()
+      changes.start_over()
       await on.close()
     }
   }

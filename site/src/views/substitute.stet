@@ -3,18 +3,19 @@ import icons { Icon }
 import ../clipboard
 import ../rules/league { Person }
 import ../rules/plan { Place }
-import ../week
+import ../state/changes
+import ../state/store
 import ../wording
 import ./walks { Walks }
 
 pub view Substitute(place: Place, person: Person, is_confirmed: Bool) {
-  live sheet = week.plan.sheets[place.sheet]
+  live sheet = store.plan.sheets[place.sheet]
 
   <div class="substitute">
     <span class="rating"><span class="sr-only">"Rated "</span>"{person.rating}"</span>
     <b>{person.name}</b>
     <small class="muted">
-      "{week.plan.appearances(person)} of {week.plan.limits.appearances} appearances, with this one"
+      "{store.plan.appearances(person)} of {store.plan.limits.appearances} appearances, with this one"
     </small>
     <Walks place={place} person={person}/>
     if is_confirmed {
@@ -27,7 +28,7 @@ pub view Substitute(place: Place, person: Person, is_confirmed: Bool) {
     <Invitation
       place={place}
       person={person}
-      text={wording.invitation(@sheet, week.plan.seat(place), person, week.today)}
+      text={wording.invitation(@sheet, store.plan.seat(place), person, store.today)}
     />
   }
   <footer>
@@ -35,7 +36,7 @@ pub view Substitute(place: Place, person: Person, is_confirmed: Bool) {
       <button
         class="small yes"
         aria-label="{person.name} said yes"
-        on.click={week.make(:confirm(place, person))}
+        on.click={changes.make_and_tell(:confirm(place, person))}
       >
         "Said yes"
       </button>
@@ -43,14 +44,14 @@ pub view Substitute(place: Place, person: Person, is_confirmed: Bool) {
     <button
       class="small"
       aria-label="{person.name} said no"
-      on.click={week.make(:refuse(place, person))}
+      on.click={changes.make_and_tell(:refuse(place, person))}
     >
       if is_confirmed { "Said no after all" } else { "Said no" }
     </button>
     <button
       class="small ghost"
       aria-label="Release {person.name}"
-      on.click={week.make(:release(place, person))}
+      on.click={changes.make_and_tell(:release(place, person))}
     >
       "Release"
     </button>
@@ -60,7 +61,7 @@ pub view Substitute(place: Place, person: Person, is_confirmed: Bool) {
 view Invitation(place: Place, person: Person, text: Str) {
   // If the ask can't be recorded, another tab may have given the place away, so nothing is copied.
   fn ask() {
-    if week.make(:ask(place, person)) { clipboard.copy_for_chat(text) }
+    if changes.make_and_tell(:ask(place, person)) { clipboard.copy_for_chat(text) }
   }
 
   <div class="invitation">

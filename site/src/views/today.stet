@@ -1,6 +1,6 @@
 // Where the league's clock stands, which is above every screen.
 import icons { Icon }
-import ../week
+import ../state/store
 import ../wording
 import ./finish { Finish }
 
@@ -9,7 +9,7 @@ pub view Today(on.finish) {
 
   <div class="today">
     <Icon name={icons.calendar}/>
-    <p role="status">{wording.date(week.plan.calendar.week, week.today)}</p>
+    <p role="status">{wording.date(store.plan.calendar.week, store.today)}</p>
     <button on.click={@is_finishing = true}>"Finish today"</button>
   </div>
   if @is_finishing {

@@ -3,13 +3,14 @@ import ../preview
 import ../rules/league { Person }
 import ../rules/plan { Place }
 import ../rules/shortlist { shortlist }
-import ../week
+import ../state/changes
+import ../state/store
 import ../wording
 import ./substitute { Substitute }
 import ./walks { Walks }
 
 pub view Vacancy(place: Place) {
-  live seat = week.plan.seat(place)
+  live seat = store.plan.seat(place)
 
   <section class="panel vacancy" tabindex="-1" aria-label="In place of {@seat.regular.name}">
     <header>
@@ -27,9 +28,9 @@ pub view Vacancy(place: Place) {
 }
 
 view Candidates(place: Place) {
-  live people = shortlist(week.plan, place)
-  live ideal = week.plan.sheets[place.sheet].ideal_rating(place.seat)
-  live drift = week.plan.sheets[place.sheet].drift()
+  live people = shortlist(store.plan, place)
+  live ideal = store.plan.sheets[place.sheet].ideal_rating(place.seat)
+  live drift = store.plan.sheets[place.sheet].drift()
   live survivors = preview.survivors(place)
   live gaps = Set.of(@people.map(person => person.gap_to(@ideal)))
 
@@ -59,18 +60,18 @@ view Candidates(place: Place) {
 }
 
 view Candidate(place: Place, person: Person, would_go: Bool) {
-  live regular = Text(wording.first_name(week.plan.seat(place).regular))
+  live regular = Text(wording.first_name(store.plan.seat(place).regular))
 
   <li class="candidate" class.would-go={would_go}>
     <span class="rating"><span class="sr-only">"Rated "</span>"{person.rating}"</span>
     <div>
       <b>{person.name}</b>
-      <small class="muted">{wording.last_asked(week.plan, person)}</small>
+      <small class="muted">{wording.last_asked(store.plan, person)}</small>
     </div>
     <button
       class="small ghost"
       aria-label="{person.name} said no to standing in for {@regular}"
-      on.click={week.make(:refuse(place, person))}
+      on.click={changes.make_and_tell(:refuse(place, person))}
     >
       "Said no"
     </button>
@@ -81,7 +82,7 @@ view Candidate(place: Place, person: Person, would_go: Bool) {
       on.pointerleave={preview.stop()}
       on.focus={preview.start(place, person)}
       on.blur={preview.stop()}
-      on.click={week.make(:pick(place, person))}
+      on.click={changes.make_and_tell(:pick(place, person))}
     >
       "Pick"
     </button>
