@@ -85,7 +85,7 @@ def main():
         browser.define(HELPERS)
         names = browser.evaluate("all('.funnel .person').map(label).join()").split(",")
 
-        # The page takes a week from where its first release kept one.
+        # The page takes a save from where its first release kept one.
         browser.evaluate(f"localStorage.week = {json.dumps(json.dumps(long_season(names)))}")
         browser.call("Page.reload")
         browser.expect_texts(".today p", [f"Week {DAYS // 2 + 1}, Tuesday"])

@@ -76,15 +76,15 @@ test "a dropout's notice names just the matches that they were to referee that d
   seat: AnySeat,
   is_appointed: [Bool; 8],
 ) {
-  var week = with_vacancies([])
+  var plan = with_vacancies([])
   place = Place { sheet, seat }
-  (person, day) = (week.seat(place).regular, week.sheets[sheet].fixture.period.day)
-  for at, fixture in week.league.fixtures {
-    if is_appointed[at] { week.appointments.push(Appointment { fixture, person }) }
+  (person, day) = (plan.seat(place).regular, plan.sheets[sheet].fixture.period.day)
+  for at, fixture in plan.league.fixtures {
+    if is_appointed[at] { plan.appointments.push(Appointment { fixture, person }) }
   }
 
-  told = notice(week, :drop_out(place)) else ""
-  for at, fixture in week.league.fixtures {
+  told = notice(plan, :drop_out(place)) else ""
+  for at, fixture in plan.league.fixtures {
     was_to_referee = is_appointed[at] or fixture.usual_referee == person
     expect told.contains(fixture.title()) == (was_to_referee and fixture.period.day == day)
   }

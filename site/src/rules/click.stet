@@ -1,4 +1,4 @@
-// One click, from the saved week that it finds to the one that it leaves.
+// One click, from the save that it finds to the one that it leaves.
 import ./change { Change, apply }
 import ./desk { restore }
 import ./league { League }
@@ -6,7 +6,7 @@ import ./saved { Saved, save }
 import ./spec/effects { has_its_effects, is_allowed }
 
 pub fn saved_after(league: League, saved: Saved, change: Change) -> Saved {
-  // These are the weeks that the page shows before and after it.
+  // These are the plans that the page shows before and after it.
   spec before = restore(league, saved).plan
   claim succeeds == is_allowed(change, before)
   claim if succeeds and restore(league, result) returns reopened {

@@ -33,14 +33,14 @@ pub fn appointment(id: Int, first_name: Str) -> Appointment {
 pub fn first_names(people: [Person]) -> Text { people.map(it => it.name.cut(' ').0).join(" ") }
 
 pub fn with_vacancies(places: [Place]) -> Plan {
-  var week = Plan(lunch_league)
-  for place in places { week.sheets[place.sheet].seats[place.seat].status = :vacant }
-  week
+  var plan = Plan(lunch_league)
+  for place in places { plan.sheets[place.sheet].seats[place.seat].status = :vacant }
+  plan
 }
 
 // Writes a substitute straight into the plan, without asking the desk whether that's allowed.
-pub fn put_in_seat(edit week: Plan, place: Place, first_name: Str) {
-  week.sheets[place.sheet].seats[place.seat].status = :borrowed(who(first_name), false)
+pub fn put_in_seat(edit plan: Plan, place: Place, first_name: Str) {
+  plan.sheets[place.sheet].seats[place.seat].status = :borrowed(who(first_name), false)
 }
 
 // Net Profit's Tuesday sheet as a first visit has it.

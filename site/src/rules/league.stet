@@ -1,6 +1,6 @@
 // What the league knows before any captain opens the page: its people, teams and fixtures.
 //
-// A list and a saved week tell people apart by their names, and matches by their ids. So each
+// A list and a save tell people apart by their names, and matches by their ids. So each
 // `where` below rules out a repeat.
 import ./period { Period }
 

@@ -1,4 +1,4 @@
-// Times in the league's week.
+// The match days, and times on them.
 import json { Json }
 
 pub const minutes_a_day = 24 * 60

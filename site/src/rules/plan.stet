@@ -1,4 +1,5 @@
-// The week as the captains have arranged it so far, and who that leaves available for a match.
+// The plan is all that the captains have arranged so far: the two open days, the caps, the turns
+// and the season. This also works out who that leaves available for a match.
 import json { Json }
 import ./calendar { Calendar }
 import ./league { Fixture, League, Person }

@@ -1,5 +1,5 @@
-// What the browser keeps. It names people and matches, and leaves the league itself out.
-// desk/loading.stet reads it back.
+// A save is what the browser keeps of a plan. It names people and matches, and leaves the league
+// itself out. desk/loading.stet reads it back.
 import json { Json }
 import ./calendar { Calendar }
 import ./plan { Limits, Plan }
@@ -34,9 +34,9 @@ pub data Saved {
 pub Saved is Json {
   is_saved = true
   version = 2
-  fn upgrade(take week: SavedV1) -> Saved {
-    asks = week.asked_today.map(name => SavedAsk { name, day: 0 })
-    Saved { limits: week.limits, absences: week.absences, refusals: week.refusals, asks }
+  fn upgrade(take earlier: SavedV1) -> Saved {
+    asks = earlier.asked_today.map(name => SavedAsk { name, day: 0 })
+    Saved { limits: earlier.limits, absences: earlier.absences, refusals: earlier.refusals, asks }
   }
 }
 

@@ -10,7 +10,7 @@ import ../steps { appoint, click_all, finish_days, in_settings, put_save, set_ca
 
 with test_tabs
 
-// Puts another browser's week in this one's storage, as a save that the tab hasn't heard of yet.
+// Puts another browser's save in this one's storage, as one that the tab hasn't heard of yet.
 fn slip_in(tab: BrowserTab, other: BrowserTab) { put_save(tab, saved_text(other), is_heard: false) }
 
 test "two captains in two tabs can't both have one person" {
@@ -110,7 +110,7 @@ const controls: List<Control> = [
   :start_season,
 ]
 
-test "no control saves over a week that its tab hasn't shown yet" {
+test "no control writes over a save that its tab hasn't shown yet" {
   set_time_limit(120s)
   control = controls[each(0..controls.size)]
   tab = open_tab("/")

@@ -25,7 +25,7 @@ test "picks, a yes, a refusal and the order of answers all last through a reload
   expect offered(tab, "Tomás") == "Maya Nadia Keiko Elena"
 }
 
-test "a week that the first release saved is carried over, and doesn't come back afterwards" {
+test "a save from the first release is carried over, and doesn't come back afterwards" {
   tab = open_blank_tab()
   tab.store(
     :local,
@@ -42,7 +42,7 @@ test "a week that the first release saved is carried over, and doesn't come back
   expect tab.texts(css(".player.vacant b")) == ["Tomás", "Ingrid", "Priya"]
 }
 
-test "a week that was saved before there were seasons opens on the first Tuesday, with nothing lost" {
+test "a save from before there were seasons opens on the first Tuesday, with nothing lost" {
   tab = open_tab("/")
   tab.store(
     each(TabStorageArea.unsent, :local),
@@ -65,7 +65,7 @@ test "a week that was saved before there were seasons opens on the first Tuesday
     == ["Asked 26 days ago", "Asked 7 days ago", "Asked today", "Asked today"]
 }
 
-test "a week that was saved before referees could be changed opens with the usual ones" {
+test "a save from before referees could be changed opens with the usual ones" {
   tab = open_tab("/")
   put_save(tab, """
     \{"stet_version":2,"calendar":\{"week":1,"today":"thursday","days_passed":2},
@@ -106,14 +106,14 @@ test "a saved pick of someone who has dropped out opens vacant, with a warning" 
 }
 
 // It has one of everything that's saved.
-const whole_week = json.encode(Saved {
+const whole_save = json.encode(Saved {
   absences: [Absence { fixture_id: 3, regular: "Priya Nair", substitute: "Amara Diallo" }],
   refusals: [SavedRefusal { fixture_id: 5, name: "Ravi Menon" }],
   asks: [SavedAsk { name: "Nadia Karim", day: 0 }],
   referees: [SavedReferee { fixture_id: 1, name: "Wen Zhao" }],
 })
 
-test "whatever part of a saved week is lost, the page says so until the next change" {
+test "whatever part of a save is lost, the page says so until the next change" {
   set_time_limit(120s)
   (part, damaged) = each(
     ("]}", ""),
@@ -130,10 +130,10 @@ test "whatever part of a saved week is lost, the page says so until the next cha
   )
   area = each(TabStorageArea.unsent, :local)
   tab = open_tab("/")
-  tab.store(area, "week", whole_week)
+  tab.store(area, "week", whole_save)
   expect figures(tab)[0] == "36" and not warns_of_a_loss(tab)
 
-  tab.store(area, "week", whole_week.replace(part, damaged))
+  tab.store(area, "week", whole_save.replace(part, damaged))
   expect warns_of_a_loss(tab)
   tab.click("Lucy Tran is missing")
   expect not warns_of_a_loss(tab)

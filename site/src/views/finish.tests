@@ -234,7 +234,7 @@ test "Enter on a box does nothing, and Space ticks it" {
   ]
 }
 
-test "whichever control has the keyboard, only pressing Finish the day changes the week" {
+test "whichever control has the keyboard, only pressing Finish the day changes the save" {
   set_time_limit(300s)
   tab = with_two_yeses()
   before = saved_text(tab)

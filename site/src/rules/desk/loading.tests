@@ -31,7 +31,7 @@ test "a pick comes back that only fits because a later seat is vacant" {
 
 fn asked(names: [Text]) -> List<SavedAsk> { names.map(name => SavedAsk { name, day: 0 }) }
 
-test "a hand-edited week that repeats itself counts each person once" {
+test "a hand-edited save that repeats itself counts each person once" {
   (first, second) = (
     Absence { fixture_id: 3, regular: "Priya Nair", substitute: "Amara Diallo" },
     Absence { fixture_id: 3, regular: "Priya Nair", substitute: "Owen Pryce" },
@@ -139,7 +139,7 @@ fn change_for(plan: Plan, sheets: [Size], move: Move, choice: Size) -> Change? {
   }
 }
 
-// Makes the moves, and expects the week to come back the same after each. Returns those that
+// Makes the moves, and expects the plan to come back the same after each. Returns those that
 // changed something.
 fn play(sheets: [Size], moves: [(Move, u8)]) -> List<Move> {
   var desk = Desk(lunch_league), effective = List<Move>()

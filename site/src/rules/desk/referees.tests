@@ -5,7 +5,7 @@ import ../helpers {
 }
 import ../plan { Place, Refusal }
 
-fn names(week: Plan, id: Int) -> Text { first_names(referee_choices(week, fixture(id))) }
+fn names(plan: Plan, id: Int) -> Text { first_names(referee_choices(plan, fixture(id))) }
 
 // Felix and Isla have meetings, Grace and Ben are playing, and Daniel is refereeing.
 const for_net_profit = "Greta Aisha Amara Dmitri Elena Hana Jack Keiko Luis Maya Nadia Noor Owen Ravi Sam Tariq Theo Zainab"
@@ -15,27 +15,27 @@ test "the usual referee comes first, and then those who are free in the building
 }
 
 test "caps, refusals and picks don't change who is offered" {
-  var week = with_vacancies([setter])
-  put_in_seat(edit week, setter, "Amara")
-  week.limits.appearances = 0
-  week.refusals = [Refusal { person: who("Theo"), fixture_id: 3 }]
-  expect names(week, 3) == for_net_profit
+  var plan = with_vacancies([setter])
+  put_in_seat(edit plan, setter, "Amara")
+  plan.limits.appearances = 0
+  plan.refusals = [Refusal { person: who("Theo"), fixture_id: 3 }]
+  expect names(plan, 3) == for_net_profit
 }
 
 test "someone who has dropped out is left out for that day alone, even the usual referee" {
-  week = with_vacancies([Place { sheet: 5, seat: 0 }, Place { sheet: 5, seat: 5 }])
-  expect names(week, 1).starts_with("Adaeze ") and not names(week, 1).contains("Jonas")
-  expect names(week, 5).starts_with("Jonas ")
+  plan = with_vacancies([Place { sheet: 5, seat: 0 }, Place { sheet: 5, seat: 5 }])
+  expect names(plan, 1).starts_with("Adaeze ") and not names(plan, 1).contains("Jonas")
+  expect names(plan, 5).starts_with("Jonas ")
 }
 
 test "the usual referee may work in the other building, but can't referee two matches at once" {
-  var week = with_vacancies([])
-  week.appointments = [appointment(2, "Will")]
-  expect names(week, 2).starts_with("Daniel ") and names(week, 2).contains("Will")
-  expect names(week, 3).contains("Daniel") and not names(week, 4).contains("Daniel")
+  var plan = with_vacancies([])
+  plan.appointments = [appointment(2, "Will")]
+  expect names(plan, 2).starts_with("Daniel ") and names(plan, 2).contains("Will")
+  expect names(plan, 3).contains("Daniel") and not names(plan, 4).contains("Daniel")
 
-  week.appointments.push(appointment(3, "Daniel"))
-  expect not names(week, 2).contains("Daniel") and names(week, 1).contains("Daniel")
+  plan.appointments.push(appointment(3, "Daniel"))
+  expect not names(plan, 2).contains("Daniel") and names(plan, 1).contains("Daniel")
 }
 
 test "a substitute can't referee at the same time, but can earlier that day" {

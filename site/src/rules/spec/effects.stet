@@ -1,4 +1,4 @@
-// What each change does to the week, and what it leaves alone, written out for the prover.
+// What each change does to the plan, and what it leaves alone, written out for the prover.
 import ../change { Change }
 import ../league { Fixture, Person }
 import ../plan { Ask, Place, Plan, Refusal }
@@ -14,7 +14,7 @@ import ./time_passing {
   moves_the_clock, plays_today, puts_back_todays_referees,
 }
 
-// The same week, apart from who is in one seat.
+// The same plan, apart from who is in one seat.
 pub spec fn with_status(plan: Plan, place: Place, status: Status) -> Plan {
   require plan.has(place)
 
@@ -23,7 +23,7 @@ pub spec fn with_status(plan: Plan, place: Place, status: Status) -> Plan {
   Plan { ..plan, sheets: plan.sheets.with_item_at(place.sheet, Sheet { ..sheet, seats }) }
 }
 
-// They're the same week, apart from these places being vacant.
+// They're the same plan, apart from these places being vacant.
 pub spec fn vacates_only(before: Plan, after: Plan, places: [Place]) -> Bool {
   identical(after, Plan { ..before, sheets: after.sheets }) and every place: Place {
     after.has(place) == before.has(place)
@@ -63,7 +63,7 @@ pub spec fn costs_a_turn(before: Plan, after: Plan, person: Person) -> Bool {
     and dates_only(before.asks, after.asks, person, before.calendar.days_passed)
 }
 
-// They're the same week, apart from picks for one sheet's vacancies that nobody has answered yet.
+// They're the same plan, apart from picks for one sheet's vacancies that nobody has answered yet.
 pub spec fn only_adds_picks(before: Plan, after: Plan, sheet: Size) -> Bool {
   identical(after, Plan { ..before, sheets: after.sheets }) and every place: Place {
     after.has(place) == before.has(place)

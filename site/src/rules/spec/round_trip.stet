@@ -1,4 +1,4 @@
-// What it means for saved data to record a week, and the lemmas that show that it comes back.
+// What it means for a save to record a plan, and the lemmas that show that it comes back.
 import ../desk { can_borrow }
 import ../league { Person }
 import ../plan { Place, Plan }
@@ -77,7 +77,7 @@ pub spec fn is_vacated(plan: Plan, absences: [Absence]) -> Bool {
   }
 }
 
-// `part` is the whole week, except that a pick may be missing if its absence isn't among those
+// `part` is the whole plan, except that a pick may be missing if its absence isn't among those
 // done.
 pub spec fn lacks_only_picks(part: Plan, whole: Plan, done: [Absence]) -> Bool {
   part == Plan { ..whole, sheets: part.sheets }
