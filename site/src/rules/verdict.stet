@@ -9,6 +9,16 @@ import ./spec/substitutes {
 
 pub type Verdict = unavailable(Obstacle) | wrong_position | others_unfilled | no_room | offered
 
+// The page has a row for each of these, in this order.
+pub fn all_verdicts() -> List<Verdict> {
+  // If one were missing, the people who have it would be in no row.
+  claim every verdict: Verdict { result.has(verdict) }
+  claim result.all_distinct(it => it)
+
+  Obstacle.all.map(it => Verdict.unavailable(it))
+    + [:wrong_position, :others_unfilled, :no_room, :offered]
+}
+
 // `lowest_total` is the least that a full team with this person in it could be rated.
 pub data Finding { person: Person, verdict: Verdict, lowest_total: Int? = none }
 

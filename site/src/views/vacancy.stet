@@ -30,23 +30,18 @@ pub view Vacancy(place: Place) {
 view Candidates(place: Place) {
   live people = shortlist(store.plan, place)
   live ideal = store.plan.sheets[place.sheet].ideal_rating(place.seat)
-  live drift = store.plan.sheets[place.sheet].drift()
+  live balance = wording.balance(store.plan.sheets[place.sheet])
   live survivors = preview.survivors(place)
   live gaps = Set.of(@people.map(person => person.gap_to(@ideal)))
 
   if @people.is_empty() {
     <p class="nobody muted">"Nobody to offer."</p>
-  } else if @drift != 0 {
-    (side, remedy) = if @drift > 0 { ("up", "lower") } else { ("down", "higher") }
-    <p class="balance muted">
-      "Your picks put the team {wording.points(@drift.abs())} {side}, so a {remedy} rating fits best."
-    </p>
+  } else if @balance is some(balance) {
+    <p class="balance muted">{balance}</p>
   }
 
   for gap in @gaps {
-    <h4 class="eyebrow" class.level={gap == 0}>
-      if gap == 0 { "Keeps the team level" } else { "{wording.points(gap)} off" }
-    </h4>
+    <h4 class="eyebrow" class.level={gap == 0}>{wording.fit(gap)}</h4>
     <ol>
       for person in @people if person.gap_to(@ideal) == gap {
         <Candidate

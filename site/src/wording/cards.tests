@@ -1,6 +1,6 @@
-import ./rules/helpers { who }
-import ./rules/league { League }
-import ./rules/period { Period }
+import ../rules/helpers { who }
+import ../rules/league { League }
+import ../rules/period { Period }
 
 // The sample has nobody who referees that close to a match in the other building. So here Hard
 // Drives v Dig Data, in the Boathouse, is moved around Net Profit's match from 12:30 to 13:10.

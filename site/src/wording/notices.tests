@@ -1,10 +1,8 @@
-// What the captain is told after a change whose effects they might not see.
 import test_tabs { open_tab }
-import ./reading { banner, notices }
-import ./rules/helpers { AnySeat, AnySheet, with_vacancies }
-import ./rules/plan { Appointment, Place }
-import ./steps { after_ravi_drops_out, appoint, show, tick }
-import ./wording { notice }
+import ../reading { banner, notices }
+import ../rules/helpers { AnySeat, AnySheet, with_vacancies }
+import ../rules/plan { Appointment, Place }
+import ../steps { after_ravi_drops_out, appoint, show, tick }
 
 test "the captain is told when a change takes someone off the screen" with test_tabs {
   tab = open_tab("/")
