@@ -30,16 +30,5 @@ html, body { background: var(--page) }
   text-transform: uppercase;
 }
 
-.rating {
-  background: var(--secondary);
-  border-radius: 50%;
-  display: inline-grid;
-  flex: none;
-  font-weight: 700;
-  height: 2em;
-  place-items: center;
-  width: 2em;
-}
-
 h1 { font-size: clamp(1.5rem, 4vw, 2rem); font-weight: 800; letter-spacing: -0.02em; margin: 0 }
 .page-title { margin-bottom: 1.25rem }

@@ -5,6 +5,7 @@ import ../state/changes
 import ../state/chosen
 import ../state/store
 import ../wording
+import ./rating { RatingBadge }
 
 pub view Funnel() {
   live found = findings(store.plan, chosen.index)
@@ -34,7 +35,7 @@ view Group(verdict: Verdict, group: [Finding]) {
     <ul>
       for found in group key found.person.name {
         <li>
-          <span class="rating"><span class="sr-only">"Rated "</span>"{found.person.rating}"</span>
+          <RatingBadge person={found.person}/>
           <div>
             <span class="person">{found.person.name}</span>
             if verdict == :unavailable(:refused) {

@@ -7,6 +7,16 @@ import ../state/changes
 import ../state/store
 import ../wording
 
+table Restart | question: Str                      | accept: Str {
+  new_season  | "Start a new season?"              | "Start new season"
+  first_visit | "Start over from the first visit?" | "Start over"
+}
+
+table consequences(restart: Restart) -> Str {
+  :new_season  => "History is emptied, everyone's past appearances are cleared, and it's Week 1 again. Both caps, the referees, the order of turns, and all ticks, picks and answers stay."
+  :first_visit => "Every team's ticks, picks and answers, the referees and both caps go back to how you first found them. History goes too, and it's Week 1, Tuesday again."
+}
+
 pub view Settings(on.close) {
   // A draft's fields show their types' messages, which fields that are tied to plain vars don't.
   var draft = Draft.of(store.plan.limits)
@@ -18,32 +28,20 @@ pub view Settings(on.close) {
     if @problem is none { on.close() }
   }
 
-  action start_season() {
+  action ask_to_restart(restart: Restart) {
     skip if running
 
-    detail = "History is emptied, everyone's past appearances are cleared, and it's Week 1 again. Both caps, the referees, the order of turns, and all ticks, picks and answers stay."
     if await dialog.confirm(
-      "Start a new season?",
-      detail: "{detail} {wording.undo_limit}",
-      accept: "Start new season",
+      restart.question,
+      detail: "{consequences(restart)} {wording.undo_limit}",
+      accept: restart.accept,
       is_destructive: true,
     ) {
-      changes.make_and_tell(:start_season)
-      await on.close()
-    }
-  }
+      match restart {
+        :new_season => changes.make_and_tell(:start_season)
+        :first_visit => changes.start_over()
+      }
 
-  action start_over() {
-    skip if running
-
-    detail = "Every team's ticks, picks and answers, the referees and both caps go back to how you first found them. History goes too, and it's Week 1, Tuesday again."
-    if await dialog.confirm(
-      "Start over from the first visit?",
-      detail: "{detail} {wording.undo_limit}",
-      accept: "Start over",
-      is_destructive: true,
-    ) {
-      changes.start_over()
       await on.close()
     }
   }
@@ -70,8 +68,8 @@ pub view Settings(on.close) {
       </label>
       if @problem is some(problem) { <p class="alert danger" role="alert">{problem}</p> }
       <div class="row">
-        <button type="button" on.click={start_season()}>"New season…"</button>
-        <button type="button" on.click={start_over()}>"Start over…"</button>
+        <button type="button" on.click={ask_to_restart(:new_season)}>"New season…"</button>
+        <button type="button" on.click={ask_to_restart(:first_visit)}>"Start over…"</button>
       </div>
       <footer>
         <button type="button" on.click={on.close()}>"Cancel"</button>

@@ -1,6 +1,5 @@
 .substitute { display: grid; gap: 0.2rem; justify-items: center; padding-block: 1.1rem 0.9rem; text-align: center }
 .substitute b { font-size: 1.1rem }
-.rating { background: var(--borrowed); color: var(--navy); font-size: 1.5rem; font-weight: 800 }
 .badge { margin-top: 0.3rem }
 
 .invitation {

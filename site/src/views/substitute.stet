@@ -6,13 +6,14 @@ import ../rules/plan { Place }
 import ../state/changes
 import ../state/store
 import ../wording
+import ./rating { RatingBadge }
 import ./walks { Walks }
 
 pub view Substitute(place: Place, person: Person, is_confirmed: Bool) {
   live sheet = store.plan.sheets[place.sheet]
 
   <div class="substitute">
-    <span class="rating"><span class="sr-only">"Rated "</span>"{person.rating}"</span>
+    <RatingBadge person={person} is_picked={true}/>
     <b>{person.name}</b>
     <small class="muted">
       "{store.plan.appearances(person)} of {store.plan.limits.appearances} appearances, with this one"

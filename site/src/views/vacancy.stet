@@ -6,6 +6,7 @@ import ../rules/shortlist { shortlist }
 import ../state/changes
 import ../state/store
 import ../wording
+import ./rating { RatingBadge }
 import ./substitute { Substitute }
 import ./walks { Walks }
 
@@ -58,7 +59,7 @@ view Candidate(place: Place, person: Person, would_go: Bool) {
   live regular = Text(wording.first_name(store.plan.seat(place).regular))
 
   <li class="candidate" class.would-go={would_go}>
-    <span class="rating"><span class="sr-only">"Rated "</span>"{person.rating}"</span>
+    <RatingBadge person={person}/>
     <div>
       <b>{person.name}</b>
       <small class="muted">{wording.last_asked(store.plan, person)}</small>
