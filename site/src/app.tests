@@ -1,9 +1,47 @@
 // Tests of the page as a whole. Those of one view are beside it.
-import test_tabs { css, open_tab }
-import ./reading { date }
+import test_tabs { BrowserTab, css, open_tab }
+import ./reading { banner, date, figures, offered, on_card, read_history }
 import ./steps { click_all, finish_days }
 
 with test_tabs
+
+// A list as README.md gives it, with each person's rating.
+fn rated_list(tab: BrowserTab, regular: Str) -> Text {
+  (names, ratings) = (on_card(tab, regular, ".candidate b"), on_card(tab, regular, ".rating"))
+  List
+    .filled_by(names.size, at => "{names[at].cut(' ').0} ({ratings[at].replace("Rated ", "")})")
+    .join(", ")
+}
+
+test "the example in README.md runs as shown" {
+  tab = open_tab("/")
+  expect date(tab) == "Week 1, Tuesday" and figures(tab) == ["19", "36", "38"]
+  expect ["Tomás", "Ingrid", "Priya"].map(it => rated_list(tab, it)) == [
+    "Nadia (6), Ravi (6), Maya (6), Keiko (5), Elena (8), Jack (10)",
+    "Aisha (5), Sam (5), Nadia (6), Luis (7), Dmitri (9)",
+    "Amara (6), Ravi (6), Luis (7), Owen (4), Zainab (8)",
+  ]
+
+  tab.hover("Pick Dmitri Volkov for Ingrid")
+  expect tab.count(css(".would-go")) == 6
+  tab.click("Pick Dmitri Volkov for Ingrid")
+  expect offered(tab, "Tomás") == "Keiko Nadia Ravi Maya" and offered(tab, "Priya") == "Owen"
+  tab.click("Pick for me")
+  expect figures(tab)[0] == "37"
+  for name in ["Keiko Sato", "Dmitri Volkov", "Owen Pryce"] {
+    click_all(tab, ["Copy message to {name}", "{name} said yes"])
+  }
+
+  expect banner(tab).starts_with("Ready to play:")
+  finish_days(tab, 1)
+  expect date(tab) == "Week 1, Thursday"
+  expect read_history(tab)[2..] == [
+    "Keiko Sato for Tomás Ferreira",
+    "Dmitri Volkov for Ingrid Solberg",
+    "Owen Pryce for Priya Nair",
+    "Rating on court 37, usually 36",
+  ]
+}
 
 test "every screen fits a small phone" {
   set_time_limit(120s)

@@ -53,6 +53,13 @@ test "Undo takes back the turn that a copy cost, and keeps the pick" {
   expect on_card(tab, "Tomás", "small")[0] == "Never asked"
 }
 
+test "copying the same message again adds no step to Undo" {
+  tab = with_nadia_picked()
+  click_all(tab, ["Copy message to Nadia Karim", "Copy message to Nadia Karim", "Undo"])
+  release_and_reload(tab)
+  expect on_card(tab, "Tomás", "small")[0] == "Never asked"
+}
+
 test "copying the lineup costs nobody a turn" {
   tab = open_tab("/")
   tab.click("Pick for me")
