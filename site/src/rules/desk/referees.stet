@@ -2,7 +2,7 @@
 part of desk
 
 // This leaves out whether they've dropped out, since a referee who does so stays until replaced.
-pub fn can_referee(plan: Plan, person: Person, fixture: Fixture) -> Bool {
+fn can_referee(plan: Plan, person: Person, fixture: Fixture) -> Bool {
   claim result == is_free_to_referee(plan.league, plan.appointments, person, fixture)
 
   period = fixture.period
